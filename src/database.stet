@@ -1,0 +1,34 @@
+// The SQL tables, and the rules that the database itself keeps.
+import server/db
+
+pub type Migrations {}
+
+// At startup the server runs any of these that it hasn't run before. To change a table, add a step
+// at the end, and never edit one that has run.
+pub Migrations is db.Schema {
+  steps = [
+    // Another app has another id, so neither starts on the other's database. Only change it if you
+    // copy this project to begin a new app.
+    db.app_id("8da5ddd298e16972"),
+    db.step(
+      "create_account",
+      """
+        create table account (
+          id bigserial primary key,
+          name text not null,
+          role text not null,
+          token_hash bytea unique);
+        insert into account (name, role) values ('admin', 'admin')
+        """,
+    ),
+    db.step(
+      "create_district",
+      """
+        create table district (
+          code text primary key,
+          name text not null,
+          kind text not null check (kind in ('state', 'city', 'special')))
+        """,
+    ),
+  ]
+}
