@@ -2,6 +2,8 @@
 // code that silently matched nothing would get the wrong tax.
 
 const in_district_code = ascii_set_where(c => c is 'A'..='Z' | '0'..='9' | '-')
+const in_postal_code = ascii_set_where(c => c is 'A'..='Z' | '0'..='9')
+const in_category = ascii_set_where(c => c is 'a'..='z' | '0'..='9' | '-')
 
 fn is_code(text: Str, allowed: AsciiSet) -> Bool {
   1 <= text.size <= 64 and text.bytes.all(byte => allowed.has(byte))
@@ -9,3 +11,11 @@ fn is_code(text: Str, allowed: AsciiSet) -> Bool {
 
 pub type DistrictCode = Text
   where is_code(it, in_district_code), "must be 1 to 64 capital letters, digits or hyphens"
+
+// It has no hyphen, so that 10001-1234 is refused, and isn't taken for an area with no tax.
+pub type PostalCode = Text
+  where is_code(it, in_postal_code), "must be 1 to 64 capital letters or digits"
+
+// A kind of product, such as "groceries".
+pub type Category = Text
+  where is_code(it, in_category), "must be 1 to 64 small letters, digits or hyphens"
