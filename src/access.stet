@@ -62,3 +62,23 @@ pub fn accounts(admin: Admin) -> Writable<Accounts> { Accounts.whole().for_staff
 pub type Districts {}
 Districts is tables.Shared { name = "district" }
 pub fn districts(_: Accountant) -> Writable<Districts> { Districts.rows() }
+
+pub type Rates {}
+Rates is tables.Shared { name = "rate" }
+pub fn rates() -> sql.Rows<Rates> { Rates.rows().read_only() }
+pub fn rates_to_edit(_: Accountant) -> Writable<Rates> { Rates.rows() }
+
+pub type Memberships {}
+Memberships is tables.Shared { name = "membership" }
+pub fn memberships() -> sql.Rows<Memberships> { Memberships.rows().read_only() }
+pub fn memberships_to_edit(_: Accountant) -> Writable<Memberships> { Memberships.rows() }
+
+pub type Exemptions {}
+Exemptions is tables.Shared { name = "exemption" }
+pub fn exemptions() -> sql.Rows<Exemptions> { Exemptions.rows().read_only() }
+pub fn exemptions_to_edit(_: Accountant) -> Writable<Exemptions> { Exemptions.rows() }
+
+pub type Holidays {}
+Holidays is tables.Shared { name = "holiday" }
+pub fn holidays() -> sql.Rows<Holidays> { Holidays.rows().read_only() }
+pub fn holidays_to_edit(_: Accountant) -> Writable<Holidays> { Holidays.rows() }

@@ -30,6 +30,12 @@ fn add_district(accountant: Accountant, edit tx: Tx, new: District) -> Created<D
   Created(added else fail error.conflict("A district has that code.", code: "code_taken"))
 }
 
+pub fn check_exists(accountant: Accountant, edit tx: Tx, code: DistrictCode) {
+  _ = error.found(
+    tx.one<Text>("select code from {access.districts(accountant)} where code = {code}")
+  )
+}
+
 fn list_districts(accountant: Accountant, paging: owned.Wanted<100>) -> Page<District> {
   db.page<District>(access.districts(accountant), "code", paging.page())
 }

@@ -12,6 +12,7 @@ import ./access { Role }
 import ./accounts
 import ./database
 import ./districts
+import ./entries
 
 fn add_routes(edit router: http.Router<Text>) {
   // A retry is known by a unique key of its own row, such as an order's reference. Unlike an
@@ -20,6 +21,7 @@ fn add_routes(edit router: http.Router<Text>) {
 
   accounts.add_routes(edit router)
   districts.add_routes(edit router)
+  entries.add_routes(edit router)
   router.health("/healthz", () => true)
 }
 

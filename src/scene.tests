@@ -1,6 +1,6 @@
 // Helpers for the tests that run the real server beside an empty database, on a simulated network
 // and clock.
-import json
+import json { Json }
 import keys { FakeKeys }
 import server/db { Schema }
 import server/scenarios { TestClient, as_user }
@@ -27,4 +27,16 @@ pub fn add_account(name: Str, role: Str) -> TestClient {
   body = json.object().put("name", name).put("role", role).finish()
   id = admin().post("/accounts", body).int_at("id")
   with_token(name, admin().post("/accounts/{id}/token", "").text_at("token"))
+}
+
+pub fn add_district(code: Str) {
+  body = json.object().put("code", code).put("name", code).put("kind", "special").finish()
+  expect admin().post("/districts", body).status() == 201
+}
+
+// Returns the new entry's path, such as /rates/3.
+pub fn enter<T: Json>(district: Str, kind: Str, entry: T) -> Text {
+  reply = admin().post("/districts/{district}/{kind}", json.encode(entry))
+  expect reply.status() == 201
+  "/{kind}/{reply.int_at("id")}"
 }
