@@ -1,5 +1,5 @@
 // Who is calling, and which rows they may reach. A statement takes each table from one of these
-// functions, which ask for a caller who has the right to it.
+// functions. One that takes no caller is for anyone who has signed in.
 
 import json { Json }
 import keys
@@ -82,3 +82,15 @@ pub type Holidays {}
 Holidays is tables.Shared { name = "holiday" }
 pub fn holidays() -> sql.Rows<Holidays> { Holidays.rows().read_only() }
 pub fn holidays_to_edit(_: Accountant) -> Writable<Holidays> { Holidays.rows() }
+
+pub type Sales {}
+Sales is tables.Shared { name = "sale" }
+pub fn sales() -> Writable<Sales> { Sales.rows() }
+
+pub type SaleItems {}
+SaleItems is tables.Shared { name = "sale_item" }
+pub fn sale_items() -> Writable<SaleItems> { SaleItems.rows() }
+
+pub type SaleDistricts {}
+SaleDistricts is tables.Shared { name = "sale_district" }
+pub fn sale_districts() -> Writable<SaleDistricts> { SaleDistricts.rows() }

@@ -4,6 +4,7 @@
 const in_district_code = ascii_set_where(c => c is 'A'..='Z' | '0'..='9' | '-')
 const in_postal_code = ascii_set_where(c => c is 'A'..='Z' | '0'..='9')
 const in_category = ascii_set_where(c => c is 'a'..='z' | '0'..='9' | '-')
+const in_reference = ascii_set_where(c => c is 'A'..='Z' | 'a'..='z' | '0'..='9' | '-' | '_')
 
 fn is_code(text: Str, allowed: AsciiSet) -> Bool {
   1 <= text.size <= 64 and text.bytes.all(byte => allowed.has(byte))
@@ -19,3 +20,7 @@ pub type PostalCode = Text
 // A kind of product, such as "groceries".
 pub type Category = Text
   where is_code(it, in_category), "must be 1 to 64 small letters, digits or hyphens"
+
+// The client's own name for an order or a return.
+pub type Reference = Text
+  where is_code(it, in_reference), "must be 1 to 64 letters, digits, hyphens or underscores"

@@ -90,5 +90,49 @@ pub Migrations is db.Schema {
     db_rules.on_update("moved_membership_is_alone", "membership", membership_is_alone, overlap),
     db_rules.on_insert("new_exemption_is_alone", "exemption", exemption_is_alone, overlap),
     db_rules.on_update("moved_exemption_is_alone", "exemption", exemption_is_alone, overlap),
+    db.step(
+      "create_sale",
+      """
+        create table sale (
+          id bigserial primary key,
+          reference text not null unique,
+          postal_code text not null,
+          sold_on date not null,
+          tax_cents bigint not null,
+          unique (id, sold_on));
+        create index sale_by_date on sale (sold_on, id);
+        create index sale_by_postal_code on sale (postal_code, sold_on);
+        create table sale_item (
+          sale_id bigint not null references sale,
+          item integer not null,
+          category text not null,
+          price_cents bigint not null check (price_cents >= 0),
+          quantity integer not null check (quantity > 0),
+          primary key (sale_id, item));
+        create table sale_district (
+          sale_id bigint not null,
+          sold_on date not null,
+          district text not null references district,
+          percent numeric(7, 4) not null,
+          taxable_cents bigint not null,
+          tax_cents bigint not null check (tax_cents between 0 and taxable_cents),
+          item_treatments text[] not null,
+          item_tax_cents bigint[] not null,
+          primary key (sale_id, district),
+          foreign key (sale_id, sold_on) references sale (id, sold_on));
+        create index sale_district_by_date on sale_district (district, sold_on)
+        """,
+    ),
+    db_rules.always(
+      "sale_adds_up",
+      "sale",
+      "tax_cents = (select coalesce(sum(tax_cents), 0) from sale_district where sale_id = sale.id)",
+    ),
+    db_rules.on_update("sale_is_final", "sale", "false"),
+    db_rules.on_delete("sale_is_kept", "sale", "false"),
+    db_rules.on_update("sale_item_is_final", "sale_item", "false"),
+    db_rules.on_delete("sale_item_is_kept", "sale_item", "false"),
+    db_rules.on_update("sale_district_is_final", "sale_district", "false"),
+    db_rules.on_delete("sale_district_is_kept", "sale_district", "false"),
   ]
 }

@@ -2,11 +2,16 @@
 // and clock.
 import json { Json }
 import keys { FakeKeys }
+import sql
 import server/db { Schema }
-import server/scenarios { TestClient, as_user }
+import server/scenarios { Reply, TestClient, as_user }
 import server/test_db
+import ./assessment { Item }
 import ./database
 import ./main
+import ./money { Percent }
+import ./samples { march, since }
+import ./tax_table { Membership, Rate }
 
 const admin_token: Str = "the admin's token for tests"
 
@@ -39,4 +44,33 @@ pub fn enter<T: Json>(district: Str, kind: Str, entry: T) -> Text {
   reply = admin().post("/districts/{district}/{kind}", json.encode(entry))
   expect reply.status() == 201
   "/{kind}/{reply.int_at("id")}"
+}
+
+// Adds a district that has contained 10001, at one rate, since the 1st. Returns the rate's path.
+pub fn add_flat_district(code: Str, percent: Percent) -> Text {
+  add_district(code)
+  _ = enter(code, "memberships", Membership { postal_code: "10001", period: since(1) })
+  enter(code, "rates", Rate { percent, period: since(1) })
+}
+
+pub fn order_body(reference: Str, day: Int, items: [Item], postal_code: Str = "10001") -> Text {
+  json.object()
+    .put("reference", reference)
+    .put("postal_code", postal_code)
+    .put("sold_on", march(day))
+    .put("items", items)
+    .finish()
+}
+
+pub fn sell(reference: Str, day: Int, items: [Item], postal_code: Str = "10001") -> Reply {
+  admin().post("/orders", order_body(reference, day, items, postal_code))
+}
+
+// Sends a write straight to the database, and returns why it was refused.
+pub fn refusal_of(statement: Sql) -> Text {
+  with db.Pool = db.new_pool(), db.Db = test_db.of_scene() {
+    _ = db.execute(db.unchecked(statement)) catch e { return e.operator_message() }
+  }
+
+  "it wasn't refused"
 }
