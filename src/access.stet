@@ -94,3 +94,15 @@ pub fn sale_items() -> Writable<SaleItems> { SaleItems.rows() }
 pub type SaleDistricts {}
 SaleDistricts is tables.Shared { name = "sale_district" }
 pub fn sale_districts() -> Writable<SaleDistricts> { SaleDistricts.rows() }
+
+pub type Refunds {}
+Refunds is tables.Shared { name = "refund" }
+pub fn refunds() -> Writable<Refunds> { Refunds.rows() }
+
+pub type RefundItems {}
+RefundItems is tables.Shared { name = "refund_item" }
+pub fn refund_items() -> Writable<RefundItems> { RefundItems.rows() }
+
+pub type RefundDistricts {}
+RefundDistricts is tables.Shared { name = "refund_district" }
+pub fn refund_districts() -> Writable<RefundDistricts> { RefundDistricts.rows() }

@@ -134,5 +134,72 @@ pub Migrations is db.Schema {
     db_rules.on_delete("sale_item_is_kept", "sale_item", "false"),
     db_rules.on_update("sale_district_is_final", "sale_district", "false"),
     db_rules.on_delete("sale_district_is_kept", "sale_district", "false"),
+    db.step(
+      "create_refund",
+      """
+        create table refund (
+          id bigserial primary key,
+          sale_id bigint not null references sale,
+          reference text not null,
+          returned_on date not null,
+          tax_cents bigint not null,
+          unique (sale_id, reference),
+          unique (id, sale_id),
+          unique (id, sale_id, returned_on));
+        create table refund_item (
+          refund_id bigint not null,
+          sale_id bigint not null,
+          item integer not null,
+          quantity integer not null check (quantity > 0),
+          primary key (refund_id, item),
+          foreign key (refund_id, sale_id) references refund (id, sale_id),
+          foreign key (sale_id, item) references sale_item);
+        create index refund_item_by_sale on refund_item (sale_id, item);
+        create table refund_district (
+          refund_id bigint not null,
+          sale_id bigint not null,
+          returned_on date not null,
+          district text not null,
+          taxable_cents bigint not null check (taxable_cents >= 0),
+          tax_cents bigint not null check (tax_cents >= 0),
+          primary key (refund_id, district),
+          foreign key (refund_id, sale_id, returned_on) references refund (id, sale_id, returned_on),
+          foreign key (sale_id, district) references sale_district);
+        create index refund_district_by_sale on refund_district (sale_id, district);
+        create index refund_district_by_date on refund_district (district, returned_on)
+        """,
+    ),
+    db_rules.always(
+      "refund_adds_up",
+      "refund",
+      """
+        tax_cents =
+          (select coalesce(sum(tax_cents), 0) from refund_district where refund_id = refund.id)
+        """,
+    ),
+    db_rules.on_insert(
+      "returned_was_bought",
+      "refund_item",
+      """
+        (select sum(quantity) from refund_item where sale_id = new.sale_id and item = new.item)
+          <= (select quantity from sale_item where sale_id = new.sale_id and item = new.item)
+        """,
+    ),
+    db_rules.on_insert(
+      "refunded_was_collected",
+      "refund_district",
+      """
+        (select sum(tax_cents) from refund_district
+          where sale_id = new.sale_id and district = new.district)
+        <= (select tax_cents from sale_district
+          where sale_id = new.sale_id and district = new.district)
+        """,
+    ),
+    db_rules.on_update("refund_is_final", "refund", "false"),
+    db_rules.on_delete("refund_is_kept", "refund", "false"),
+    db_rules.on_update("refund_item_is_final", "refund_item", "false"),
+    db_rules.on_delete("refund_item_is_kept", "refund_item", "false"),
+    db_rules.on_update("refund_district_is_final", "refund_district", "false"),
+    db_rules.on_delete("refund_district_is_kept", "refund_district", "false"),
   ]
 }

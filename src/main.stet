@@ -14,6 +14,7 @@ import ./database
 import ./districts
 import ./entries
 import ./orders
+import ./returns
 
 fn add_routes(edit router: http.Router<Text>) {
   // A retry is known by a unique key of its own row, such as an order's reference. Unlike an
@@ -24,6 +25,7 @@ fn add_routes(edit router: http.Router<Text>) {
   districts.add_routes(edit router)
   entries.add_routes(edit router)
   orders.add_routes(edit router)
+  returns.add_routes(edit router)
   router.health("/healthz", () => true)
 }
 

@@ -10,6 +10,7 @@ import ./assessment { Item }
 import ./database
 import ./main
 import ./money { Percent }
+import ./refund { Piece }
 import ./samples { march, since }
 import ./tax_table { Membership, Rate }
 
@@ -73,4 +74,15 @@ pub fn refusal_of(statement: Sql) -> Text {
   }
 
   "it wasn't refused"
+}
+
+// Each piece is an item's position and a quantity.
+pub fn give_back(order: Str, reference: Str, day: Int, pieces: [(Int, Int)]) -> Reply {
+  body = json.object()
+    .put("reference", reference)
+    .put("returned_on", march(day))
+    .put("items", pieces.map(((item, quantity)) => Piece { item, quantity }))
+    .finish()
+
+  admin().post("/orders/{order}/returns", body)
 }

@@ -1,0 +1,149 @@
+// Checkout clients return some or all of an order, and its tax is refunded.
+import error
+import json { Json }
+import sql { Row }
+import server/db { Page, Tx }
+import server/http { Created }
+import server/owned
+import server/row
+import server/verbs { Verbs }
+import ./access { Checkout }
+import ./assessment
+import ./codes { Reference }
+import ./refund { DistrictRefund, Piece, Refusal }
+import ./sales { Sale }
+import ./tax_table { Day }
+
+pub fn add_routes(edit router: http.Router<Text>) {
+  router.change("POST /orders/:order/returns", submit_return)
+  router.query("GET /orders/:order/returns", list_returns)
+}
+
+type Pieces = List<Piece> where is_each_once(it), "must name 1 to 500 items, each once"
+
+fn is_each_once(pieces: [Piece]) -> Bool {
+  1 <= pieces.size <= assessment.max_items
+    and Set.of(pieces.map(piece => piece.item)).size == pieces.size
+}
+
+data NewReturn is Json { reference: Reference, returned_on: Day, items: Pieces }
+
+data Return is Json {
+  reference: Reference,
+  returned_on: Day,
+  items: List<Piece>,  // in the order's own order
+  tax_cents: Int,
+  districts: List<DistrictRefund>,
+}
+
+// Transactions are serializable, so each return is calculated from all of the ones before it.
+fn submit_return(_: Checkout, edit tx: Tx, order: Reference, new: NewReturn) -> Created<Return> {
+  (sale_id, sale) = sales.find(edit tx, order)
+
+  // A retry gets the first reply.
+  if find(edit tx, sale_id, new.reference) is some(first) {
+    if first.returned_on == new.returned_on and first.items == new.sorted_items() {
+      return Created(first)
+    }
+
+    fail error.conflict("A different return has that reference.", code: "reference_taken")
+  }
+
+  made = calculate(sale, returned_so_far(edit tx, sale_id), new)
+  save(edit tx, sale_id, made)
+  Created(made)
+}
+
+fn NewReturn.sorted_items(self) -> List<Piece> { @items.sorted_by(piece => piece.item) }
+
+fn calculate(sale: Sale, earlier: List<Piece>, new: NewReturn) -> Return {
+  claim if succeeds {
+    result.tax_cents == result.districts.sum(district => district.tax_cents)
+  }
+
+  if new.returned_on < sale.sold_on {
+    fail error.bad_request("A return can't be dated before its sale.", code: "before_sale")
+  }
+
+  (before, after) = (
+    refund.count_returned(sale.items, earlier),
+    refund.count_returned(sale.items, earlier + new.items),
+  ) catch refusal {
+    fail error_for(refusal)
+  }
+
+  districts =
+    sale.districts.map(charged => refund.district_refund(sale.items, charged, before, after))
+  Return {
+    reference: new.reference,
+    returned_on: new.returned_on,
+    items: new.sorted_items(),
+    tax_cents: districts.sum(district => district.tax_cents),
+    districts,
+  }
+}
+
+fn error_for(refusal: Refusal) -> error.Error {
+  match refusal {
+    :no_such_item => error.bad_request("The order has no such item.", code: "{refusal}")
+    :more_than_bought => error.conflict("That's more than is left to return.", code: "{refusal}")
+  }
+}
+
+fn list_returns(
+  _: Checkout,
+  edit tx: Tx,
+  order: Reference,
+  paging: owned.Wanted<100>,
+) -> Page<Return> {
+  (sale_id, _) = sales.find(edit tx, order)
+  page = tx.page<RefundRow>(access.refunds().where("sale_id = {sale_id}"), "id", paging.page())
+  Page { items: page.items.map(saved => load(edit tx, saved)), next: page.next }
+}
+
+// ## Storage
+
+data RefundRow is Row { id: Int, reference: Reference, returned_on: Day, tax_cents: Int }
+data ItemRow is Row { refund_id: Int, sale_id: Int, piece: Piece }
+data DistrictRow is Row { refund_id: Int, sale_id: Int, returned_on: Day, refunded: DistrictRefund }
+
+// Returns one piece for each item that has come back, with all of its returned units.
+pub fn returned_so_far(edit tx: Tx, sale_id: Int) -> List<Piece> {
+  tx.all<Piece>("""
+    select item, sum(quantity) as quantity from {access.refund_items()}
+    where sale_id = {sale_id} group by item
+    """)
+}
+
+fn save(edit tx: Tx, sale_id: Int, made: Return) {
+  Return { reference, returned_on, items, tax_cents, districts } = made
+  refund_id = row.required(tx.execute_one<Int>("""
+    insert into {access.refunds()} (sale_id, reference, returned_on, tax_cents)
+    values ({sale_id}, {reference}, {returned_on}, {tax_cents}) returning id
+    """))
+
+  item_rows = items.map(piece => ItemRow { refund_id, sale_id, piece })
+  district_rows =
+    districts.map(refunded => DistrictRow { refund_id, sale_id, returned_on, refunded })
+  _ = tx.insert_all(access.refund_items(), item_rows)
+  _ = tx.insert_all(access.refund_districts(), district_rows)
+}
+
+fn find(edit tx: Tx, sale_id: Int, reference: Reference) -> Return? {
+  saved = try tx.one<RefundRow>(
+    "select * from {access.refunds()} where sale_id = {sale_id} and reference = {reference}"
+  )
+
+  load(edit tx, saved)
+}
+
+fn load(edit tx: Tx, saved: RefundRow) -> Return {
+  RefundRow { id, reference, returned_on, tax_cents } = saved
+  items =
+    tx.all<Piece>("select * from {access.refund_items()} where refund_id = {id} order by item")
+  districts = tx.all<DistrictRefund>(
+    "select * from {access.refund_districts()} where refund_id = {id} order by district"
+  )
+
+  Return { reference, returned_on, items, tax_cents, districts }
+}
