@@ -14,6 +14,7 @@ import ./database
 import ./districts
 import ./entries
 import ./orders
+import ./owed
 import ./returns
 
 fn add_routes(edit router: http.Router<Text>) {
@@ -26,6 +27,7 @@ fn add_routes(edit router: http.Router<Text>) {
   entries.add_routes(edit router)
   orders.add_routes(edit router)
   returns.add_routes(edit router)
+  owed.add_routes(edit router)
   router.health("/healthz", () => true)
 }
 

@@ -1,0 +1,40 @@
+import keys
+import server/scenarios
+import ./samples { march, toys }
+import ./scene { add_account, add_flat_district, admin, give_back, sell, with_server }
+
+with scenarios
+with Keys, keys.KeyChecks = scene.secrets()
+
+fn report(first: Int, last: Int) -> Text {
+  "/reports/owed?from={march(first)}&through={march(last)}"
+}
+
+test "a district is owed the period's tax, less the period's refunds" {
+  with_server(() => {
+    _ = add_flat_district("FR", 5)
+    _ = add_flat_district("CITY", 2)
+    for day in [9, 10, 20, 21] { _ = sell("A-{day}", day, [toys(1000, 2)]) }
+    _ = give_back("A-9", "R", 10, [(0, 1)])
+    _ = give_back("A-10", "R", 25, [(0, 2)])
+
+    first = admin().get("{report(10, 20)}&limit=1")
+    expect json.decode<List<Owed>>(first.json_at("items")) == [
+      Owed {
+        district: "CITY",
+        taxable_sold_cents: 4000,
+        taxable_returned_cents: 1000,
+        collected_cents: 80,
+        refunded_cents: 20,
+        owed_cents: 60,
+      },
+    ]
+
+    second = admin().get("{report(10, 20)}&after={first.text_at("next")}")
+    expect second.int_at("items.0.owed_cents") == 150
+    expect admin().get(report(25, 25)).int_at("items.0.owed_cents") == -40
+    expect admin().get(report(1, 8)).int_at("items.0.owed_cents") == 0
+    expect admin().get(report(2, 1)).status() == 400
+    expect add_account("shop", "checkout").get(report(1, 31)).status() == 403
+  })
+}
