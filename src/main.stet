@@ -13,6 +13,7 @@ import ./accounts
 import ./database
 import ./districts
 import ./entries
+import ./late_rates
 import ./orders
 import ./owed
 import ./returns
@@ -28,6 +29,7 @@ fn add_routes(edit router: http.Router<Text>) {
   orders.add_routes(edit router)
   returns.add_routes(edit router)
   owed.add_routes(edit router)
+  late_rates.add_routes(edit router)
   router.health("/healthz", () => true)
 }
 
