@@ -1,0 +1,118 @@
+#!/usr/bin/env python3
+# Runs two copies of the built server on one database. It sends the largest order through each
+# route, and then has many clients sell and return at once.
+import json
+import os
+import subprocess
+import time
+import urllib.error
+import urllib.request
+from concurrent.futures import ThreadPoolExecutor
+
+TOKEN = "the-admin-token-for-this-script"
+PORTS = [int(os.environ["PORT"]) + copy for copy in range(2)]
+OPENER = urllib.request.build_opener(urllib.request.ProxyHandler({}))
+
+
+def send(path, body=None, copy=0):
+    request = urllib.request.Request(
+        f"http://127.0.0.1:{PORTS[copy % 2]}{path}",
+        data=None if body is None else json.dumps(body).encode(),
+        headers={"authorization": f"Bearer {TOKEN}", "content-type": "application/json"},
+    )
+    try:
+        with OPENER.open(request, timeout=60) as reply:
+            return reply.status, json.load(reply)
+    except urllib.error.HTTPError as refusal:
+        return refusal.code, json.load(refusal)
+
+
+def call(path, body=None, copy=0):
+    status, reply = send(path, body, copy)
+    assert status == (200 if body is None else 201), (path, status, reply)
+    return reply
+
+
+def wait_until_up(copy):
+    for _ in range(600):
+        try:
+            return call("/districts", copy=copy)
+        except OSError:
+            time.sleep(0.1)
+    raise AssertionError("the server didn't start")
+
+
+def add_district(code, postal_code, percent):
+    period = {"starts_on": "2027-01-01"}
+    call("/districts", {"code": code, "name": code, "kind": "special"})
+    call(f"/districts/{code}/memberships", {"postal_code": postal_code, "period": period})
+    call(f"/districts/{code}/rates", {"percent": percent, "period": period})
+
+
+def order(reference, postal_code, items):
+    return {"reference": reference, "postal_code": postal_code, "sold_on": "2027-03-10", "items": items}
+
+
+def piece(reference, items, quantity):
+    pieces = [{"item": item, "quantity": quantity} for item in items]
+    return {"reference": reference, "returned_on": "2027-03-11", "items": pieces}
+
+
+def largest_orders():
+    for n in range(20):
+        add_district(f"BIG-{n}", "10001", 99.9999)
+    items = [{"category": f"{n:064}", "price_cents": 200, "quantity": 10**6} for n in range(500)]
+    for n in range(100):
+        sale = call("/orders", order(f"big-{n}", "10001", items))
+        assert sale["tax_cents"] == 20 * 99_999_900_000
+
+    path = "/orders/big-0/returns"
+    refunds = [call(path, piece(f"R{units}", range(500), units)) for units in (1, 333_333, 666_666)]
+    assert sum(refund["tax_cents"] for refund in refunds) == sale["tax_cents"]
+    assert call(path)["items"] == refunds
+    assert call("/orders/big-99") == sale
+
+    late = call("/districts/BIG-0/rates", {"percent": 100, "period": {"starts_on": "2027-03-01"}})
+    affected = call(f"/rates/{late['id']}/affected-sales")["items"]
+    assert [sale["shortfall_after_returns_cents"] for sale in affected] == [0] + [100_000] * 99
+
+
+def racing_clients():
+    add_district("FR", "20002", 6.25)
+    add_district("BUS", "20002", 0.375)
+    items = [{"category": "toys", "price_cents": 1999, "quantity": 3}]
+    orders = 200
+
+    # Both copies get each order, and then four returns compete for its three units.
+    def sell(n):
+        call("/orders", order(f"A{n // 2}", "20002", items), copy=n)
+
+    def give_back(n):
+        return send(f"/orders/A{n // 4}/returns", piece(f"R{n}", [0], 1), copy=n)[0]
+
+    with ThreadPoolExecutor(16) as clients:
+        list(clients.map(sell, range(2 * orders)))
+        statuses = sorted(clients.map(give_back, range(4 * orders)))
+    assert statuses == [201] * 3 * orders + [409] * orders, set(statuses)
+
+    report = call("/reports/owed?from=2027-03-01&through=2027-03-31")["items"]
+    totals = {row["district"]: (row["collected_cents"], row["owed_cents"]) for row in report}
+    assert (totals["FR"], totals["BUS"]) == ((375 * orders, 0), (22 * orders, 0)), totals
+
+
+servers = [
+    subprocess.Popen([os.environ["PROGRAM"]], env={**os.environ, "PORT": str(port), "ADMIN_TOKEN": TOKEN})
+    for port in PORTS
+]
+try:
+    for copy in range(2):
+        wait_until_up(copy)
+    for part in (largest_orders, racing_clients):
+        began = time.monotonic()
+        part()
+        print(f"{part.__name__}: {time.monotonic() - began:.1f} s")
+finally:
+    for server in servers:
+        server.terminate()
+    for server in servers:
+        server.wait()
