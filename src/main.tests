@@ -1,5 +1,10 @@
+import json
+import server/access_test { Customer }
+import server/request_search
 import server/scenarios { anonymous }
-import ./scene { add_account, admin, with_server }
+import ./samples { during, since, toys }
+import ./scene { add_account, add_flat_district, admin, enter, give_back, sell, with_server }
+import ./tax_table { Exemption, Holiday }
 
 with scenarios
 with Keys, KeyChecks = scene.secrets()
@@ -14,4 +19,23 @@ test "only an admin hands out tokens, and a new token ends the last one" {
     expect admin().post("/accounts/2/token", "").status() == 201
     expect ann.get("/districts").status() == 401
   })
+}
+
+fn set_up_examples(name: Str) -> Customer {
+  district = name.upper_ascii()
+  rate = add_flat_district(district, 5)
+  _ = enter(district, "exemptions", Exemption { category: "food", period: since(1) })
+  _ = enter(district, "holidays", Holiday { max_price_cents: 100, period: during(9, 11) })
+  _ = admin().put("{rate}/period", json.encode(since(11)))
+  _ = sell(name, 10, [toys(333, 3), toys(50)])
+  _ = give_back(name, "R", 11, [(0, 1)])
+  _ = admin().put("{rate}/period", json.encode(since(1)))
+  _ = admin().get("{rate}/affected-sales")
+  _ = admin().get("/reports/owed?from=2027-03-01&through=2027-03-31")
+  Customer { people: [admin(), add_account(name, "checkout")] }
+}
+
+test "no generated request panics or breaks a rule of the database" (seed: request_search.Seed) {
+  set_time_limit(5m)
+  request_search.run(with_server, seed, set_up_examples)
 }

@@ -67,6 +67,14 @@ test "four returns of three units at once refund the tax exactly, and one is ref
   })
 }
 
+test "a return that's sent several times at once is refunded once" {
+  with_server(() => {
+    sell_three()
+    expect tasks.map_index(3, _ => give_back("A", "R", 11, [(0, 1)]).status()) == [201, 201, 201]
+    expect admin().get("/orders/A/returns").int_at("items.size") == 1
+  })
+}
+
 test "an order and its return are each recorded once, whatever fails" {
   set_time_limit(5m)
   with_server(() => {
