@@ -15,3 +15,18 @@
 5. No order or return is counted twice, and nothing is returned that wasn't bought, even if clients retry or act at once.
 6. What a district is owed is what was collected for it, less what was refunded.
 7. Every sale whose tax a late rate would have changed is on that rate's list.
+
+## Other rules
+- There's one seller and one currency. Any checkout client can see and return any order.
+- An address is its postal code. Districts are independent: a city doesn't inherit its state's exemptions, and no tax is charged on another.
+- Codes have 1 to 64 characters and one spelling, and any other gets 400. A postal code has capitals and digits, so ZIP+4 with its hyphen is refused. A district's code may have hyphens too, and a category has small letters, digits and hyphens. A reference has letters, digits, hyphens and underscores, and its case matters.
+- Categories aren't registered. One that no exemption or holiday names is taxed.
+- A district with no rate on the sale date appears on the sale at 0%.
+- A holiday's price limit is for one unit, and includes the limit. A dearer item is taxed in full. An item that's both exempt and on holiday shows as exempt.
+- Within a district, these get 409: two rates that start on one day, two holidays with the same start, category and limit, and overlapping periods for one postal code or one exempt category.
+- To correct a rate's percent, delete it and enter it again. Sales that were taxed at a deleted or shortened rate are listed under the rate that now applies. If none does, enter a rate of 0 to list them.
+- A rate lists the sales that it now applies to, that weren't taxed at its percent, and whose tax differs, before or after returns. What's due is calculated from the district's entries as they are now. A sale stays listed after it's returned.
+- A refund counts in the period of its return, so a district's total can be negative.
+- A return can't be dated before its sale, names each item once, and is accepted or refused whole. Its reference only has to be unique within its order. It gives the tax to refund, and the price is the client's to refund.
+- After k of an item's n units have come back, each district has refunded k/n of that item's tax, to the nearest cent.
+- A rate is 0 to 100 percent, with up to four places. An order has up to 500 items, of up to a million units at up to $100 million each, and comes to at most $1 billion. A request's body has up to 256 KiB.

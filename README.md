@@ -1,3 +1,72 @@
 # Sales Tax by Date
 
 An HTTP service on Postgres that calculates sales tax for overlapping districts whose boundaries, rates and exemptions change, and refunds returns under the terms of the original sale.
+
+## Running it
+It needs Postgres 14 or later, and creates its own tables. Several copies can share a database.
+
+    stet build
+    export DATABASE_URL=postgres://user:password@localhost/salestax
+    export ADMIN_TOKEN=$(openssl rand -hex 16)
+    tmp/main &    # listens on 127.0.0.1:8080, or on HOST and PORT
+
+This enters a state, sells three toys, returns one, and then enters a rate late:
+
+```sh
+api() { curl -sS -w '\n' "127.0.0.1:8080$1" -H "Authorization: Bearer $ADMIN_TOKEN" ${2:+--json} ${2:+"$2"}; }
+
+api /districts '{"code": "FR", "name": "Franklin", "kind": "state"}'
+api /districts/FR/memberships '{"postal_code": "10001", "period": {"starts_on": "2027-01-01"}}'
+api /districts/FR/rates '{"percent": 6.25, "period": {"starts_on": "2027-01-01"}}'
+
+api /orders '{"reference": "A-1", "postal_code": "10001", "sold_on": "2027-03-10",
+  "items": [{"category": "toys", "price_cents": 1999, "quantity": 3}]}'    # tax_cents: 375
+api /orders/A-1/returns '{"reference": "R-1", "returned_on": "2027-03-12",
+  "items": [{"item": 0, "quantity": 1}]}'                                  # tax_cents: 125
+api '/reports/owed?from=2027-03-01&through=2027-03-31'                     # owed_cents: 250
+
+api /districts/FR/rates '{"percent": 7, "period": {"starts_on": "2027-03-01"}}'
+api /rates/2/affected-sales                                                # shortfall_cents: 45
+```
+
+## Routes
+Send a bearer token. An `admin` may do all that an `accountant` may, who may do all that a `checkout` client may.
+
+| Role | Route | Body or result |
+|-|-|-|
+| checkout | `POST /orders` | `reference`, `postal_code`, `sold_on`, and `items` of `category`, `price_cents` (for one unit) and `quantity` |
+| | `GET /orders/:reference` | The sale, with each district's rate, its tax, and how it treated each item |
+| | `POST`, `GET /orders/:reference/returns` | `reference`, `returned_on`, and `items` of `item` (its position in the order, from 0) and `quantity` |
+| accountant | `POST`, `GET /districts` | `code`, `name`, and `kind`: `state`, `city` or `special` |
+| | `POST`, `GET /districts/:code/rates` | `percent` and `period` |
+| | `POST`, `GET /districts/:code/memberships` | `postal_code` and `period` |
+| | `POST`, `GET /districts/:code/exemptions` | `category` and `period` |
+| | `POST`, `GET /districts/:code/holidays` | `period`, and optionally `category` and `max_price_cents` |
+| | `PUT /rates/:id/period`, `DELETE /rates/:id` | Gives an entry a new period, as to end it, or removes a mistake. The other three kinds have these too |
+| | `GET /reports/owed?from=…&through=…` | Each district's taxable sales and returns, and its tax collected, refunded and owed |
+| | `GET /rates/:id/affected-sales` | The sales that missed this rate, with what was charged and due, and the shortfall before and after returns |
+| admin | `POST /accounts` | `name` and `role` |
+| | `POST /accounts/:id/token` | A new token, which ends the account's last one |
+| anyone | `GET /healthz` | |
+
+- A `period` has `starts_on` and optionally `ends_on`, and includes both days.
+- Of the rates that cover a day, the one that started last applies. So a new rate takes over by itself, and the old one comes back after a temporary one.
+- Each district's tax is rounded once, on the whole order, with half a cent going up.
+- An order or a return is safe to send again. The same `reference` gets the first reply, or 409 if the contents differ.
+- A list is `{"items": […], "next": "…"}`. Pass `next` as `?after=` until there's none. A page of affected sales can be short or empty and still have a `next`.
+
+NOTES.md has the finer rules and the open questions.
+
+## How sure it is
+**Proved,** of the calculations, whenever they return:
+- Of the tax tables that were loaded, exactly those that contain the postal code on the sale date tax the sale. Each charges its rate of that date, to the nearest cent, on the items that no exemption or holiday of that date spares.
+- The district amounts add up to the tax charged, and to the tax refunded. A district's amounts for the items add up to its own, and each is less than a cent from exact.
+- The check on returned quantities passes exactly when they name the order's items, and come to no more than was bought.
+- However an order is split into returns, a district's refunds never pass what it collected, and equal that once everything is back. This assumes that each return is given the sale as it was charged and all of the earlier returns, which is only tested.
+
+**Checked at run time,** by the database at each commit: a sale's or a refund's district amounts add up, their rows are never updated or deleted, no reference is used twice, no refund is negative, and no more is returned or refunded than was bought or collected.
+
+**Only tested:** loading the tables, saving and loading sales and returns, that a partial refund is in proportion, both reports, roles, retries, races and crashes. The tests compare generated histories with a plain model, and race two real servers.
+
+## The code
+In src/, money, tax_table, assessment and refund are the calculations, and use no database. districts, entries, orders, returns, owed, late_rates and accounts have the routes. lookup and sales load and save, access says who may reach which table, and database has the schema.
