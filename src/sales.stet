@@ -99,5 +99,6 @@ pub fn load(edit tx: Tx, row: SaleRow) -> Sale {
     "select * from {access.sale_districts()} where sale_id = {id} order by district"
   ).map(district => district.charged())
 
+  // allow(slow-guard): Checking the limits of the items costs much less than reading them did.
   Sale { reference, postal_code, sold_on, items, tax_cents, districts }
 }
