@@ -23,6 +23,7 @@
 - Categories aren't registered. One that no exemption or holiday names is taxed.
 - A district with no rate on the sale date appears on the sale at 0%.
 - A holiday's price limit is for one unit, and includes the limit. A dearer item is taxed in full. An item that's both exempt and on holiday shows as exempt.
+- An item's tax is what it adds to the district's rounded running total, in the order's own order. So two like items can differ by a cent.
 - Within a district, these get 409: two rates that start on one day, two holidays with the same start, category and limit, and overlapping periods for one postal code or one exempt category.
 - To correct a rate's percent, delete it and enter it again. Sales that were taxed at a deleted or shortened rate are listed under the rate that now applies. If none does, enter a rate of 0 to list them.
 - A rate lists the sales that it now applies to, that weren't taxed at its percent, and whose tax differs, before or after returns. What's due is calculated from the district's entries as they are now. A sale stays listed after it's returned.

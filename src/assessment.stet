@@ -70,8 +70,7 @@ spec fn is_fair(tax_cents: Int, taxable_cents: Int, percent: Percent) -> Bool {
   -million < tax_cents * million - taxable_cents * percent.units < million
 }
 
-// The district's tax is rounded once, on the whole order. Each item bears what it adds to the
-// rounded running total, so that the items' shares add up too.
+// The district's tax is rounded once, on the whole order, and then shared out among the items.
 pub fn district_tax(order: Order, table: TaxTable) -> DistrictTax {
   claim result.district == table.district
   claim result.percent == (table.rate_on(order.sold_on)?.percent else 0)
@@ -82,11 +81,35 @@ pub fn district_tax(order: Order, table: TaxTable) -> DistrictTax {
     is_fair(result.items[at].tax_cents, taxable_part(item, table, order.sold_on), result.percent)
   }
 
+  // Each item bears what it adds to the rounded running total.
+  claim every count in 0..=order.items.size {
+    money.is_rounded(
+      result.items[..count].sum(item => item.tax_cents),
+      order.items[..count].sum(item => taxable_part(item, table, order.sold_on))
+        * result.percent.units,
+      million,
+    )
+  }
+
+  // Returns go by each item's treatment, long after the table has changed.
+  claim every at, item in order.items {
+    result.items[at].treatment == table.treatment(item.category, item.price_cents, order.sold_on)
+  }
+
+  claim every item in result.items { item.treatment is :taxed or item.tax_cents == 0 }
+
+  // No order that the server accepts is too large or too odd to be taxed.
+  claim never panics
+
   // A district charges nothing until it has a rate. If that comes late, it lists this sale.
   percent: Percent = table.rate_on(order.sold_on)?.percent else 0
 
   var taxable_cents: Cents = 0, tax_cents: Cents = 0, items = List<ItemTax>()
-  for item in order.items {
+  for at, item in order.items {
+    invariant taxable_cents <= order.items[..at].sum(each => each.price_cents * each.quantity)
+    invariant money.is_rounded(tax_cents, taxable_cents * percent.units, million)
+
+    prove order.items[..at + 1].sum(each => each.price_cents * each.quantity) <= money.max_cents
     treatment = table.treatment(item.category, item.price_cents, order.sold_on)
     if treatment is :taxed { taxable_cents += item.price_cents * item.quantity }
     tax_so_far = money.percent_of(taxable_cents, percent)

@@ -23,6 +23,14 @@ test "many small items don't each round their tax away" {
   expect assess(order_of(List.filled(500, toys(10))), [flat_table("FR", 1)]).tax_cents == 50
 }
 
+test "an exempt item bears none of the cents that rounding moves between items" {
+  var state = flat_table("FR", 5)
+  state.exemptions.push(Exemption { category: "food", period: since(1) })
+  order = order_of([toys(8), Item { category: "food", price_cents: 8, quantity: 1 }, toys(8)])
+  expect district_tax(order, state).items.map(item => (item.treatment, item.tax_cents))
+    == [(:taxed, 0), (:exempt, 0), (:taxed, 1)]
+}
+
 test "a district with no rate yet is listed, and charges nothing" {
   assessed = assess(order_of([toys(1000)]), [TaxTable { ..flat_table("FR", 5), rates: [] }])
   expect assessed.districts.size == 1 and assessed.tax_cents == 0
