@@ -66,7 +66,7 @@ spec fn taxable_part(item: Item, table: TaxTable, day: Day) -> Int {
 }
 
 // Whether an item's tax is less than a cent from exact. So an item that isn't taxed bears none.
-spec fn is_fair(tax_cents: Int, taxable_cents: Int, percent: Percent) -> Bool {
+pub spec fn is_fair(tax_cents: Int, taxable_cents: Int, percent: Percent) -> Bool {
   -million < tax_cents * million - taxable_cents * percent.units < million
 }
 

@@ -20,6 +20,12 @@ pub spec fn is_rounded(cents: Int, numerator: Int, denominator: Int) -> Bool {
   -denominator < 2 * (cents * denominator - numerator) <= denominator
 }
 
+pub spec fn rounded(numerator: Int, denominator: Quantity) -> Int {
+  claim is_rounded(result, numerator, denominator)
+
+  (2 * numerator + denominator).floor_div(2 * denominator)
+}
+
 // Returns `part` out of `whole` of an amount. All of the program's rounding is done here.
 pub fn share(amount: Cents, part: Count, whole: Quantity) -> Cents {
   require part <= whole

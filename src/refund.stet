@@ -2,11 +2,14 @@
 //
 // What has been refunded so far depends only on how many units of each item have come back, and a
 // return refunds what it adds to that. So rounding can't build up, however an order is split.
+part proofs/refund
+
 import json { Json }
 import sql { Row }
-import ./assessment { DistrictTax, Item }
+import ./assessment { DistrictTax, Item, ItemTax, Order }
 import ./codes { DistrictCode }
-import ./money { Cents, Count, Quantity }
+import ./money { Cents, Count, Percent, Quantity, million }
+import ./tax_table { TaxTable }
 
 // `item` is a position in the order's items, from 0.
 pub data Piece is Json, Row { item: Int, quantity: Quantity }
@@ -49,9 +52,32 @@ spec fn is_all_back(returned: [Count], items: [Item]) -> Bool {
 
 spec fn collected(charged: DistrictTax) -> Int { charged.items.sum(item => item.tax_cents) }
 
+// k of an item's n units bear k/n of its tax, to the nearest cent.
+spec fn tax_share(item: Item, tax: ItemTax, units: Int) -> Int {
+  money.rounded(tax.tax_cents * units, item.quantity)
+}
+
+spec fn taxed_price(item: Item, tax: ItemTax, units: Int) -> Int {
+  if tax.treatment is :taxed { item.price_cents * units } else { 0 }
+}
+
+// These two add those up over an order. `units` has a count for each item.
+spec fn tax_on(units: [Int], items: [Item], charged: DistrictTax) -> Int {
+  require charged.items.size == items.size, units.size == items.size
+
+  range_list(0, items.size).sum(at => tax_share(items[at], charged.items[at], units[at]))
+}
+
+spec fn taxed_price_of(units: [Int], items: [Item], charged: DistrictTax) -> Int {
+  require charged.items.size == items.size, units.size == items.size
+
+  range_list(0, items.size).sum(at => taxed_price(items[at], charged.items[at], units[at]))
+}
+
 // Returns the tax that a district has refunded in all, once these units have come back.
 pub fn refunded_so_far(items: [Item], charged: DistrictTax, returned: [Count]) -> Int {
   require charged.items.size == items.size, returned.size == items.size
+  claim result == tax_on(returned, items, charged)
   claim 0 <= result <= collected(charged)
   claim if (every units in returned { units == 0 }) { result == 0 }
   claim if is_all_back(returned, items) { result == collected(charged) }
@@ -65,6 +91,9 @@ pub fn refunded_so_far(items: [Item], charged: DistrictTax, returned: [Count]) -
 }
 
 fn taxable_returned(items: [Item], charged: DistrictTax, returned: [Count]) -> Int {
+  require charged.items.size == items.size, returned.size == items.size
+  claim result == taxed_price_of(returned, items, charged)
+
   var cents = 0
   for at, item in items {
     if charged.items[at].treatment is :taxed { cents += item.price_cents * returned[at] }
@@ -89,35 +118,15 @@ pub fn district_refund(
   claim refunded_so_far(items, charged, before) + result.tax_cents
     == refunded_so_far(items, charged, after)
 
+  claim result.district == charged.district
+  claim result.tax_cents == tax_on(after, items, charged) - tax_on(before, items, charged)
+  claim result.taxable_cents
+    == taxed_price_of(after, items, charged) - taxed_price_of(before, items, charged)
+
   DistrictRefund {
     district: charged.district,
     taxable_cents: taxable_returned(items, charged, after)
       - taxable_returned(items, charged, before),
     tax_cents: refunded_so_far(items, charged, after) - refunded_so_far(items, charged, before),
-  }
-}
-
-// However an order comes back, a district's refunds never pass what it collected, and reach that
-// once all of it is back. `counts` has what had come back before each return and after the last,
-// and `paid` has what each return refunded.
-pub proof fn pieces_add_up(
-  items: [Item],
-  charged: DistrictTax,
-  counts: [List<Count>],
-  paid: [Int],
-) {
-  require counts.size == paid.size + 1, paid.size >= 1
-  require every units in counts[0] { units == 0 }
-  claim if every at, cents in paid {
-    district_refund(items, charged, counts[at], counts[at + 1]) returns made
-      and made.tax_cents == cents
-  } {
-    paid.sum() == refunded_so_far(items, charged, counts[paid.size])
-      and paid.sum() <= collected(charged)
-      and (not is_all_back(counts[paid.size], items) or paid.sum() == collected(charged))
-  }
-
-  if paid.size > 1 {
-    pieces_add_up(items, charged, counts[..paid.size], paid[..paid.size - 1])
   }
 }

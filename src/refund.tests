@@ -1,6 +1,6 @@
 import random
-import ./money { Percent }
-import ./samples { flat_table, order_of, toys }
+import ./samples { flat_table, order_of, since, toys }
+import ./tax_table { Exemption, Holiday }
 
 // Returns each piece in turn, and lists the tax that each one refunds.
 fn refunds(items: [Item], charged: DistrictTax, pieces: [Piece]) -> List<Int> {
@@ -14,6 +14,16 @@ test "three units share a tax that doesn't divide by three" {
   order = order_of([toys(333, 3)])
   charged = assessment.district_tax(order, flat_table("FR", 10))
   expect refunds(order.items, charged, [Piece { item: 0, quantity: 1 }; 3]) == [33, 34, 33]
+}
+
+test "only the items that a district taxed count as taxable when they come back" {
+  var state = flat_table("FR", 10)
+  state.exemptions.push(Exemption { category: "food", period: since(1) })
+  state.holidays.push(Holiday { max_price_cents: 100, period: since(1) })
+  order =
+    order_of([toys(500, 4), toys(100), Item { category: "food", price_cents: 700, quantity: 1 }])
+  expect district_refund(order.items, assessment.district_tax(order, state), [1, 0, 0], [3, 1, 1])
+    == DistrictRefund { district: "FR", taxable_cents: 1000, tax_cents: 100 }
 }
 
 test "only what was bought can come back" {
