@@ -25,16 +25,21 @@ spec fn units_of(at: Int, pieces: [Piece]) -> Int {
   pieces.sum(piece => if piece.item == at { piece.quantity } else { 0 })
 }
 
+pub spec fn units_by_item(items: [Item], pieces: [Piece]) -> [Int] {
+  range_list(0, items.size).map(at => units_of(at, pieces))
+}
+
+// Whether the pieces name the order's items, and come to no more than was bought.
+pub spec fn were_bought(items: [Item], pieces: [Piece]) -> Bool {
+  (every piece in pieces { 0 <= piece.item < items.size })
+    and (every at, item in items { units_of(at, pieces) <= item.quantity })
+}
+
 // Returns how many units of each item these pieces come to.
 pub fn count_returned(items: [Item], pieces: [Piece]) -> List<Count> {
-  claim succeeds
-    == ((every piece in pieces { 0 <= piece.item < items.size })
-      and (every at, item in items { units_of(at, pieces) <= item.quantity }))
-
+  claim succeeds == were_bought(items, pieces)
   claim if succeeds { fits(result, items) }
-  claim if succeeds {
-    every at, units in result { units == units_of(at, pieces) }
-  }
+  claim if succeeds { result == units_by_item(items, pieces) }
 
   var returned = List<Count>.filled(items.size, 0)
   for piece in pieces {
@@ -108,6 +113,24 @@ pub data DistrictRefund is Json, Row {
   tax_cents: Cents,
 }
 
+// Whether this is what the district owes for a return that takes the counts from `before` to
+// `after`.
+pub spec fn is_due(
+  made: DistrictRefund,
+  items: [Item],
+  charged: DistrictTax,
+  before: [Int],
+  after: [Int],
+) -> Bool {
+  charged.items.size == items.size
+    and before.size == items.size
+    and after.size == items.size
+    and made.district == charged.district
+    and made.tax_cents == tax_on(after, items, charged) - tax_on(before, items, charged)
+    and made.taxable_cents
+      == taxed_price_of(after, items, charged) - taxed_price_of(before, items, charged)
+}
+
 // Returns what a district refunds for a return that takes the counts from `before` to `after`.
 pub fn district_refund(
   items: [Item],
@@ -118,10 +141,7 @@ pub fn district_refund(
   claim refunded_so_far(items, charged, before) + result.tax_cents
     == refunded_so_far(items, charged, after)
 
-  claim result.district == charged.district
-  claim result.tax_cents == tax_on(after, items, charged) - tax_on(before, items, charged)
-  claim result.taxable_cents
-    == taxed_price_of(after, items, charged) - taxed_price_of(before, items, charged)
+  claim is_due(result, items, charged, before, after)
 
   DistrictRefund {
     district: charged.district,

@@ -57,8 +57,31 @@ fn submit_return(_: Checkout, edit tx: Tx, order: Reference, new: NewReturn) -> 
 fn NewReturn.sorted_items(self) -> List<Piece> { @items.sorted_by(piece => piece.item) }
 
 fn calculate(sale: Sale, earlier: List<Piece>, new: NewReturn) -> Return {
+  claim succeeds
+    == (sale.sold_on <= new.returned_on and refund.were_bought(sale.items, earlier + new.items))
   claim if succeeds {
     result.tax_cents == result.districts.sum(district => district.tax_cents)
+  }
+
+  // It records what was asked for, since later returns are calculated from that.
+  claim if succeeds {
+    result.reference == new.reference
+      and result.returned_on == new.returned_on
+      and is_permutation(result.items, new.items)
+  }
+
+  // Each of the sale's districts refunds what these pieces add to the earlier ones, and no other
+  // refunds anything.
+  claim if succeeds {
+    result.districts.size == sale.districts.size and every at, charged in sale.districts {
+      refund.is_due(
+        result.districts[at],
+        sale.items,
+        charged,
+        refund.units_by_item(sale.items, earlier),
+        refund.units_by_item(sale.items, earlier + new.items),
+      )
+    }
   }
 
   if new.returned_on < sale.sold_on {
