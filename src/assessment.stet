@@ -32,6 +32,11 @@ pub data DistrictTax is Json {
   items: List<ItemTax>,
 }
 
+// Whether this has an amount for each of the items, and they come to its tax.
+pub fn DistrictTax.is_for(self, items: [Item]) -> Bool {
+  @items.size == items.size and @items.sum(item => Int(item.tax_cents)) == @tax_cents
+}
+
 pub data Assessment { tax_cents: Int, districts: List<DistrictTax> }
 
 pub fn assess(order: Order, tables: [TaxTable]) -> Assessment {
@@ -77,6 +82,7 @@ pub fn district_tax(order: Order, table: TaxTable) -> DistrictTax {
   claim result.taxable_cents == order.items.sum(item => taxable_part(item, table, order.sold_on))
   claim money.is_rounded(result.tax_cents, result.taxable_cents * result.percent.units, million)
   claim result.tax_cents == result.items.sum(item => item.tax_cents)
+  claim result.is_for(order.items)
   claim result.items.size == order.items.size and every at, item in order.items {
     is_fair(result.items[at].tax_cents, taxable_part(item, table, order.sold_on), result.percent)
   }

@@ -6,7 +6,7 @@ part proofs/refund
 
 import json { Json }
 import sql { Row }
-import ./assessment { DistrictTax, Item, ItemTax, Order }
+import ./assessment { DistrictTax, Item, ItemTax, Items, Order }
 import ./codes { DistrictCode }
 import ./money { Cents, Count, Percent, Quantity, million }
 import ./tax_table { TaxTable }
@@ -21,7 +21,7 @@ spec fn fits(returned: [Count], items: [Item]) -> Bool {
   returned.size == items.size and every at, item in items { returned[at] <= item.quantity }
 }
 
-spec fn units_of(at: Int, pieces: [Piece]) -> Int {
+pub spec fn units_of(at: Int, pieces: [Piece]) -> Int {
   pieces.sum(piece => if piece.item == at { piece.quantity } else { 0 })
 }
 
@@ -55,7 +55,7 @@ spec fn is_all_back(returned: [Count], items: [Item]) -> Bool {
   returned.size == items.size and every at, item in items { returned[at] == item.quantity }
 }
 
-spec fn collected(charged: DistrictTax) -> Int { charged.items.sum(item => item.tax_cents) }
+pub spec fn collected(charged: DistrictTax) -> Int { charged.items.sum(item => item.tax_cents) }
 
 // k of an item's n units bear k/n of its tax, to the nearest cent.
 spec fn tax_share(item: Item, tax: ItemTax, units: Int) -> Int {
@@ -67,7 +67,7 @@ spec fn taxed_price(item: Item, tax: ItemTax, units: Int) -> Int {
 }
 
 // These two add those up over an order. `units` has a count for each item.
-spec fn tax_on(units: [Int], items: [Item], charged: DistrictTax) -> Int {
+pub spec fn tax_on(units: [Int], items: [Item], charged: DistrictTax) -> Int {
   require charged.items.size == items.size, units.size == items.size
 
   range_list(0, items.size).sum(at => tax_share(items[at], charged.items[at], units[at]))
@@ -80,27 +80,34 @@ spec fn taxed_price_of(units: [Int], items: [Item], charged: DistrictTax) -> Int
 }
 
 // Returns the tax that a district has refunded in all, once these units have come back.
-pub fn refunded_so_far(items: [Item], charged: DistrictTax, returned: [Count]) -> Int {
+pub fn refunded_so_far(items: Items, charged: DistrictTax, returned: [Count]) -> Int {
   require charged.items.size == items.size, returned.size == items.size
+  require every at, item in items { returned[at] <= item.quantity }
   claim result == tax_on(returned, items, charged)
   claim 0 <= result <= collected(charged)
   claim if (every units in returned { units == 0 }) { result == 0 }
   claim if is_all_back(returned, items) { result == collected(charged) }
+  claim never panics
 
   var cents = 0
   for at, item in items {
+    invariant 0 <= cents <= at * money.max_cents
+
     cents += money.share(charged.items[at].tax_cents, returned[at], item.quantity)
   }
 
   cents
 }
 
-fn taxable_returned(items: [Item], charged: DistrictTax, returned: [Count]) -> Int {
+fn taxable_returned(items: Items, charged: DistrictTax, returned: [Count]) -> Int {
   require charged.items.size == items.size, returned.size == items.size
   claim result == taxed_price_of(returned, items, charged)
+  claim never panics
 
   var cents = 0
   for at, item in items {
+    invariant 0 <= cents <= at * 10_000_000_000 * million
+
     if charged.items[at].treatment is :taxed { cents += item.price_cents * returned[at] }
   }
 
@@ -133,16 +140,17 @@ pub spec fn is_due(
 
 // Returns what a district refunds for a return that takes the counts from `before` to `after`.
 pub fn district_refund(
-  items: [Item],
+  items: Items,
   charged: DistrictTax,
   before: [Count],
   after: [Count],
 ) -> DistrictRefund {
-  claim refunded_so_far(items, charged, before) + result.tax_cents
-    == refunded_so_far(items, charged, after)
-
+  require charged.is_for(items), before.size == items.size, after.size == items.size
+  require every at, item in items { before[at] <= after[at] <= item.quantity }
   claim is_due(result, items, charged, before, after)
+  claim never panics
 
+  proof refunds_only_grow(items, charged, before, after)
   DistrictRefund {
     district: charged.district,
     taxable_cents: taxable_returned(items, charged, after)

@@ -3,7 +3,7 @@ import ./samples { flat_table, order_of, since, toys }
 import ./tax_table { Exemption, Holiday }
 
 // Returns each piece in turn, and lists the tax that each one refunds.
-fn refunds(items: [Item], charged: DistrictTax, pieces: [Piece]) -> List<Int> {
+fn refunds(items: Items, charged: DistrictTax, pieces: [Piece]) -> List<Int> {
   List.filled_by(pieces.size, at => {
     (before, after) = (count_returned(items, pieces[..at]), count_returned(items, pieces[..at + 1]))
     Int(district_refund(items, charged, before, after).tax_cents)

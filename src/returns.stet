@@ -1,4 +1,6 @@
 // Checkout clients return some or all of an order, and its tax is refunded.
+part proofs/returns
+
 import error
 import json { Json }
 import sql { Row }
@@ -57,6 +59,10 @@ fn submit_return(_: Checkout, edit tx: Tx, order: Reference, new: NewReturn) -> 
 fn NewReturn.sorted_items(self) -> List<Piece> { @items.sorted_by(piece => piece.item) }
 
 fn calculate(sale: Sale, earlier: List<Piece>, new: NewReturn) -> Return {
+  require every charged in sale.districts { charged.is_for(sale.items) }
+
+  // The total could only overflow with some 90 million districts.
+  claim never panics except [prelude.Slice.sum]
   claim succeeds
     == (sale.sold_on <= new.returned_on and refund.were_bought(sale.items, earlier + new.items))
   claim if succeeds {
@@ -95,8 +101,12 @@ fn calculate(sale: Sale, earlier: List<Piece>, new: NewReturn) -> Return {
     fail error_for(refusal)
   }
 
-  districts =
-    sale.districts.map(charged => refund.district_refund(sale.items, charged, before, after))
+  prove every at, units in before { units <= after[at] }
+  var districts = List<DistrictRefund>()
+  for charged in sale.districts {
+    districts.push(refund.district_refund(sale.items, charged, before, after))
+  }
+
   Return {
     reference: new.reference,
     returned_on: new.returned_on,

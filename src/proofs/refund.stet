@@ -1,30 +1,5 @@
-// What the claims in refund.stet come to, over the whole life of a sale.
+// Lemmas about the amounts that refund.stet claims.
 part of refund
-
-// However an order comes back, a district's refunds never pass what it collected, and reach that
-// once all of it is back. `counts` has what had come back before each return and after the last,
-// and `paid` has what each return refunded.
-pub proof fn pieces_add_up(
-  items: [Item],
-  charged: DistrictTax,
-  counts: [List<Count>],
-  paid: [Int],
-) {
-  require counts.size == paid.size + 1, paid.size >= 1
-  require every units in counts[0] { units == 0 }
-  claim if every at, cents in paid {
-    district_refund(items, charged, counts[at], counts[at + 1]) returns made
-      and made.tax_cents == cents
-  } {
-    paid.sum() == refunded_so_far(items, charged, counts[paid.size])
-      and paid.sum() <= collected(charged)
-      and (not is_all_back(counts[paid.size], items) or paid.sum() == collected(charged))
-  }
-
-  if paid.size > 1 {
-    pieces_add_up(items, charged, counts[..paid.size], paid[..paid.size - 1])
-  }
-}
 
 // Whether the tax is within a cent and a half, for each item, of the rate on the price.
 spec fn is_near(tax_cents: Int, price_cents: Int, percent: Percent, item_count: Int) -> Bool {
@@ -84,4 +59,66 @@ proof fn item_is_near(item: Item, tax: ItemTax, units: Count, percent: Percent) 
   prove -item.quantity <= 2 * rounding <= item.quantity
   prove -million * item.quantity <= item_error * units <= million * item.quantity
   prove -3 * million <= 2 * error <= 3 * million
+}
+
+pub proof fn tax_on_is_bounded(units: [Int], items: [Item], charged: DistrictTax) {
+  require charged.items.size == items.size, units.size == items.size
+  require every at, item in items { 0 <= units[at] <= item.quantity }
+  claim tax_on(units, items, charged) <= collected(charged)
+  claim if (every count in units { count == 0 }) { tax_on(units, items, charged) == 0 }
+  claim if (every at, item in items { units[at] == item.quantity }) {
+    tax_on(units, items, charged) == collected(charged)
+  }
+}
+
+// Only the counts matter, and not how the pieces are grouped or ordered.
+pub proof fn units_add_alike(
+  items: [Item],
+  earlier: [Piece],
+  grouped: [Piece],
+  new: [Piece],
+  reordered: [Piece],
+) {
+  require units_by_item(items, grouped) == units_by_item(items, earlier),
+    is_permutation(new, reordered)
+  claim units_by_item(items, earlier + new) == units_by_item(items, grouped + reordered)
+
+  prove every at in 0..items.size { units_of(at, new) == units_of(at, reordered) } by {
+    permutation_sum(new, reordered, piece => if piece.item == at { piece.quantity } else { 0 })
+  }
+
+  prove every at in 0..items.size { units_of(at, grouped) == units_of(at, earlier) } by {
+    prove units_by_item(items, grouped)[at] == units_by_item(items, earlier)[at]
+  }
+}
+
+// No return takes tax back from a customer, or has an amount too large to record.
+proof fn refunds_only_grow(items: Items, charged: DistrictTax, before: [Count], after: [Count]) {
+  require charged.is_for(items), fits(before, items), fits(after, items)
+  require every at, units in before { units <= after[at] }
+  claim 0 <= tax_on(before, items, charged) <= tax_on(after, items, charged) <= charged.tax_cents
+  claim 0
+    <= taxed_price_of(before, items, charged)
+    <= taxed_price_of(after, items, charged)
+    <= money.max_cents
+
+  prove every at, item in items {
+    0
+      <= tax_share(item, charged.items[at], before[at])
+      <= tax_share(item, charged.items[at], after[at])
+  }
+
+  prove every at, item in items {
+    0
+      <= taxed_price(item, charged.items[at], before[at])
+      <= taxed_price(item, charged.items[at], after[at])
+      <= item.price_cents * item.quantity
+  }
+
+  prove taxed_price_of(after, items, charged)
+    <= range_list(0, items.size).sum(at => items[at].price_cents * items[at].quantity)
+  prove range_list(0, items.size).sum(at => items[at].price_cents * items[at].quantity)
+    == items.sum(item => item.price_cents * item.quantity)
+
+  tax_on_is_bounded(after, items, charged)
 }
