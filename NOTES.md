@@ -26,7 +26,7 @@
 - An item's tax is what it adds to the district's rounded running total, in the order's own order. So two like items can differ by a cent.
 - Within a district, these get 409: two rates that start on one day, two holidays with the same start, category and limit, and overlapping periods for one postal code or one exempt category.
 - To correct a rate's percent, delete it and enter it again. Sales that were taxed at a deleted or shortened rate are listed under the rate that now applies. If none does, enter a rate of 0 to list them.
-- A rate lists the sales that it now applies to, that weren't taxed at its percent, and whose tax differs, before or after returns. What's due is calculated from the district's entries as they are now. A sale stays listed after it's returned.
+- A rate lists the sales that it now applies to, that weren't taxed at its percent, and whose tax differs, before or after returns. What's due is calculated from the district's entries as they are now. A sale whose tax differed before any return stays listed after it's returned.
 - A refund counts in the period of its return, so a district's total can be negative.
 - A return can't be dated before its sale, names each item once, and is accepted or refused whole. Its reference only has to be unique within its order. It gives the tax to refund, and the price is the client's to refund.
 - After k of an item's n units have come back, each district has refunded k/n of that item's tax, to the nearest cent.

@@ -10,7 +10,7 @@ import server/http
 import server/owned
 import server/verbs { Verbs }
 import ./access { Accountant }
-import ./assessment { DistrictTax }
+import ./assessment { DistrictTax, Order }
 import ./codes { DistrictCode, PostalCode, Reference }
 import ./lookup
 import ./money { Cents, Count, Percent }
@@ -84,8 +84,45 @@ fn sales_that_missed(rate: SavedRate) -> sql.Rows<access.Sales> {
     """)
 }
 
+// What a district still holds of this tax, once these units have come back.
+spec fn kept(sale: Sale, tax: DistrictTax?, returned: [Count]) -> Int {
+  charged = tax else return 0
+  if charged.items.size != sale.items.size or returned.size != sale.items.size { return 0 }
+  charged.tax_cents - refund.tax_on(returned, sale.items, charged)
+}
+
 // Returns none if the table makes no difference to the sale.
 fn compare(sale: Sale, returned: [Count], table: TaxTable) -> AffectedSale? {
+  require every charged in sale.districts { charged.is_for(sale.items) }
+  require returned.size == sale.items.size
+  require every at, item in sale.items { returned[at] <= item.quantity }
+
+  spec now = assessment.district_tax(
+    Order { postal_code: sale.postal_code, sold_on: sale.sold_on, items: sale.items },
+    table,
+  )
+  spec then = sale.districts.first_where(tax => tax.district == table.district)
+  spec at_first = now.tax_cents - (then?.tax_cents else 0)
+  spec after_returns = kept(sale, now, returned) - kept(sale, then, returned)
+
+  claim never panics
+  claim (result is none) == (at_first == 0 and after_returns == 0)
+  claim if result is some(listed) {
+    listed.reference == sale.reference
+      and listed.postal_code == sale.postal_code
+      and listed.sold_on == sale.sold_on
+      and listed.charged_cents == (then?.tax_cents else 0)
+      and listed.due_cents == now.tax_cents
+      and listed.shortfall_cents == at_first
+      and listed.shortfall_after_returns_cents == after_returns
+  }
+
+  // The seller is never told to settle tax on goods that are all back.
+  claim if result is some(listed)
+      and (every at, item in sale.items { returned[at] == item.quantity }) {
+    listed.shortfall_after_returns_cents == 0
+  }
+
   due = assessment.district_tax(sale.order(), table)
   recorded = sale.districts.first_where(tax => tax.district == table.district)
   (charged_cents, kept_cents) = match recorded {

@@ -45,6 +45,24 @@ test "a late rate lists just the sales whose tax it would have changed" {
   })
 }
 
+test "a sale whose tax is the same at first is listed once a return makes it differ" {
+  with_server(() => {
+    _ = add_flat_district("FR", 5)
+    _ = sell("A", 10, [toys(9), toys(11)])
+
+    // The tax is a cent at either rate, but the late one moves it to the first item.
+    late = enter("FR", "rates", Rate { percent: 6, period: since(5) })
+    expect affected_by(late).is_empty()
+
+    _ = give_back("A", "R1", 11, [(1, 1)])
+    expect affected_by(late).map(sale => (sale.shortfall_cents, sale.shortfall_after_returns_cents))
+      == [(0, 1)]
+
+    _ = give_back("A", "R2", 11, [(0, 1)])
+    expect affected_by(late).is_empty()
+  })
+}
+
 test "a sale is listed even if its district wasn't in the tables yet" {
   with_server(() => {
     _ = sell("A", 10, [toys(1000)])
