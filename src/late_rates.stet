@@ -44,6 +44,14 @@ fn list_affected(
   id: Int,
   paging: owned.Wanted<100>,
 ) -> Page<AffectedSale> {
+  // Only `compare` drops a sale from the page.
+  claim if succeeds { compare.calls.size == sales.load.calls.size }
+  claim if succeeds {
+    every compare(_, _, _) returned found {
+      if found is some(listed) { result.items.has(listed) }
+    }
+  }
+
   rate = error.found(tx.find<SavedRate>(access.rates(), id))
   page = tx.page<SaleRow>(sales_that_missed(rate), "sold_on, id", paging.page())
   missed = page.items.map(row => (row.id, sales.load(edit tx, row)))

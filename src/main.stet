@@ -17,6 +17,11 @@ import ./late_rates
 import ./orders
 import ./owed
 import ./returns
+import ./sales
+
+// These are only called by the handlers whose claims say what's saved.
+claim never uses sales.save except [orders.submit_order]
+claim never uses returns.save except [returns.submit_return]
 
 fn add_routes(edit router: http.Router<Text>) {
   // A retry is known by a unique key of its own row, such as an order's reference. Unlike an

@@ -19,6 +19,19 @@ pub fn add_routes(edit router: http.Router<Text>) {
 data NewOrder is Json { reference: Reference, postal_code: PostalCode, sold_on: Day, items: Items }
 
 fn submit_order(_: Checkout, edit tx: Tx, new: NewOrder) -> Created<Sale> {
+  // What's saved is the order that was sent, with its tax under the tables that were loaded for it.
+  claim before sales.save(_, saved) {
+    saved.reference == new.reference
+      and saved.postal_code == new.postal_code
+      and saved.sold_on == new.sold_on
+      and saved.items == new.items
+      and any lookup.tables_for(_, asked) returned tables {
+        asked == saved.order()
+          and assessment.assess(asked, tables)
+            == Assessment { tax_cents: saved.tax_cents, districts: saved.districts }
+      }
+  }
+
   NewOrder { reference, postal_code, sold_on, items } = new
   order = Order { postal_code, sold_on, items }
   Assessment { tax_cents, districts } = assessment.assess(order, lookup.tables_for(edit tx, order))

@@ -40,6 +40,19 @@ data Return is Json {
 
 // Transactions are serializable, so each return is calculated from all of the ones before it.
 fn submit_return(_: Checkout, edit tx: Tx, order: Reference, new: NewReturn) -> Created<Return> {
+  // What's saved was calculated from this order's sale and from its earlier returns.
+  claim before save(_, saved_under, saved) {
+    any sales.find(_, asked) returned found {
+      asked == order and found.0 == saved_under and any returned_so_far(_, id) returned earlier {
+        id == saved_under and any calculate(sale_used, pieces, request) returned reply {
+          sale_used == found.1 and pieces == earlier and request == new and reply == saved
+        }
+      }
+    }
+  }
+
+  claim save.calls.size <= 1
+
   (sale_id, sale) = sales.find(edit tx, order)
 
   // A retry gets the first reply.
