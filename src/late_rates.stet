@@ -72,7 +72,7 @@ fn list_affected(
 }
 
 // The sales in the district on the days when this rate applies, less those taxed at its percent.
-// This has to agree with `TaxTable.contains` and `TaxTable.rate_on`.
+// This has to agree with `TaxTable.contains` and `TaxTable.rate_on`, and a test compares them.
 fn sales_that_missed(rate: SavedRate) -> sql.Rows<access.Sales> {
   access.sales().read_only().where("""
     sale.sold_on between {rate.period.starts_on}

@@ -1,10 +1,13 @@
 import keys
 import tasks
 import server/scenarios
+import server/test_db
 import ./assessment { Item }
 import ./samples { during, march, since, toys }
-import ./scene { add_account, add_flat_district, admin, enter, give_back, sell, with_server }
-import ./tax_table { Exemption, Rate }
+import ./scene {
+  add_account, add_district, add_flat_district, admin, enter, give_back, sell, with_server,
+}
+import ./tax_table { Exemption, Membership, Rate }
 
 with scenarios
 with Keys, keys.KeyChecks = scene.secrets()
@@ -91,6 +94,103 @@ test "a sale that races with a rate is either taxed at it or listed" {
     listed = shortfalls("/rates/{replies[2].int_at("id")}")
     for i in [0, 1, 3, 4] {
       expect replies[i].int_at("tax_cents") == if listed.has("A-{i} 10") { 50 } else { 60 }
+    }
+  })
+}
+
+// Every period that starts on this day, and ends by the 4th or never.
+fn periods_from(first: Int) -> List<Period> {
+  List.filled_by(5 - first, length => during(first, first + length)) + [since(first)]
+}
+
+// Each postal code has a period of its own, apart from one that leaves and rejoins.
+fn every_membership() -> List<Membership> {
+  var memberships =
+    [during(2, 2), since(4)].map(period => Membership { postal_code: "BACK", period })
+  for at, period in [2, 3, 4].flat_map(periods_from) {
+    memberships.push(Membership { postal_code: "{at}", period })
+  }
+
+  memberships
+}
+
+fn sell_everywhere(batch: Str, postal_codes: [Text]) -> List<Sale> {
+  var sold = List<Sale>()
+  for postal_code in postal_codes {
+    for day in 1..=5 {
+      sold.push(
+        json.decode<Sale>(sell("{batch}-{postal_code}-{day}", day, [toys(100)], postal_code).body)
+      )
+    }
+  }
+
+  sold
+}
+
+fn found_by_sql(path: Str) -> List<Text> {
+  id = path.trim_prefix("/rates/").to_int() else panic("a rate's path ends in its id")
+  with db.Pool = db.new_pool(), db.Db = test_db.of_scene() {
+    rate = error.found(db.one<SavedRate>("select * from {access.rates()} where id = {id}"))
+    db.all<Text>("select reference from {sales_that_missed(rate)} order by id")
+  }
+}
+
+fn found_by_table(table: TaxTable, rate: Rate, sold: [Sale]) -> List<Text> {
+  sold
+    .filter(
+      sale => table.contains(sale.postal_code, sale.sold_on)
+        and table.rate_on(sale.sold_on) == some(rate)
+    )
+    .filter(
+      sale => not sale.districts.any(
+        tax => tax.district == table.district and tax.percent == rate.percent
+      )
+    )
+    .map(sale => sale.reference)
+}
+
+test "the SQL finds the sales that a tax table does, however three rates and a boundary overlap" {
+  set_time_limit(2m)
+  with_server(() => {
+    var table = TaxTable { district: "FR", memberships: every_membership() }
+    postal_codes = Set.of(table.memberships.map(area => Text(area.postal_code))).keys() + ["OUT"]
+
+    // Another district's areas, rates and charges must make no difference.
+    for code in ["FR", "BUS"] { add_district(code) }
+    for postal_code in postal_codes {
+      _ = enter("BUS", "memberships", Membership { postal_code, period: since(1) })
+    }
+
+    for first in [1, 5] {
+      _ = enter("BUS", "rates", Rate { percent: 3, period: since(first) })
+    }
+
+    // One batch is sold before FR has any areas, and one at the percent of one of its rates.
+    var sold = sell_everywhere("A", postal_codes)
+    for area in table.memberships { _ = enter("FR", "memberships", area) }
+    mistake = enter("FR", "rates", Rate { percent: 2, period: since(1) })
+    sold.append(sell_everywhere("B", postal_codes))
+    _ = admin().delete(mistake)
+
+    table.rates = [
+      Rate { percent: 2, period: since(2) },
+      Rate { percent: 3, period: since(3) },
+      Rate { percent: 4, period: since(4) },
+    ]
+    paths = table.rates.map(rate => enter("FR", "rates", rate))
+    for first in periods_from(2) {
+      for second in periods_from(3) {
+        for third in periods_from(4) {
+          for at, period in [first, second, third] {
+            expect admin().put("{paths[at]}/period", json.encode(period)).status() == 204
+            table.rates[at].period = period
+          }
+
+          for at, rate in table.rates {
+            expect found_by_sql(paths[at]) == found_by_table(table, rate, sold)
+          }
+        }
+      }
     }
   })
 }
