@@ -8,6 +8,7 @@ import ./assessment { Item }
 import ./money { FourPlaces }
 import ./samples { during, march, since }
 import ./scene { add_district, admin, give_back, sell, with_server }
+import ./tax_table { Period }
 
 with scenarios
 with Keys, keys.KeyChecks = scene.secrets()
@@ -17,6 +18,8 @@ const postal_codes: List<Text> = ["10001", "10002"]
 const categories: List<Text> = ["food", "toys", "tools"]
 const last_day = 8
 const no_end = 99
+const any_category: Str = ""
+const any_price = 999_999
 
 type Kind = rates | memberships | exemptions | holidays
 
@@ -61,8 +64,10 @@ fn Model.tax(self, district: Str, sale: Sale) -> Int? {
   var taxable = 0
   for item in sale.items {
     is_exempt = @in_force(:exemptions, district, sale.day).any(e => e.subject == item.category)
-    is_spared = @in_force(:holidays, district, sale.day)
-      .any(e => e.subject == item.category and item.price_cents <= e.number)
+    is_spared = @in_force(:holidays, district, sale.day).any(
+      e => (e.subject == any_category or e.subject == item.category)
+        and item.price_cents <= e.number
+    )
     if not is_exempt and not is_spared { taxable += item.price_cents * item.quantity }
   }
 
@@ -71,49 +76,75 @@ fn Model.tax(self, district: Str, sale: Sale) -> Int? {
 
 fn pick(edit rng: random.Rng, choices: [Text]) -> Text { choices[rng.below(choices.size)] }
 
+fn draw_days(edit rng: random.Rng) -> (Int, Int) {
+  first = 1 + rng.below(last_day)
+  (first, if rng.below(2) == 0 { no_end } else { first + rng.below(4) })
+}
+
+fn Entry.period(self) -> Period {
+  if @last == no_end { since(@first) } else { during(@first, @last) }
+}
+
+fn Entry.body(self) -> Text {
+  var body = json.object().put("period", @period())
+  match @kind {
+    :rates => body = body.put("percent", FourPlaces.units(@number))
+    :memberships => body = body.put("postal_code", @subject)
+    :exemptions => body = body.put("category", @subject)
+    :holidays => {
+      if @subject != any_category { body = body.put("category", @subject) }
+      if @number != any_price { body = body.put("max_price_cents", @number) }
+    }
+  }
+
+  body.finish()
+}
+
+fn Model.clashes(self, new: Entry) -> Bool {
+  @entries.any(
+    e => e.kind == new.kind and e.district == new.district and e.id != new.id and match e.kind {
+      :rates => e.first == new.first
+      :holidays => e.first == new.first and e.subject == new.subject and e.number == new.number
+      :memberships | :exemptions =>
+        e.subject == new.subject and e.first <= new.last and new.first <= e.last
+    }
+  )
+}
+
 fn Model.add_entry(edit self, edit rng: random.Rng, kind: Kind) {
   district = pick(edit rng, districts)
   subject = pick(edit rng, if kind is :memberships { postal_codes } else { categories })
   number = if kind is :rates { 12_345 * rng.below(8) } else { 333 * rng.below(4) }
-  first = 1 + rng.below(last_day)
-  last = if rng.below(2) == 0 { no_end } else { first + rng.below(4) }
+  (first, last) = draw_days(edit rng)
+  var entry = Entry { kind, district, subject, number, first, last }
+  if kind is :holidays and rng.below(3) == 0 { entry.subject = any_category }
+  if kind is :holidays and rng.below(3) == 0 { entry.number = any_price }
 
-  dated =
-    json.object().put("period", if last == no_end { since(first) } else { during(first, last) })
-  body = match kind {
-    :rates => dated.put("percent", FourPlaces.units(number))
-    :memberships => dated.put("postal_code", subject)
-    :exemptions => dated.put("category", subject)
-    :holidays => dated.put("category", subject).put("max_price_cents", number)
-  }
-
-  clashes = @entries.any(
-    e => e.kind == kind and e.district == district and match kind {
-      :rates => e.first == first
-      :holidays => e.first == first and e.subject == subject and e.number == number
-      :memberships | :exemptions => e.subject == subject and e.first <= last and first <= e.last
-    }
-  )
-
-  reply = admin().post("/districts/{district}/{kind}", body.finish())
-  expect reply.status() == if clashes { 409 } else { 201 }
-  if clashes { return }
-  @entries.push(Entry { id: reply.int_at("id"), kind, district, subject, number, first, last })
+  reply = admin().post("/districts/{district}/{kind}", entry.body())
+  expect reply.status() == if @clashes(entry) { 409 } else { 201 }
+  if not @clashes(entry) { @entries.push(Entry { ..entry, id: reply.int_at("id") }) }
 }
 
-fn Model.end_or_delete_entry(edit self, edit rng: random.Rng) {
+// An entry is deleted, ended early, left open, or moved to other days altogether.
+fn Model.change_entry(edit self, edit rng: random.Rng) {
   if @entries.is_empty() { return }
   at = rng.below(@entries.size)
-  path = "/{@entries[at].kind}/{@entries[at].id}"
-  if rng.below(2) == 0 {
-    expect admin().delete(path).status() == 204
-    @entries.remove(at)
-  } else {
-    edit entry = @entries[at]
-    entry.last = min(entry.last, entry.first + rng.below(4))
-    expect admin().put("{path}/period", json.encode(during(entry.first, entry.last))).status()
-      == 204
+  var entry = copy @entries[at]
+  path = "/{entry.kind}/{entry.id}"
+  match rng.below(5) {
+    0 => {
+      expect admin().delete(path).status() == 204
+      @entries.remove(at)
+      return
+    }
+    1 => entry.last = min(entry.last, entry.first + rng.below(4))
+    2 => entry.last = no_end
+    else => (entry.first, entry.last) = draw_days(edit rng)
   }
+
+  expect admin().put("{path}/period", json.encode(entry.period())).status()
+    == if @clashes(entry) { 409 } else { 204 }
+  if not @clashes(entry) { @entries[at] = entry }
 }
 
 fn Model.add_sale(edit self, edit rng: random.Rng) {
@@ -201,13 +232,14 @@ test "the server agrees with a plain model" {
   var rng = random.new(each(0..12)), model = Model {}
   with_server(() => {
     for district in districts { add_district(district) }
-    for _ in 0..120 {
-      match rng.below(16) {
+    for _ in 0..150 {
+      match rng.below(20) {
         0..=2 => model.add_entry(edit rng, :rates)
         3..=4 => model.add_entry(edit rng, :memberships)
-        5 => model.add_entry(edit rng, if rng.below(2) == 0 { :exemptions } else { :holidays })
-        6 => model.end_or_delete_entry(edit rng)
-        7..=10 if not model.sales.is_empty() =>
+        5 => model.add_entry(edit rng, :exemptions)
+        6 => model.add_entry(edit rng, :holidays)
+        7..=9 => model.change_entry(edit rng)
+        10..=14 if not model.sales.is_empty() =>
           model.return_piece(edit rng, rng.below(model.sales.size))
         else => model.add_sale(edit rng)
       }
