@@ -1,5 +1,6 @@
-// Runs generated histories on the server and on a plain model, which is written from SPEC.md and
-// README.md and uses none of the server's logic. The world is small, so that entries overlap.
+// Runs generated histories on the server and on a plain model, which is written from SPEC.md,
+// README.md and NOTES.md, and uses none of the server's logic. The world is small, so that entries
+// overlap.
 import json
 import keys
 import random
@@ -34,17 +35,23 @@ data Entry {
   last: Int,
 }
 
+// How a district treats one of a sale's items. The price is for a unit, and is 0 if that isn't
+// taxed.
+data Line { treatment: Text, taxed_price: Int, tax: Int }
+data Charge { rate: Int, lines: List<Line> }
+
 data Sale {
   day: Int,
   postal_code: Text,
   items: List<Item>,
-  left: List<Int>,
-  tax: Map<Text, Int> = Map(),
-  rates: Map<Text, Int> = Map(),
+  back: List<Int>,  // how many units of each item have been returned
+  charges: Map<Text, Charge> = Map(),
+  reply: Text = "",
+  return_replies: List<Text> = [],
 }
 
-// Tax that was collected, or refunded if it's negative.
-data Movement { sale: Int, district: Text, day: Int, cents: Int }
+data Amounts { taxable: Int, tax: Int }
+data Movement { district: Text, day: Int, is_refund: Bool, amounts: Amounts }
 
 data Model { entries: List<Entry> = [], sales: List<Sale> = [], ledger: List<Movement> = [] }
 
@@ -56,22 +63,48 @@ fn Model.rate(self, district: Str, day: Int) -> Entry? {
   @in_force(:rates, district, day).sorted_by(rate => rate.first).last()
 }
 
+fn Model.treatment(self, district: Str, day: Int, item: Item) -> Text {
+  if @in_force(:exemptions, district, day).any(e => e.subject == item.category) { return "exempt" }
+  is_spared = @in_force(:holidays, district, day).any(
+    e => (e.subject == any_category or e.subject == item.category) and item.price_cents <= e.number
+  )
+
+  if is_spared { "holiday" } else { "taxed" }
+}
+
+fn nearest(numerator: Int, denominator: Int) -> Int {
+  numerator / denominator + if 2 * (numerator % denominator) >= denominator { 1 } else { 0 }
+}
+
 // Returns none if the sale is outside the district.
-fn Model.tax(self, district: Str, sale: Sale) -> Int? {
+fn Model.charge(self, district: Str, sale: Sale) -> Charge? {
   areas = @in_force(:memberships, district, sale.day)
   if not areas.any(area => area.subject == sale.postal_code) { return none }
 
-  var taxable = 0
+  rate = @rate(district, sale.day)?.number else 0
+  var lines = List<Line>(), taxable = 0
   for item in sale.items {
-    is_exempt = @in_force(:exemptions, district, sale.day).any(e => e.subject == item.category)
-    is_spared = @in_force(:holidays, district, sale.day).any(
-      e => (e.subject == any_category or e.subject == item.category)
-        and item.price_cents <= e.number
-    )
-    if not is_exempt and not is_spared { taxable += item.price_cents * item.quantity }
+    treatment = @treatment(district, sale.day, item)
+    taxed_price: Int = if treatment == "taxed" { item.price_cents } else { 0 }
+    taxable += taxed_price * item.quantity
+    tax = nearest(taxable * rate, 1_000_000) - lines.sum(line => line.tax)
+    lines.push(Line { treatment, taxed_price, tax })
   }
 
-  (taxable * (@rate(district, sale.day)?.number else 0) + 500_000) / 1_000_000
+  Charge { rate, lines }
+}
+
+fn Sale.bought(self) -> List<Int> { @items.map(item => Int(item.quantity)) }
+
+// Returns the part of a charge that's for these units of each item.
+fn Sale.part(self, charge: Charge, units: [Int]) -> Amounts {
+  var amounts = Amounts { taxable: 0, tax: 0 }
+  for at, line in charge.lines {
+    amounts.taxable += line.taxed_price * units[at]
+    amounts.tax += nearest(line.tax * units[at], @items[at].quantity)
+  }
+
+  amounts
 }
 
 fn pick(edit rng: random.Rng, choices: [Text]) -> Text { choices[rng.below(choices.size)] }
@@ -114,7 +147,14 @@ fn Model.clashes(self, new: Entry) -> Bool {
 fn Model.add_entry(edit self, edit rng: random.Rng, kind: Kind) {
   district = pick(edit rng, districts)
   subject = pick(edit rng, if kind is :memberships { postal_codes } else { categories })
-  number = if kind is :rates { 12_345 * rng.below(8) } else { 333 * rng.below(4) }
+
+  // Some rates are so close that they only move a cent from one item to another.
+  number = if kind is :rates {
+    12_345 * rng.below(8) + 150 * rng.below(3)
+  } else {
+    333 * rng.below(4)
+  }
+
   (first, last) = draw_days(edit rng)
   var entry = Entry { kind, district, subject, number, first, last }
   if kind is :holidays and rng.below(3) == 0 { entry.subject = any_category }
@@ -155,76 +195,160 @@ fn Model.add_sale(edit self, edit rng: random.Rng) {
   }
 
   (day, postal_code) = (1 + rng.below(last_day), pick(edit rng, postal_codes))
-  var sale = Sale { day, postal_code, items, left: items.map(item => Int(item.quantity)) }
+  var sale = Sale { day, postal_code, items, back: List.filled(items.size, 0) }
+  var collected = Map<Text, Amounts>()
   for district in districts {
-    cents = @tax(district, sale) else continue
-    sale.tax[district] = cents
-    sale.rates[district] = @rate(district, day)?.number else 0
-    @ledger.push(Movement { sale: @sales.size, district, day, cents })
+    charge = @charge(district, sale) else continue
+    collected[district] = sale.part(charge, sale.bought())
+    sale.charges[district] = charge
   }
 
   reply = sell("{@sales.size}", day, items, postal_code)
-  expect district_amounts(reply) == sale.tax
-  @sales.push(sale)
-}
-
-fn district_amounts(reply: scenarios.Reply) -> Map<Text, Int> {
-  var amounts = Map<Text, Int>()
-  for at in 0..reply.int_at("districts.size") {
-    amounts[reply.text_at("districts.{at}.district")] = reply.int_at("districts.{at}.tax_cents")
+  expect district_amounts(reply) == collected
+  for charged in json.parse(reply.body).at("districts").items() {
+    charge = sale.charges[charged.at("district").text()]
+    expect charged.at("percent").decode<FourPlaces>().units == charge.rate
+    expect charged.at("items")
+        .items()
+        .map(item => (item.at("treatment").text(), item.at("tax_cents").int()))
+      == charge.lines.map(line => (line.treatment, line.tax))
   }
 
-  expect amounts.values().sum() == reply.int_at("tax_cents")
+  for district, amounts in collected {
+    @ledger.push(Movement { district, day, is_refund: false, amounts })
+  }
+
+  @sales.push(Sale { ..sale, reply: reply.body })
+}
+
+fn district_amounts(reply: scenarios.Reply) -> Map<Text, Amounts> {
+  var amounts = Map<Text, Amounts>()
+  for at in 0..reply.int_at("districts.size") {
+    amounts[reply.text_at("districts.{at}.district")] = Amounts {
+      taxable: reply.int_at("districts.{at}.taxable_cents"),
+      tax: reply.int_at("districts.{at}.tax_cents"),
+    }
+  }
+
+  expect amounts.values().sum(one => one.tax) == reply.int_at("tax_cents")
   amounts
 }
 
-// The model doesn't say how a piece is rounded, only what the pieces have to come to.
-fn Model.return_piece(edit self, edit rng: random.Rng, at: Int) {
+// Returns some units of one or two items, which may be more than are left.
+fn Model.return_pieces(edit self, edit rng: random.Rng, at: Int) {
   edit sale = @sales[at]
-  item = rng.below(sale.items.size)
-  (quantity, day) = (1 + rng.below(2), sale.day + rng.below(3))
-  reply = give_back("{at}", "R{sale.left.sum()}", day, [(item, quantity)])
-  expect reply.status() == if quantity > sale.left[item] { 409 } else { 201 }
-  if quantity > sale.left[item] { return }
+  var chosen = List.filled_by(sale.items.size, item => Int(item))
+  rng.shuffle(edit chosen)
+  pieces = chosen.first_items(1 + rng.below(2)).map(item => (item, 1 + rng.below(2)))
+  var back = copy sale.back
+  for (item, quantity) in pieces { back[item] += quantity }
+  is_too_many = pieces.any(((item, _)) => back[item] > sale.items[item].quantity)
 
-  sale.left[item] -= quantity
-  refunded = district_amounts(reply)
-  expect refunded.keys() == sale.tax.keys()
-  for district, cents in refunded {
-    @ledger.push(Movement { sale: at, district, day, cents: -cents })
-    kept = @ledger.filter(m => m.sale == at and m.district == district).sum(m => m.cents)
-    expect if sale.left.sum() == 0 { kept == 0 } else { kept >= 0 }
+  (reference, day) = ("R{sale.return_replies.size}", sale.day + rng.below(3))
+  reply = give_back("{at}", reference, day, pieces)
+  expect reply.status() == if is_too_many { 409 } else { 201 }
+  if is_too_many { return }
+
+  var refunded = Map<Text, Amounts>()
+  for district, charge in sale.charges {
+    (before, after) = (sale.part(charge, sale.back), sale.part(charge, back))
+    refunded[district] = Amounts {
+      taxable: after.taxable - before.taxable,
+      tax: after.tax - before.tax,
+    }
+  }
+
+  expect district_amounts(reply) == refunded
+  if rng.below(4) == 0 {
+    expect give_back("{at}", reference, day, pieces).body == reply.body
+  }
+
+  for district, amounts in refunded {
+    @ledger.push(Movement { district, day, is_refund: true, amounts })
+  }
+
+  sale.back = back
+  sale.return_replies.push(reply.body)
+}
+
+// A sale and its returns still read as they first did, and a refused return has left no trace.
+fn Model.check_recorded(self) {
+  for at, sale in @sales {
+    expect admin().get("/orders/{at}").body == sale.reply
+    expect admin().get("/orders/{at}/returns").json_at("items")
+      == "[{sale.return_replies.join(",")}]"
+  }
+}
+
+// This goes by the server's own replies, so it holds however the model rounds.
+fn Sale.check_refunds(self) {
+  for charged in json.parse(@reply).at("districts").items() {
+    var kept = charged.at("tax_cents").int()
+    for reply in @return_replies {
+      for refunded in json.parse(reply).at("districts").items() {
+        if refunded.at("district").text() == charged.at("district").text() {
+          kept -= refunded.at("tax_cents").int(min: 0)
+        }
+      }
+    }
+
+    expect if @back == @bought() { kept == 0 } else { kept >= 0 }
   }
 }
 
 fn Model.check_owed(self, first: Int, last: Int) {
   reply = admin().get("/reports/owed?from={march(first)}&through={march(last)}")
+  expect reply.int_at("items.size") == districts.size
   for at, district in districts {
     movements = @ledger.filter(m => m.district == district and first <= m.day <= last)
-    expect reply.int_at("items.{at}.owed_cents") == movements.sum(m => m.cents)
+    sold = movements.filter(m => not m.is_refund).map(m => m.amounts)
+    returned = movements.filter(m => m.is_refund).map(m => m.amounts)
+    expect reply.json_at("items.{at}")
+      == json.object()
+        .put("district", district)
+        .put("taxable_sold_cents", sold.sum(one => one.taxable))
+        .put("taxable_returned_cents", returned.sum(one => one.taxable))
+        .put("collected_cents", sold.sum(one => one.tax))
+        .put("refunded_cents", returned.sum(one => one.tax))
+        .put("owed_cents", sold.sum(one => one.tax) - returned.sum(one => one.tax))
+        .finish()
   }
 }
 
-fn Model.check_affected(self, rate: Entry) {
-  var expected = List<(Text, Int)>(), listed = List<(Text, Int)>(), after = ""
-  for at, sale in @sales {
-    if @rate(rate.district, sale.day) != some(rate) { continue }
-    if sale.rates.get(rate.district) == some(rate.number) { continue }
-    due = @tax(rate.district, sale) else continue
-    shortfall = due - (sale.tax.get(rate.district) else 0)
-    if shortfall != 0 { expected.push(("{at}", shortfall)) }
-  }
+// Returns the sale's line on the rate's list, if it belongs there.
+fn Model.affected(self, rate: Entry, at: Int) -> Text? {
+  sale = @sales[at]
+  due = try @charge(rate.district, sale)
+  charged = sale.charges.get(rate.district) else Charge { rate: -1, lines: [] }
+  if @rate(rate.district, sale.day) != some(rate) or charged.rate == rate.number { return none }
 
+  (charged_cents, due_cents) =
+    (sale.part(charged, sale.bought()).tax, sale.part(due, sale.bought()).tax)
+  shortfall = due_cents - charged_cents
+  after_returns = shortfall - sale.part(due, sale.back).tax + sale.part(charged, sale.back).tax
+  if shortfall == 0 and after_returns == 0 { return none }
+
+  json.object()
+    .put("reference", "{at}")
+    .put("postal_code", sale.postal_code)
+    .put("sold_on", march(sale.day))
+    .put("charged_cents", charged_cents)
+    .put("due_cents", due_cents)
+    .put("shortfall_cents", shortfall)
+    .put("shortfall_after_returns_cents", after_returns)
+    .finish()
+}
+
+fn Model.check_affected(self, rate: Entry) {
+  var listed = List<Text>(), after = ""
   loop {
     page = json.parse(admin().get("/rates/{rate.id}/affected-sales?limit=2&after={after}").body)
-    for sale in page.at("items").items() {
-      listed.push((sale.at("reference").text(), sale.at("shortfall_cents").int()))
-    }
-
+    for sale in page.at("items").items() { listed.push(sale.json()) }
     after = page.at("next").opt_text() else break
   }
 
-  expect listed.sorted() == expected.sorted()
+  by_date = List.filled_by(@sales.size, at => Int(at)).sorted_by(at => @sales[at].day)
+  expect listed == by_date.filter_map(at => @affected(rate, at))
 }
 
 test "the server agrees with a plain model" {
@@ -240,13 +364,18 @@ test "the server agrees with a plain model" {
         6 => model.add_entry(edit rng, :holidays)
         7..=9 => model.change_entry(edit rng)
         10..=14 if not model.sales.is_empty() =>
-          model.return_piece(edit rng, rng.below(model.sales.size))
+          model.return_pieces(edit rng, rng.below(model.sales.size))
         else => model.add_sale(edit rng)
       }
     }
 
     latest = model.sales.size - 1
-    while model.sales[latest].left.sum() > 0 { model.return_piece(edit rng, latest) }
+    while model.sales[latest].back != model.sales[latest].bought() {
+      model.return_pieces(edit rng, latest)
+    }
+
+    model.check_recorded()
+    for sale in model.sales { sale.check_refunds() }
 
     for (first, last) in [(1, 31), (1, 4), (5, 5), (6, 9)] { model.check_owed(first, last) }
     for entry in model.entries {
