@@ -201,5 +201,33 @@ pub Migrations is db.Schema {
     db_rules.on_delete("refund_item_is_kept", "refund_item", "false"),
     db_rules.on_update("refund_district_is_final", "refund_district", "false"),
     db_rules.on_delete("refund_district_is_kept", "refund_district", "false"),
+    // Refunds are calculated from the items' amounts, so these have to come to what was collected.
+    db.step(
+      "add_sale_items_add_up",
+      """
+        create function total_of(amounts bigint[]) returns numeric language plpgsql immutable as $$
+        begin
+          return (select coalesce(sum(amount), 0) from unnest(amounts) amount);
+        end $$;
+        alter table sale_district add constraint sale_items_add_up check (
+          tax_cents = total_of(item_tax_cents)
+          and cardinality(item_treatments) = cardinality(item_tax_cents)) not valid
+        """,
+    ).ignorable(),
+    db.step(
+      "validate_sale_items_add_up",
+      "alter table sale_district validate constraint sale_items_add_up",
+    ).ignorable(),
+    // No district refunds more than it collected, so if the totals agree, then each district's do.
+    db_rules.on_insert(
+      "all_back_is_all_refunded",
+      "refund",
+      """
+        (select coalesce(sum(quantity), 0) from refund_item where sale_id = new.sale_id)
+          < (select sum(quantity) from sale_item where sale_id = new.sale_id)
+        or (select sum(tax_cents) from refund where sale_id = new.sale_id)
+          = (select tax_cents from sale where id = new.sale_id)
+        """,
+    ).ignorable(),
   ]
 }

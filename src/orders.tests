@@ -91,3 +91,23 @@ test "the database refuses to change a sale, or to keep one that doesn't add up"
       .contains("sale_adds_up")
   })
 }
+
+// Saves a sale of two items, with 5 cents of tax.
+fn refusal_of_sale(treatments: [Str], cents: [Int]) -> Text {
+  refusal_of("""
+    with sold as (insert into sale values (9, 'B', '10001', '2027-03-10', 5)),
+      items as (insert into sale_item values (9, 0, 'toys', 60, 1), (9, 1, 'toys', 40, 1))
+    insert into sale_district values (9, '2027-03-10', 'FR', 5, 100, 5, {treatments}::text[], {cents}::bigint[])
+    """)
+}
+
+test "the database refuses a district whose item amounts don't come to its tax" {
+  with_server(() => {
+    add_district("FR")
+    expect refusal_of_sale(["taxed", "taxed"], [3, 1]).contains("sale_items_add_up")
+    expect refusal_of_sale(["taxed", "taxed"], [3, 3]).contains("sale_items_add_up")
+    expect refusal_of_sale(["taxed"], [3, 2]).contains("sale_items_add_up")
+    expect refusal_of_sale([], []).contains("sale_items_add_up")
+    expect refusal_of_sale(["taxed", "taxed"], [3, 2]) == "it wasn't refused"
+  })
+}

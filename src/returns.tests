@@ -111,3 +111,23 @@ test "the database refuses to change a refund, or to give back more than the sal
       .contains("refunded_was_collected")
   })
 }
+
+test "the database refuses the last of an order's returns unless all of its tax is refunded" {
+  with_server(() => {
+    sell_three()
+    expect give_back("A", "R", 11, [(0, 1)]).int_at("tax_cents") == 33
+    expect refusal_of("""
+      with added as (insert into refund values (9, 1, 'X', '2027-03-12', 66)),
+        items as (insert into refund_item values (9, 1, 0, 2))
+      insert into refund_district values (9, 1, '2027-03-12', 'FR', 666, 66)
+      """)
+      .contains("all_back_is_all_refunded")
+
+    expect refusal_of("""
+      with added as (insert into refund values (9, 1, 'X', '2027-03-12', 67)),
+        items as (insert into refund_item values (9, 1, 0, 2))
+      insert into refund_district values (9, 1, '2027-03-12', 'FR', 666, 67)
+      """)
+      == "it wasn't refused"
+  })
+}
