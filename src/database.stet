@@ -229,5 +229,74 @@ pub Migrations is db.Schema {
           = (select tax_cents from sale where id = new.sale_id)
         """,
     ).ignorable(),
+    // Only the transaction that saves a sale or a refund may add its parts. A step from db_rules
+    // can't ask which transaction it's in, so these are plain triggers. `recorded_in` is null in
+    // older rows, which closes them too.
+    db.step(
+      "add_sale_recorded_in",
+      """
+        alter table sale add column recorded_in xid8;
+        alter table sale alter column recorded_in set default pg_current_xact_id();
+        create function check_sale_is_open() returns trigger language plpgsql as $$
+        begin
+          if exists (
+            select 1 from (select distinct sale_id from added) part
+            where (select recorded_in from sale where id = part.sale_id)
+              is distinct from pg_current_xact_id())
+          then
+            raise integrity_constraint_violation using constraint = 'sale_is_closed',
+              message = 'the statement would break the rule sale_is_closed';
+          end if;
+          return null;
+        end $$
+        """,
+    ).ignorable(),
+    db.step(
+      "close_sale_item",
+      """
+        create trigger sale_is_closed after insert on sale_item
+          referencing new table as added for each statement execute function check_sale_is_open()
+        """,
+    ).ignorable(),
+    db.step(
+      "close_sale_district",
+      """
+        create trigger sale_is_closed after insert on sale_district
+          referencing new table as added for each statement execute function check_sale_is_open()
+        """,
+    ).ignorable(),
+    db.step(
+      "add_refund_recorded_in",
+      """
+        alter table refund add column recorded_in xid8;
+        alter table refund alter column recorded_in set default pg_current_xact_id();
+        create function check_refund_is_open() returns trigger language plpgsql as $$
+        begin
+          if exists (
+            select 1 from (select distinct refund_id from added) part
+            where (select recorded_in from refund where id = part.refund_id)
+              is distinct from pg_current_xact_id())
+          then
+            raise integrity_constraint_violation using constraint = 'refund_is_closed',
+              message = 'the statement would break the rule refund_is_closed';
+          end if;
+          return null;
+        end $$
+        """,
+    ).ignorable(),
+    db.step(
+      "close_refund_item",
+      """
+        create trigger refund_is_closed after insert on refund_item
+          referencing new table as added for each statement execute function check_refund_is_open()
+        """,
+    ).ignorable(),
+    db.step(
+      "close_refund_district",
+      """
+        create trigger refund_is_closed after insert on refund_district
+          referencing new table as added for each statement execute function check_refund_is_open()
+        """,
+    ).ignorable(),
   ]
 }

@@ -1,0 +1,79 @@
+import keys
+import sql
+import server/scenarios
+import server/test_db
+import ./main
+import ./samples { toys }
+import ./scene { add_district, add_flat_district, admin, give_back, refusal_of, sell, with_server }
+
+with scenarios
+with Keys, keys.KeyChecks = scene.secrets()
+
+// None of these upsets a sum. Sale 1 has two items, and refund 1 returned the first.
+fn expect_nothing_can_be_added() {
+  expect refusal_of("insert into sale_item values (1, 2, 'toys', 100, 1)")
+    .contains("sale_is_closed")
+  expect refusal_of(
+    "insert into sale_district values (1, '2027-03-10', 'NEW', 0, 0, 0, '\{taxed,taxed}', '\{0,0}')"
+  ).contains("sale_is_closed")
+  expect refusal_of("insert into refund_item values (1, 1, 1, 1)").contains("refund_is_closed")
+}
+
+test "nothing is added to a sale or a refund once it's recorded" {
+  with_server(() => {
+    _ = add_flat_district("FR", 10)
+    add_district("NEW")
+    _ = sell("A", 10, [toys(100), toys(200)])
+    _ = give_back("A", "R", 11, [(0, 1)])
+    expect_nothing_can_be_added()
+  })
+}
+
+// These are the steps of the first release.
+const first_steps = 26
+
+test "an older release's sale is closed too, and can still be returned" {
+  rows: Sql = """
+    with districts as (insert into district select code, code, 'city' from unnest(array['FR', 'BUS', 'NEW']) code),
+      sold as (insert into sale values (default, 'A', '10001', '2027-03-10', 30)),
+      items as (insert into sale_item values (1, 0, 'toys', 100, 1), (1, 1, 'toys', 200, 1)),
+      charged as (insert into sale_district values
+        (1, '2027-03-10', 'FR', 10, 300, 30, array['taxed', 'taxed'], array[10, 20]),
+        (1, '2027-03-10', 'BUS', 0, 0, 0, array['exempt', 'exempt'], array[0, 0])),
+      returned as (insert into refund values (default, 1, 'R', '2027-03-11', 10)),
+      pieces as (insert into refund_item values (1, 1, 0, 1))
+    insert into refund_district values (1, 1, '2027-03-11', 'FR', 100, 10)
+    """
+
+  test_db.run(main.main, Migrations.steps[..first_steps], inserts: [rows], () => {
+    expect admin().get("/orders/A").int_at("tax_cents") == 30
+    expect_nothing_can_be_added()
+
+    // The server refunds every district of a sale, so only rows like these leave room for another.
+    expect refusal_of("insert into refund_district values (1, 1, '2027-03-11', 'BUS', 0, 0)")
+      .contains("refund_is_closed")
+
+    expect give_back("A", "R2", 12, [(1, 1)]).int_at("tax_cents") == 20
+  })
+}
+
+test "no row of a sale or a refund is updated, and no district is taken off one" {
+  with_server(() => {
+    _ = add_flat_district("FR", 0)
+    for reference in ["A", "B"] { _ = sell(reference, 10, [toys(100)]) }
+    _ = give_back("A", "R", 11, [(0, 1)])
+
+    names: [Literal] = [
+      "sale", "sale_item", "sale_district", "refund", "refund_item", "refund_district",
+    ]
+    for name in names {
+      column: Sql = if name == "sale" { "reference" } else { "sale_id" }
+      expect refusal_of("update {Sql.name(name)} set {column} = {column}")
+        .contains("{name}_is_final")
+    }
+
+    expect refusal_of("delete from sale_district where sale_id = 2")
+      .contains("sale_district_is_kept")
+    expect refusal_of("delete from refund_district").contains("refund_district_is_kept")
+  })
+}
