@@ -21,6 +21,22 @@ test "only an admin hands out tokens, and a new token ends the last one" {
   })
 }
 
+test "a checkout client sells and returns, and a stranger can't" {
+  is_allowed = each(true, false)
+  with_server(() => {
+    client = if is_allowed { add_account("shop", "checkout") } else { anonymous() }
+    piece = `{"reference":"R","returned_on":"2027-03-11","items":[{"item":0,"quantity":1}]}`
+    statuses = [
+      client.post("/orders", scene.order_body("A", 10, [toys(100)])).status(),
+      client.get("/orders/A").status(),
+      client.post("/orders/A/returns", piece).status(),
+      client.get("/orders/A/returns").status(),
+    ]
+
+    expect statuses == if is_allowed { [201, 200, 201, 200] } else { [401; 4] }
+  })
+}
+
 fn set_up_examples(name: Str) -> Customer {
   district = name.upper_ascii()
   rate = add_flat_district(district, 5)
