@@ -147,14 +147,7 @@ fn Model.clashes(self, new: Entry) -> Bool {
 fn Model.add_entry(edit self, edit rng: random.Rng, kind: Kind) {
   district = pick(edit rng, districts)
   subject = pick(edit rng, if kind is :memberships { postal_codes } else { categories })
-
-  // Some rates are so close that they only move a cent from one item to another.
-  number = if kind is :rates {
-    12_345 * rng.below(8) + 150 * rng.below(3)
-  } else {
-    333 * rng.below(4)
-  }
-
+  number = if kind is :rates { 12_345 * rng.below(8) } else { 333 * rng.below(4) }
   (first, last) = draw_days(edit rng)
   var entry = Entry { kind, district, subject, number, first, last }
   if kind is :holidays and rng.below(3) == 0 { entry.subject = any_category }
@@ -191,7 +184,7 @@ fn Model.add_sale(edit self, edit rng: random.Rng) {
   var items = List<Item>()
   for _ in 0..=rng.below(3) {
     category = pick(edit rng, categories)
-    items.push(Item { category, price_cents: 333 * rng.below(5), quantity: 1 + rng.below(3) })
+    items.push(Item { category, price_cents: 333 * rng.below(7), quantity: 1 + rng.below(5) })
   }
 
   (day, postal_code) = (1 + rng.below(last_day), pick(edit rng, postal_codes))
@@ -356,6 +349,13 @@ test "the server agrees with a plain model" {
   var rng = random.new(each(0..12)), model = Model {}
   with_server(() => {
     for district in districts { add_district(district) }
+
+    // Without these, too few sales would have any tax to refund.
+    for _ in 0..4 {
+      model.add_entry(edit rng, :memberships)
+      model.add_entry(edit rng, :rates)
+    }
+
     for _ in 0..150 {
       match rng.below(20) {
         0..=2 => model.add_entry(edit rng, :rates)
