@@ -91,8 +91,6 @@ pub fn refunded_so_far(items: Items, charged: DistrictTax, returned: [Count]) ->
 
   var cents = 0
   for at, item in items {
-    invariant 0 <= cents <= at * money.max_cents
-
     cents += money.share(charged.items[at].tax_cents, returned[at], item.quantity)
   }
 

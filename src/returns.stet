@@ -114,7 +114,6 @@ fn calculate(sale: Sale, earlier: List<Piece>, new: NewReturn) -> Return {
     fail error_for(refusal)
   }
 
-  prove every at, units in before { units <= after[at] }
   var districts = List<DistrictRefund>()
   for charged in sale.districts {
     districts.push(refund.district_refund(sale.items, charged, before, after))

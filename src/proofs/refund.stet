@@ -56,9 +56,6 @@ proof fn item_is_near(item: Item, tax: ItemTax, units: Count, percent: Percent) 
   rounding = tax_share(item, tax, units) * item.quantity - tax.tax_cents * units
   item_error = tax.tax_cents * million - taxed_price(item, tax, item.quantity) * percent.units
   prove error * item.quantity == rounding * million + item_error * units
-  prove -item.quantity <= 2 * rounding <= item.quantity
-  prove -million * item.quantity <= item_error * units <= million * item.quantity
-  prove -3 * million <= 2 * error <= 3 * million
 }
 
 pub proof fn tax_on_is_bounded(units: [Int], items: [Item], charged: DistrictTax) {
@@ -82,14 +79,6 @@ pub proof fn units_add_alike(
   require units_by_item(items, grouped) == units_by_item(items, earlier),
     is_permutation(new, reordered)
   claim units_by_item(items, earlier + new) == units_by_item(items, grouped + reordered)
-
-  prove every at in 0..items.size { units_of(at, new) == units_of(at, reordered) } by {
-    permutation_sum(new, reordered, piece => if piece.item == at { piece.quantity } else { 0 })
-  }
-
-  prove every at in 0..items.size { units_of(at, grouped) == units_of(at, earlier) } by {
-    prove units_by_item(items, grouped)[at] == units_by_item(items, earlier)[at]
-  }
 }
 
 // No return takes tax back from a customer, or has an amount too large to record.

@@ -61,8 +61,6 @@ pub proof fn returns_add_up(
         made[last].items,
         requests[last].items,
       )
-      prove tax_refunded(made, district)
-        == tax_refunded(made[..last], district) + made[last].districts[district].tax_cents
     }
 
     refund.tax_on_is_bounded(units_back(sale, made), sale.items, sale.districts[district])
