@@ -1,4 +1,5 @@
 import json
+import tasks
 import server/access_test { Customer }
 import server/request_search
 import server/scenarios { anonymous }
@@ -18,6 +19,22 @@ test "only an admin hands out tokens, and a new token ends the last one" {
     expect ann.post("/accounts/2/token", "").status() == 403
     expect admin().post("/accounts/2/token", "").status() == 201
     expect ann.get("/districts").status() == 401
+  })
+}
+
+test "an admin whose token is ended can't get a new one by a request that they held open" {
+  with_server(() => {
+    eve = add_account("eve", "admin")
+    statuses = tasks.map_index(2, i => {
+      if i == 0 {
+        return eve.with_slow_body(2s).post("/accounts/2/token", `{       }`).status()
+      }
+
+      scenarios.wait(1s)
+      admin().post("/accounts/2/token", "").status()
+    })
+
+    expect statuses == [401, 201]
   })
 }
 
