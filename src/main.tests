@@ -38,6 +38,35 @@ test "an admin whose token is ended can't get a new one by a request that they h
   })
 }
 
+test "no kind of caller reads or writes once their token is ended, however early they began" {
+  district = `{"code":"NEW","name":"New","kind":"city"}`
+  (role, method, path, body, usual_status) = each(
+    ("checkout", "POST", "/orders", scene.order_body("A", 10, [toys(100)]), 201),
+    ("accountant", "POST", "/districts", Text(district), 201),
+    ("accountant", "DELETE", "/rates/1", Text("        "), 204),
+    ("accountant", "GET", "/districts", Text("        "), 200),
+    ("accountant", "GET", "/districts/FR/rates", Text("        "), 200),
+    ("admin", "POST", "/accounts", Text(`{"name":"spare","role":"admin"}`), 201),
+  )
+  is_ended = each(true, false)
+
+  with_server(() => {
+    _ = add_flat_district("FR", 5)
+    eve = add_account("eve", role)
+    _ = add_account("ann", role)
+    statuses = tasks.map_index(2, i => {
+      if i == 0 {
+        return eve.with_slow_body(2s).call(method, path, body).status()
+      }
+
+      scenarios.wait(1s)
+      admin().post(if is_ended { "/accounts/2/token" } else { "/accounts/3/token" }, "").status()
+    })
+
+    expect statuses == [if is_ended { 401 } else { usual_status }, 201]
+  })
+}
+
 test "a checkout client sells and returns, and a stranger can't" {
   is_allowed = each(true, false)
   with_server(() => {
