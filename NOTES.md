@@ -15,6 +15,7 @@
 5. No order or return is counted twice, and nothing is returned that wasn't bought, even if clients retry or act at once.
 6. What a district is owed is what was collected for it, less what was refunded.
 7. Every sale whose tax a late rate would have changed is on that rate's list.
+8. Once a token has been ended, no request begins to read or write with it, even one that had already arrived.
 
 ## Other rules
 - There's one seller and one currency. Any checkout client can see and return any order.

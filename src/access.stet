@@ -1,10 +1,12 @@
 // Who is calling, and which rows they may reach. A statement takes each table from one of these
 // functions. One that takes no caller is for anyone who has signed in.
 
+import error
 import json { Json }
 import keys
 import sql { Row }
 import server/auth
+import server/db { Tx }
 import server/http { SignedIn, Staff }
 import server/tables
 import server/verbs
@@ -17,32 +19,76 @@ pub type Role = checkout | accountant | admin
 pub Role is Json
 pub Role is Row
 
-const accountant_rank = 1
-claim accountant_rank == Int(Role.accountant)
-
-pub type Checkout = SignedIn<Text>
-pub type Accountant = verbs.HasRole<Text, accountant_rank>
-pub type Admin = Staff<Text>
-
 // The first migration adds this account.
-const admin_id: Str = "1"
+const admin_id = 1
+
+// Who sent a request. The admin's token is a setting, so it has no hash. Every other is stored.
+pub type Identity { account_id: Int, token_hash: [u8; 32]? }
+
+fn Identity.account(self) -> Text { "{@account_id}" }
 
 data TokenOwner is Row { id: Int, role: Role }
 
-// The admin's token is a setting. Every other is stored, as its hash.
-pub fn sign_in(request: http.SignInRequest, admin_token: keys.Key) -> auth.SignIn<Text> {
+pub fn sign_in(request: http.SignInRequest, admin_token: keys.Key) -> auth.SignIn<Identity> {
   proof = auth.verify_key("ADMIN_TOKEN", request.bearer(), admin_token) catch e {
     return auth.key_unavailable(e)
   }
 
   if proof is not none {
-    return auth.by_proof_lookup(proof, _ => :found(copy admin_id, Int(Role.admin)))
+    return auth.by_proof_lookup_with_id(
+      proof,
+      _ => :found(Identity { account_id: admin_id, token_hash: none }, Int(Role.admin)),
+      caller => caller.account(),
+    )
   }
 
-  auth.by_hash(request.bearer(), hash => {
-    owner = Accounts.whole().find_by_token<TokenOwner>("token_hash", hash) else return :unknown
-    :found("{owner.id}", Int(owner.role))
-  })
+  auth.by_hash_with_id(request.bearer(), find_owner, caller => caller.account())
+}
+
+fn find_owner(take hash: [u8; 32]) -> auth.LookupResult<Identity> {
+  owner = Accounts.whole().find_by_token<TokenOwner>("token_hash", hash) else return :unknown
+  :found(Identity { account_id: owner.id, token_hash: hash }, Int(owner.role))
+}
+
+// A request is signed in when its headers arrive, and can then wait for its body or for its turn.
+// So each kind of caller looks at the token again, in the request's own transaction.
+fn check_token(edit tx: Tx, by: SignedIn<Identity>) {
+  hash = by.id.token_hash else return
+  if tx.one<Int>("select id from {Accounts.readable(by.owner())} where token_hash = {hash}")
+      is none {
+    fail error.new(401, "That token has been ended.", code: "token_ended")
+  }
+}
+
+pub check Checkout {}
+
+pub Checkout is verbs.Caller<Identity> {
+  checks = ["current token"]
+  fn admit(take by: SignedIn<Identity>, _given: (), edit tx: Tx) -> Checkout {
+    check_token(edit tx, by)
+    Checkout {}
+  }
+}
+
+pub check Accountant {}
+
+pub Accountant is verbs.Caller<Identity> {
+  checks = ["current token"]
+  role = Int(Role.accountant)
+  fn admit(take by: SignedIn<Identity>, _given: (), edit tx: Tx) -> Accountant {
+    check_token(edit tx, by)
+    Accountant {}
+  }
+}
+
+pub check Admin { staff: Staff<Identity> }
+
+pub Admin is verbs.Caller<Identity> {
+  checks = ["current token"]
+  fn admit(take by: Staff<Identity>, _given: (), edit tx: Tx) -> Admin {
+    check_token(edit tx, http.caller_of_staff(by))
+    Admin { staff: by }
+  }
 }
 
 // ## Tables
@@ -57,7 +103,7 @@ Accounts is tables.OfMember {
   member_column = "id"
 }
 
-pub fn accounts(admin: Admin) -> Writable<Accounts> { Accounts.whole().for_staff(admin) }
+pub fn accounts(admin: Admin) -> Writable<Accounts> { Accounts.whole().for_staff(admin.staff) }
 
 pub type Districts {}
 Districts is tables.Shared { name = "district" }

@@ -9,7 +9,7 @@ import server/verbs { Verbs }
 import ./access { Accountant }
 import ./codes { DistrictCode }
 
-pub fn add_routes(edit router: http.Router<Text>) {
+pub fn add_routes(edit router: http.Router<access.Identity>) {
   router.change("POST /districts", add_district)
   router.read("GET /districts", list_districts)
 }

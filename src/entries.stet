@@ -14,7 +14,7 @@ import ./codes { DistrictCode }
 import ./districts
 import ./tax_table { Exemption, Holiday, Membership, Period, Rate }
 
-pub fn add_routes(edit router: http.Router<Text>) {
+pub fn add_routes(edit router: http.Router<access.Identity>) {
   router.change("POST /districts/:district/rates", add_rate)
   router.query("GET /districts/:district/rates", list_rates)
   router.change("PUT /rates/:id/period", move_rate)

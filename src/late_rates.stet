@@ -19,7 +19,7 @@ import ./returns
 import ./sales { Sale, SaleRow }
 import ./tax_table { Day, Period, TaxTable }
 
-pub fn add_routes(edit router: http.Router<Text>) {
+pub fn add_routes(edit router: http.Router<access.Identity>) {
   router.query("GET /rates/:id/affected-sales", list_affected)
 }
 

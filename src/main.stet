@@ -23,7 +23,7 @@ import ./sales
 claim never uses sales.save except [orders.submit_order]
 claim never uses returns.save except [returns.submit_return]
 
-fn add_routes(edit router: http.Router<Text>) {
+fn add_routes(edit router: http.Router<access.Identity>) {
   // A retry is known by a unique key of its own row, such as an order's reference. Unlike an
   // idempotency key, that can't be left out and never expires.
   router.ignore_idempotency_keys()

@@ -38,6 +38,19 @@ test "an admin whose token is ended can't get a new one by a request that they h
   })
 }
 
+test "an admin who renews their token just as it's ended is left with none that works" {
+  with_server(() => {
+    eve = add_account("eve", "admin")
+    replies = tasks.map_index(4, i => {
+      if i == 2 { admin().post("/accounts/2/token", "") } else { eve.post("/accounts/2/token", "") }
+    })
+
+    // The token in the other admin's reply is the last.
+    holder = scene.with_token("holder", replies[2].text_at("token"))
+    expect holder.get("/districts").status() == 200
+  })
+}
+
 test "no kind of caller reads or writes once their token is ended, however early they began" {
   district = `{"code":"NEW","name":"New","kind":"city"}`
   (role, method, path, body, usual_status) = each(

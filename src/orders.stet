@@ -11,7 +11,7 @@ import ./lookup
 import ./sales { Sale }
 import ./tax_table { Day }
 
-pub fn add_routes(edit router: http.Router<Text>) {
+pub fn add_routes(edit router: http.Router<access.Identity>) {
   router.change("POST /orders", submit_order)
   router.query("GET /orders/:reference", show_order)
 }

@@ -10,7 +10,9 @@ import ./access { Accountant }
 import ./codes { DistrictCode }
 import ./tax_table { Day }
 
-pub fn add_routes(edit router: http.Router<Text>) { router.read("GET /reports/owed", list_owed) }
+pub fn add_routes(edit router: http.Router<access.Identity>) {
+  router.read("GET /reports/owed", list_owed)
+}
 
 data Dates is http.Query { from: Day, through: Day }
 

@@ -16,7 +16,7 @@ import ./refund { DistrictRefund, Piece, Refusal }
 import ./sales { Sale }
 import ./tax_table { Day }
 
-pub fn add_routes(edit router: http.Router<Text>) {
+pub fn add_routes(edit router: http.Router<access.Identity>) {
   router.change("POST /orders/:order/returns", submit_return)
   router.query("GET /orders/:order/returns", list_returns)
 }
