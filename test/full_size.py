@@ -1,14 +1,17 @@
 #!/usr/bin/env python3
 # Runs two copies of the built server on one database. It sends the largest order through each
-# route, and then has many clients sell and return at once.
+# route, has many clients sell and return at once, and times them after a long history.
 import json
 import os
+import statistics
 import subprocess
 import time
 import urllib.error
 import urllib.request
 from concurrent.futures import ThreadPoolExecutor
+from contextlib import contextmanager
 
+DATABASE_URL = os.environ["DATABASE_URL"]
 TOKEN = "the-admin-token-for-this-script"
 PORTS = [int(os.environ["PORT"]) + copy for copy in range(2)]
 OPENER = urllib.request.build_opener(urllib.request.ProxyHandler({}))
@@ -100,19 +103,65 @@ def racing_clients():
     assert (totals["FR"], totals["BUS"]) == ((375 * orders, 0), (22 * orders, 0)), totals
 
 
-servers = [
-    subprocess.Popen([os.environ["PROGRAM"]], env={**os.environ, "PORT": str(port), "ADMIN_TOKEN": TOKEN})
-    for port in PORTS
-]
-try:
-    for copy in range(2):
-        wait_until_up(copy)
-    for part in (largest_orders, racing_clients):
+# Postgres compiles a statement at every call once its estimated cost is high enough, as that of
+# a table's scan is after millions of sales. With these limits, that takes only hundreds.
+AS_IF_LARGE = "%20".join(f"-c%20jit_{limit}_cost%3D400" for limit in ("above", "inline_above", "optimize_above"))
+
+
+def long_history():
+    items = [{"category": "toys", "price_cents": 1999, "quantity": 1}]
+
+    def seconds_for(path, body, copy):
+        began = time.monotonic()
+        call(path, body, copy)
+        return time.monotonic() - began
+
+    def sell_and_return(reference, postal_code, copy=0):
+        return (
+            seconds_for("/orders", order(reference, postal_code, items), copy),
+            seconds_for(f"/orders/{reference}/returns", piece("R", [0], 1), copy),
+        )
+
+    for n in range(50):
+        add_district(f"OLD-{n}", "30003", 1)
+    for n in range(600):
+        sell_and_return(f"old-{n}", "30003")
+    subprocess.run(["psql", "--quiet", "--command=analyze", DATABASE_URL], check=True, capture_output=True)
+
+    # The copies take turns, so a busy machine slows both alike.
+    add_district("NOW", "40004", 1)
+    turns = [[sell_and_return(f"now-{n}-{copy}", "40004", copy) for copy in range(2)] for n in range(21)]
+    for at, step in enumerate(("a sale", "a return")):
+        usual, large = (statistics.median(turn[copy][at] for turn in turns) for copy in range(2))
+        assert large < 4 * usual, f"{step} takes {large:.3f} s after a long history, up from {usual:.3f} s"
+
+
+@contextmanager
+def two_copies(second_url):
+    servers = [
+        subprocess.Popen(
+            [os.environ["PROGRAM"]],
+            env={**os.environ, "PORT": str(port), "ADMIN_TOKEN": TOKEN, "DATABASE_URL": url},
+        )
+        for port, url in zip(PORTS, (DATABASE_URL, second_url))
+    ]
+    try:
+        for copy in range(2):
+            wait_until_up(copy)
+        yield
+    finally:
+        for server in servers:
+            server.terminate()
+        for server in servers:
+            server.wait()
+
+
+for part, second_url in (
+    (largest_orders, DATABASE_URL),
+    (racing_clients, DATABASE_URL),
+    (long_history, f"{DATABASE_URL}{'&' if '?' in DATABASE_URL else '?'}options={AS_IF_LARGE}"),
+):
+    with two_copies(second_url):
         began = time.monotonic()
         part()
         print(f"{part.__name__}: {time.monotonic() - began:.1f} s")
-finally:
-    for server in servers:
-        server.terminate()
-    for server in servers:
-        server.wait()
