@@ -168,10 +168,12 @@ fn save(edit tx: Tx, sale_id: Int, made: Return) {
     """))
 
   item_rows = items.map(piece => ItemRow { refund_id, sale_id, piece })
-  district_rows =
-    districts.map(refunded => DistrictRow { refund_id, sale_id, returned_on, refunded })
   _ = tx.insert_all(access.refund_items(), item_rows)
-  _ = tx.insert_all(access.refund_districts(), district_rows)
+
+  // These have a date, so they go one at a time, as in `sales.save`.
+  for refunded in districts {
+    tx.insert(access.refund_districts(), DistrictRow { refund_id, sale_id, returned_on, refunded })
+  }
 }
 
 fn find(edit tx: Tx, sale_id: Int, reference: Reference) -> Return? {

@@ -80,9 +80,14 @@ pub fn save(edit tx: Tx, sale: Sale) -> Bool {
   sale_id = added else return false
   items =
     List.filled_by(sale.items.size, item => ItemRow { sale_id, item, bought: sale.items[item] })
-  districts = sale.districts.map(charged => DistrictRow(sale_id, sale.sold_on, charged))
   _ = tx.insert_all(access.sale_items(), items)
-  _ = tx.insert_all(access.sale_districts(), districts)
+
+  // For a row with a date, the plan of `insert_all` has a scan of the table. That never runs, but
+  // once the table is large, its cost has Postgres compile the statement at every call.
+  for charged in sale.districts {
+    tx.insert(access.sale_districts(), DistrictRow(sale_id, sale.sold_on, charged))
+  }
+
   true
 }
 
