@@ -22,6 +22,13 @@ test "only an admin hands out tokens, and a new token ends the last one" {
   })
 }
 
+test "the first account gets no new token, since that couldn't end ADMIN_TOKEN" {
+  with_server(() => {
+    expect admin().post("/accounts/1/token", "").status() == 409
+    expect admin().get("/districts").status() == 200
+  })
+}
+
 test "an admin whose token is ended can't get a new one by a request that they held open" {
   with_server(() => {
     eve = add_account("eve", "admin")
