@@ -298,5 +298,14 @@ pub Migrations is db.Schema {
           referencing new table as added for each statement execute function check_refund_is_open()
         """,
     ).ignorable(),
+    // ADMIN_TOKEN is the first account's only token, so that changing it shuts out whoever had it.
+    db.step(
+      "admin_token_is_not_stored",
+      """
+        update account set token_hash = null where id = 1;
+        alter table account add constraint admin_token_is_not_stored
+          check (id <> 1 or token_hash is null)
+        """,
+    ).ignorable(),
   ]
 }

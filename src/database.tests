@@ -77,3 +77,17 @@ test "no row of a sale or a refund is updated, and no district is taken off one"
     expect refusal_of("delete from refund_district").contains("refund_district_is_kept")
   })
 }
+
+test "no stored token signs in to the account of ADMIN_TOKEN, even one from an older release" {
+  tokens: Sql = """
+    with added as (insert into account values (default, 'ann', 'admin', sha256('ann-token')))
+    update account set token_hash = sha256('spare-token') where id = 1
+    """
+
+  test_db.run(main.main, Migrations.steps[..first_steps], inserts: [tokens], () => {
+    expect scene.with_token("spare", "spare-token").get("/districts").status() == 401
+    expect scene.with_token("ann", "ann-token").get("/districts").status() == 200
+    expect refusal_of("update account set token_hash = sha256('another') where id = 1")
+      .contains("admin_token_is_not_stored")
+  })
+}
