@@ -19,8 +19,8 @@ pub type Role = checkout | accountant | admin
 pub Role is Json
 pub Role is Row
 
-// The first migration adds this account.
-const admin_id = 1
+// The account of ADMIN_TOKEN, which the first migration adds.
+pub const admin_id = 1
 
 // Who sent a request. The admin's token is a setting, so it has no hash. Every other is stored.
 pub type Identity { account_id: Int, token_hash: [u8; 32]? }
