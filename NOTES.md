@@ -1,11 +1,15 @@
 # Notes
 
 ## Open questions for the owner
-- **Should a postal code that's in no district be refused?** It's accepted and taxed nothing, since some places have no sales tax. So a mistyped code is untaxed too. The reply's empty `districts` shows it.
+- **Should a postal code that's in no district be refused?** It's accepted and taxed nothing, since some places have no sales tax. So a mistyped code is untaxed too, as is ZIP+4 sent as `100011234`, and no report shows those sales. Only the reply's empty `districts` does.
 - **Where is tax rounded?** Once for each district on the whole order, with half a cent going up, so that one district's rate never moves another's amount. The total can differ from the combined rate's by up to half a cent for each district.
 - **Does a late rate change what's owed?** No. The totals count what was collected and refunded. The rate's list of affected sales gives the difference, for an accountant to settle.
-- **Should a late exemption, holiday or boundary have such a list too?** The spec asks only for rates, so they have none.
-- **Should a date in the future be refused?** No date is. The client states the day of each sale and return, since only it knows the time zone.
+- **Should a late exemption, holiday or boundary have such a list too?** The spec asks only for rates, so they have none, and a rate's list can tell half the story. If a postal code is moved late from a 5% district to an 8% one, the new district's rate lists the full 8% as short, and nothing lists the 5% that was overcharged. A sale on which a late exemption exactly cancels a late rate isn't listed either.
+- **Should a date in the future be refused?** No date is. The client states the day of each sale and return, since only it knows the time zone. So a sale that's mistyped as 2207 is missing from this year's totals, and can't be corrected, or returned before 2207.
+- **Should a new rate with no end replace the old one for good?** It doesn't. If 6% took over from 5%, and the 6% is then given an end, the 5% applies again. To stop a tax, enter a rate of 0.
+- **Should accounts be listed and removed?** They can't be. To shut one out, give it a new token and throw that away. Any accounts that a departing admin added keep working, and can only be reached by trying each id.
+- **Should `/healthz` fail while the database is down?** It answers 200, and the other routes answer 503.
+- **How many sales will there be?** A page of a report has 30 seconds. With 2 million sales, the slowest took 4 to 7: two years' totals, and the empty list of a rate that covered them all. A page of 100 orders of 500 items, under 100,000 exemptions, took 15, and far less with `?limit=10`.
 
 ## Rules that must always hold
 1. A sale is taxed by the districts that contained its address on the sale date, and by no others, each under its rate, exemptions and holidays of that date.
