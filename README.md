@@ -66,23 +66,24 @@ The numbers are those of the rules in NOTES.md.
 - **Which returns are allowed (5).** The calculation accepts a return exactly when it isn't dated before its sale, names the order's items, and with the earlier returns comes to no more than was bought.
 - **Refunds (3).** Each of the sale's districts gets a refund, and no other does. After k of an item's n units are back, it has refunded k/n of that item's tax, to the nearest cent. The return's taxable amount is the price of the returned units that it taxed. In all, it has refunded the sale's rate on those, to within a cent and a half for each of the order's items.
 - **Piece by piece (3).** However an order is split into returns, a district's refunds never pass what it collected, and equal that once everything is back. This assumes that the sale and all of its earlier returns are loaded as they were saved.
-- **Late rates (7).** A sale that's compared with a district's table is listed exactly when its tax differs, at first or after its returns, and with those differences. Finding the sales to compare is only tested.
+- **Late rates (7).** A sale that's compared with a district's table is listed exactly when its tax differs, at first or after its returns, and with those differences. Finding the sales, and giving each comparison the right table and returns, is only tested.
 
-**Proved,** of the handlers: the order or return that's passed on to be saved is the one that was sent, with the amounts calculated from the tables, or from the sale and earlier returns, that were loaded for it. No other handler calls the two functions that save. The proofs stop at SQL, and don't say what a statement reads or writes, or what the client is sent.
+**Proved,** of the handlers: the order or return that's passed on to be saved is the one that was sent, with the amounts calculated from the tables, or from the sale and earlier returns, that were loaded for it. No other handler calls the two functions that save. The proofs stop at SQL, and don't say what a statement reads or writes, or what the client is sent. That an accepted order or return is saved at all is only tested.
 
 **Checked at run time,** by the database, whichever program writes:
 - A sale's or a refund's district amounts add up, and a district's item amounts add up to its tax (2).
 - No refund is negative, no more is returned or refunded than was bought or collected, and the return that completes an order leaves none of its tax unrefunded (3, 5).
 - The rows of a sale or a refund are never updated or deleted, and no item or district is added to one later (4).
 - No reference is used twice (5).
+- Account 1 has no stored token, so `ADMIN_TOKEN` is its only one.
 
-Before it calculates a refund or a shortfall, the server also checks that each of the sale's districts has an amount for each item.
+Before it calculates a refund or a shortfall, the server also checks that each of the sale's districts has an amount for each item. It checks a stored token again as each request begins to read or write (8), and a route that takes one of the library's own signed-in callers, which don't, doesn't compile.
 
 **Only tested:**
 - Loading the tables, and saving and loading sales and returns. Generated histories are compared with a plain model, down to each amount in each sale, return and report.
 - The totals owed (6), which are summed in SQL, against that model.
 - The SQL that finds a late rate's sales (7). It's compared with the proved calculations on the ways that three rates and a boundary can overlap in five days, and with the model.
-- Roles, retries, races and crashes. A script races two real servers.
+- Roles, retries, races and crashes. A script races two real servers, and checks that a long history doesn't slow a sale or a return. It needs `psql`.
 
 ## The code
 In src/, money, tax_table, assessment and refund are the calculations, and use no database. districts, entries, orders, returns, owed, late_rates and accounts have the routes. lookup and sales load and save, access says who may reach which table, and database has the schema. Claims stand at the top of their functions, and src/proofs/ has the lemmas.
