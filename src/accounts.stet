@@ -1,16 +1,18 @@
-// An admin adds accounts, and hands out their tokens.
+// An admin adds and lists accounts, and hands out their tokens.
 import error
 import json { Json }
 import sql { Row }
 import server/auth
-import server/db { Tx }
+import server/db { Page, Tx }
 import server/http { Created }
+import server/owned
 import server/row
 import server/verbs { Verbs }
 import ./access { Admin, Role }
 
 pub fn add_routes(edit router: http.Router<access.Identity>) {
   router.change("POST /accounts", add_account)
+  router.read("GET /accounts", list_accounts)
 
   // A token is never stored, so a retry can't be sent the same one. It gets a new one.
   router.change("POST /accounts/:id/token", replace_token)
@@ -26,6 +28,18 @@ fn add_account(admin: Admin, edit tx: Tx, new: NewAccount) -> Created<Added> {
     insert into {access.accounts(admin)} (name, role) values ({new.name}, {new.role})
     returning *
     """)))
+}
+
+data Account is Json, Row { id: Int, name: Name, role: Role, has_token: Bool }
+
+// The first account's token is ADMIN_TOKEN, which isn't stored.
+fn list_accounts(admin: Admin, paging: owned.Wanted<100>) -> Page<Account> {
+  rows: sql.Rows<Account> = """
+    select id, name, role, id = {access.admin_id} or token_hash is not null as has_token
+    from {access.accounts(admin)}
+    """
+
+  db.page<Account>(rows, "id", paging.page())
 }
 
 // The account's last token stops working. `must_change` fails with 404 if no row matches.

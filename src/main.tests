@@ -67,6 +67,7 @@ test "no kind of caller reads or writes once their token is ended, however early
     ("accountant", "GET", "/districts", Text("        "), 200),
     ("accountant", "GET", "/districts/FR/rates", Text("        "), 200),
     ("admin", "POST", "/accounts", Text(`{"name":"spare","role":"admin"}`), 201),
+    ("admin", "GET", "/accounts", Text("        "), 200),
   )
   is_ended = each(true, false)
 
