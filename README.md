@@ -48,6 +48,7 @@ Send a bearer token. An `admin` may do all that an `accountant` may, who may do 
 | admin | `POST /accounts` | `name` and `role` |
 | | `GET /accounts` | Each account's `id`, `name`, `role` and `has_token`, in order of id |
 | | `POST /accounts/:id/token` | A new token, which ends the account's last one. Account 1 gets 409, since its token is `ADMIN_TOKEN` |
+| | `DELETE /accounts/:id/token` | Ends the account's token, if it has one, and issues none. Account 1 gets 409 here too |
 | anyone | `GET /healthz` | |
 
 - A `period` has `starts_on` and optionally `ends_on`, and includes both days.

@@ -1,4 +1,4 @@
-// An admin adds and lists accounts, and hands out their tokens.
+// An admin adds and lists accounts, and hands out and ends their tokens.
 import error
 import json { Json }
 import sql { Row }
@@ -16,6 +16,7 @@ pub fn add_routes(edit router: http.Router<access.Identity>) {
 
   // A token is never stored, so a retry can't be sent the same one. It gets a new one.
   router.change("POST /accounts/:id/token", replace_token)
+  router.change("DELETE /accounts/:id/token", end_token)
 }
 
 type Name = Text where 1 <= it.char_count() <= 100
@@ -44,14 +45,22 @@ fn list_accounts(admin: Admin, paging: owned.Wanted<100>) -> Page<Account> {
 
 // The account's last token stops working. `must_change` fails with 404 if no row matches.
 fn replace_token(admin: Admin, edit tx: Tx, id: Int) -> http.Response {
+  check_token_can_end(id)
+  token = auth.new_token()
+  tx.must_change("update {access.accounts(admin)} set token_hash = {token.hash} where id = {id}")
+  http.json_with_token(201, "token", token)
+}
+
+fn end_token(admin: Admin, edit tx: Tx, id: Int) {
+  check_token_can_end(id)
+  tx.must_change("update {access.accounts(admin)} set token_hash = null where id = {id}")
+}
+
+fn check_token_can_end(id: Int) {
   if id == access.admin_id {
     fail error.conflict(
       "That account's token is ADMIN_TOKEN. To end it, change that setting and restart.",
       code: "token_is_a_setting",
     )
   }
-
-  token = auth.new_token()
-  tx.must_change("update {access.accounts(admin)} set token_hash = {token.hash} where id = {id}")
-  http.json_with_token(201, "token", token)
 }

@@ -68,8 +68,10 @@ test "no kind of caller reads or writes once their token is ended, however early
     ("accountant", "GET", "/districts/FR/rates", Text("        "), 200),
     ("admin", "POST", "/accounts", Text(`{"name":"spare","role":"admin"}`), 201),
     ("admin", "GET", "/accounts", Text("        "), 200),
+    ("admin", "DELETE", "/accounts/3/token", Text("        "), 204),
   )
   is_ended = each(true, false)
+  (ending, ending_status) = each(("POST", 201), ("DELETE", 204))
 
   with_server(() => {
     _ = add_flat_district("FR", 5)
@@ -81,10 +83,10 @@ test "no kind of caller reads or writes once their token is ended, however early
       }
 
       scenarios.wait(1s)
-      admin().post(if is_ended { "/accounts/2/token" } else { "/accounts/3/token" }, "").status()
+      admin().call(ending, "/accounts/{if is_ended { 2 } else { 3 }}/token", "").status()
     })
 
-    expect statuses == [if is_ended { 401 } else { usual_status }, 201]
+    expect statuses == [if is_ended { 401 } else { usual_status }, ending_status]
   })
 }
 
