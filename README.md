@@ -44,6 +44,7 @@ Send a bearer token. An `admin` may do all that an `accountant` may, who may do 
 | | `POST`, `GET /districts/:code/holidays` | `period`, and optionally `category` and `max_price_cents` |
 | | `PUT /rates/:id/period`, `DELETE /rates/:id` | Gives an entry a new period, as to end it, or removes a mistake. The other three kinds have these too |
 | | `GET /reports/owed?from=…&through=…` | Each district's taxable sales and returns, and its tax collected, refunded and owed |
+| | `GET /reports/no-district?from=…&through=…` | The sales that were recorded with no district, by `postal_code`: how many `sales`, and their `sold_cents` before returns |
 | | `GET /rates/:id/affected-sales` | The sales that missed this rate, with what was charged and due, and the shortfall before and after returns |
 | admin | `POST /accounts` | `name` and `role` |
 | | `GET /accounts` | Each account's `id`, `name`, `role` and `has_token`, in order of id |

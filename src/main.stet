@@ -14,6 +14,7 @@ import ./database
 import ./districts
 import ./entries
 import ./late_rates
+import ./no_district
 import ./orders
 import ./owed
 import ./returns
@@ -34,6 +35,7 @@ fn add_routes(edit router: http.Router<access.Identity>) {
   orders.add_routes(edit router)
   returns.add_routes(edit router)
   owed.add_routes(edit router)
+  no_district.add_routes(edit router)
   late_rates.add_routes(edit router)
   router.health("/healthz", () => true)
 }

@@ -10,6 +10,8 @@ import ./tax_table { Exemption, Holiday }
 with scenarios
 with Keys, KeyChecks = scene.secrets()
 
+const in_march: Str = "from=2027-03-01&through=2027-03-31"
+
 test "only an admin hands out tokens, and a new token ends the last one" {
   with_server(() => {
     ann = add_account("ann", "accountant")
@@ -66,6 +68,7 @@ test "no kind of caller reads or writes once their token is ended, however early
     ("accountant", "DELETE", "/rates/1", Text("        "), 204),
     ("accountant", "GET", "/districts", Text("        "), 200),
     ("accountant", "GET", "/districts/FR/rates", Text("        "), 200),
+    ("accountant", "GET", "/reports/no-district?{in_march}", Text("        "), 200),
     ("admin", "POST", "/accounts", Text(`{"name":"spare","role":"admin"}`), 201),
     ("admin", "GET", "/accounts", Text("        "), 200),
     ("admin", "DELETE", "/accounts/3/token", Text("        "), 204),
@@ -116,7 +119,8 @@ fn set_up_examples(name: Str) -> Customer {
   _ = give_back(name, "R", 11, [(0, 1)])
   _ = admin().put("{rate}/period", json.encode(since(1)))
   _ = admin().get("{rate}/affected-sales")
-  _ = admin().get("/reports/owed?from=2027-03-01&through=2027-03-31")
+  _ = admin().get("/reports/owed?{in_march}")
+  _ = admin().get("/reports/no-district?{in_march}")
   Customer { people: [admin(), add_account(name, "checkout")] }
 }
 

@@ -308,6 +308,30 @@ fn Model.check_owed(self, first: Int, last: Int) {
   }
 }
 
+fn Model.check_no_district(self, first: Int, last: Int) {
+  var rows = List<Text>()
+  for postal_code in postal_codes {
+    untaxed = @sales.filter(
+      sale => sale.postal_code == postal_code
+        and first <= sale.day <= last
+        and sale.charges.size == 0
+    )
+    if untaxed.is_empty() { continue }
+
+    sold_cents = untaxed.sum(sale => sale.items.sum(item => item.price_cents * item.quantity))
+    rows.push(
+      json.object()
+        .put("postal_code", postal_code)
+        .put("sales", untaxed.size)
+        .put("sold_cents", sold_cents)
+        .finish()
+    )
+  }
+
+  reply = admin().get("/reports/no-district?from={march(first)}&through={march(last)}")
+  expect reply.json_at("items") == "[{rows.join(",")}]"
+}
+
 // Returns the sale's line on the rate's list, if it belongs there.
 fn Model.affected(self, rate: Entry, at: Int) -> Text? {
   sale = @sales[at]
@@ -377,7 +401,11 @@ test "the server agrees with a plain model" {
     model.check_recorded()
     for sale in model.sales { sale.check_refunds() }
 
-    for (first, last) in [(1, 31), (1, 4), (5, 5), (6, 9)] { model.check_owed(first, last) }
+    for (first, last) in [(1, 31), (1, 4), (5, 5), (6, 9)] {
+      model.check_owed(first, last)
+      model.check_no_district(first, last)
+    }
+
     for entry in model.entries {
       if entry.kind is :rates { model.check_affected(entry) }
     }

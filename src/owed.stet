@@ -1,5 +1,4 @@
 // The report of what's owed to each district for a period.
-import error
 import json { Json }
 import sql { Row }
 import server/db { Page }
@@ -8,13 +7,11 @@ import server/owned
 import server/verbs { Verbs }
 import ./access { Accountant }
 import ./codes { DistrictCode }
-import ./tax_table { Day }
+import ./dates { Dates }
 
 pub fn add_routes(edit router: http.Router<access.Identity>) {
   router.read("GET /reports/owed", list_owed)
 }
-
-data Dates is http.Query { from: Day, through: Day }
 
 data Owed is Json, Row {
   district: DistrictCode,
@@ -27,7 +24,7 @@ data Owed is Json, Row {
 
 // A refund counts on the day of its return, so that it doesn't reopen the period of its sale.
 fn list_owed(by: Accountant, dates: Dates, paging: owned.Wanted<100>) -> Page<Owed> {
-  error.check(dates.from <= dates.through, "The period can't end before it starts.")
+  dates.check_order()
 
   rows: sql.Rows<Owed> = """
     select district.code as district,

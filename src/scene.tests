@@ -86,3 +86,19 @@ pub fn give_back(order: Str, reference: Str, day: Int, pieces: [(Int, Int)]) -> 
 
   admin().post("/orders/{order}/returns", body)
 }
+
+// The list at this path refuses missing, bad and backward dates, just as the totals owed do.
+pub fn expect_bad_dates_refused(path: Str) {
+  queries: [Str] = [
+    "from=2026-01-01",
+    "through=2026-12-31",
+    "from=2026-02-30&through=2026-12-31",
+    "from=0000-01-01&through=2026-12-31",
+    "from=2026-03-02&through=2026-03-01",
+  ]
+
+  for query in queries {
+    reply = admin().get("{path}?{query}")
+    expect reply.status() == 400 and reply.body == admin().get("/reports/owed?{query}").body
+  }
+}
