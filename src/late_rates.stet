@@ -105,12 +105,15 @@ fn compare(sale: Sale, returned: [Count], table: TaxTable) -> AffectedSale? {
   require returned.size == sale.items.size
   require every at, item in sale.items { returned[at] <= item.quantity }
 
-  spec now = assessment.district_tax(
-    Order { postal_code: sale.postal_code, sold_on: sale.sold_on, items: sale.items },
-    table,
-  )
+  spec order = Order { postal_code: sale.postal_code, sold_on: sale.sold_on, items: sale.items }
+  spec now = if table.contains(sale.postal_code, sale.sold_on) {
+    some(assessment.district_tax(order, table))
+  } else {
+    none
+  }
+
   spec then = sale.districts.first_where(tax => tax.district == table.district)
-  spec at_first = now.tax_cents - (then?.tax_cents else 0)
+  spec at_first = (now?.tax_cents else 0) - (then?.tax_cents else 0)
   spec after_returns = kept(sale, now, returned) - kept(sale, then, returned)
 
   claim never panics
@@ -120,7 +123,7 @@ fn compare(sale: Sale, returned: [Count], table: TaxTable) -> AffectedSale? {
       and listed.postal_code == sale.postal_code
       and listed.sold_on == sale.sold_on
       and listed.charged_cents == (then?.tax_cents else 0)
-      and listed.due_cents == now.tax_cents
+      and listed.due_cents == (now?.tax_cents else 0)
       and listed.shortfall_cents == at_first
       and listed.shortfall_after_returns_cents == after_returns
   }
@@ -131,15 +134,28 @@ fn compare(sale: Sale, returned: [Count], table: TaxTable) -> AffectedSale? {
     listed.shortfall_after_returns_cents == 0
   }
 
-  due = assessment.district_tax(sale.order(), table)
+  // Nor to pay a district that has no claim on the sale.
+  claim if result is some(listed)
+      and (not table.contains(sale.postal_code, sale.sold_on)
+        or table.rate_on(sale.sold_on) is none) {
+    listed.due_cents == 0 and listed.shortfall_cents <= 0
+  }
+
+  (due_cents, due_after_returns) = if table.contains(sale.postal_code, sale.sold_on) {
+    due = assessment.district_tax(sale.order(), table)
+    (due.tax_cents, unrefunded(sale, due, returned))
+  } else {
+    (0, 0)
+  }
+
   recorded = sale.districts.first_where(tax => tax.district == table.district)
   (charged_cents, kept_cents) = match recorded {
     some(charged) => (charged.tax_cents, unrefunded(sale, charged, returned))
-    none => (0, 0)  // Its postal area was added to the district late too.
+    none => (0, 0)  // Its postal area was added to the district late.
   }
 
-  shortfall_cents = due.tax_cents - charged_cents
-  shortfall_after_returns_cents = unrefunded(sale, due, returned) - kept_cents
+  shortfall_cents = due_cents - charged_cents
+  shortfall_after_returns_cents = due_after_returns - kept_cents
   if shortfall_cents == 0 and shortfall_after_returns_cents == 0 { return none }
 
   AffectedSale {
@@ -147,7 +163,7 @@ fn compare(sale: Sale, returned: [Count], table: TaxTable) -> AffectedSale? {
     postal_code: sale.postal_code,
     sold_on: sale.sold_on,
     charged_cents,
-    due_cents: due.tax_cents,
+    due_cents,
     shortfall_cents,
     shortfall_after_returns_cents,
   }
