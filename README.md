@@ -46,6 +46,7 @@ Send a bearer token. An `admin` may do all that an `accountant` may, who may do 
 | | `GET /reports/owed?from=…&through=…` | Each district's taxable sales and returns, and its tax collected, refunded and owed |
 | | `GET /reports/no-district?from=…&through=…` | The sales that were recorded with no district, by `postal_code`: how many `sales`, and their `sold_cents` before returns |
 | | `GET /rates/:id/affected-sales` | The sales that missed this rate, with what was charged and due, and the shortfall before and after returns |
+| | `GET /districts/:code/affected-sales?from=…&through=…` | The same, for the sales of those days whose tax differs from what the district's entries now give, whichever of them changed |
 | admin | `POST /accounts` | `name` and `role` |
 | | `GET /accounts` | Each account's `id`, `name`, `role` and `has_token`, in order of id |
 | | `POST /accounts/:id/token` | A new token, which ends the account's last one. Account 1 gets 409, since its token is `ADMIN_TOKEN` |

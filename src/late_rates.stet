@@ -1,4 +1,5 @@
-// Lists the sales that a rate applies to, but that were taxed without it.
+// Lists the sales that a rate applies to, but that were taxed without it, and those whose tax any
+// late change to a district's entries would have altered.
 //
 // This compares what each sale was charged with the tables as they are now, and never the times at
 // which the two were saved. So it finds a sale that raced with the rate's entry too.
@@ -12,6 +13,8 @@ import server/verbs { Verbs }
 import ./access { Accountant }
 import ./assessment { DistrictTax, Order }
 import ./codes { DistrictCode, PostalCode, Reference }
+import ./dates { Dates }
+import ./districts
 import ./lookup
 import ./money { Cents, Count, Percent }
 import ./refund
@@ -21,9 +24,10 @@ import ./tax_table { Day, Period, TaxTable }
 
 pub fn add_routes(edit router: http.Router<access.Identity>) {
   router.query("GET /rates/:id/affected-sales", list_affected)
+  router.query("GET /districts/:district/affected-sales", list_in_district)
 }
 
-// The amounts are for the rate's district alone. A negative shortfall is tax that was overcharged.
+// The amounts are for the list's district alone. A negative shortfall is tax that was overcharged.
 data AffectedSale is Json {
   reference: Reference,
   postal_code: PostalCode,
@@ -54,8 +58,41 @@ fn list_affected(
 
   rate = error.found(tx.find<SavedRate>(access.rates(), id))
   page = tx.page<SaleRow>(sales_that_missed(rate), "sold_on, id", paging.page())
+  compare_page(edit tx, rate.district, page)
+}
+
+fn list_in_district(
+  by: Accountant,
+  edit tx: Tx,
+  district: DistrictCode,
+  dates: Dates,
+  paging: owned.Wanted<100>,
+) -> Page<AffectedSale> {
+  // Only `compare` drops a sale from the page.
+  claim if succeeds { compare.calls.size == sales.load.calls.size }
+  claim if succeeds {
+    every compare(_, _, _) returned found {
+      if found is some(listed) { result.items.has(listed) }
+    }
+  }
+
+  dates.check_order()
+  districts.check_exists(by, edit tx, district)
+  page = tx.page<SaleRow>(sales_that_differ(district, dates), "sold_on, id", paging.page())
+  compare_page(edit tx, district, page)
+}
+
+fn compare_page(edit tx: Tx, district: DistrictCode, page: Page<SaleRow>) -> Page<AffectedSale> {
+  // Only `compare` drops a sale from the page.
+  claim if succeeds { compare.calls.size == sales.load.calls.size }
+  claim if succeeds {
+    every compare(_, _, _) returned found {
+      if found is some(listed) { result.items.has(listed) }
+    }
+  }
+
   missed = page.items.map(row => (row.id, sales.load(edit tx, row)))
-  tables = lookup.tables_of(edit tx, [rate.district], missed.map(((_, sale)) => sale.order()))
+  tables = lookup.tables_of(edit tx, [district], missed.map(((_, sale)) => sale.order()))
 
   items = missed.filter_map(((sale_id, sale)) => {
     returned = refund.count_returned(
@@ -90,6 +127,66 @@ fn sales_that_missed(rate: SavedRate) -> sql.Rows<access.Sales> {
       where charged.sale_id = sale.id and charged.district = {rate.district}
         and charged.percent = {rate.percent})
     """)
+}
+
+// Just the sales that `compare` would list, so that no other takes up room on a page. That takes a
+// second copy of the calculations, and a test compares the two.
+//
+// Most sales are ruled out by their terms, which is quicker than by their amounts: either no rate
+// is involved, or the rate and the items that it taxes are the same.
+fn sales_that_differ(district: DistrictCode, dates: Dates) -> sql.Rows<SaleRow> {
+  """
+    select sale.id, sale.reference, sale.postal_code, sale.sold_on, sale.tax_cents
+    from {access.sales()}
+    left join {access.sale_districts()} charged
+      on charged.sale_id = sale.id and charged.district = {district}
+    left join lateral (
+      select percent from {access.rates()}
+      where rate.district = {district}
+        and sale.sold_on between rate.starts_on and coalesce(rate.ends_on, 'infinity')
+      order by rate.starts_on desc limit 1) due
+      on exists (
+        select 1 from {access.memberships()}
+        where membership.district = {district} and membership.postal_code = sale.postal_code
+          and sale.sold_on between membership.starts_on and coalesce(membership.ends_on, 'infinity'))
+    where sale.sold_on between {dates.from} and {dates.through}
+      and case when coalesce(charged.percent, 0) = 0 and coalesce(due.percent, 0) = 0 then false
+      else (
+        with bought as not materialized (
+          select item, price_cents, quantity,
+            not exists (
+              select 1 from {access.exemptions()}
+              where exemption.district = {district} and exemption.category = sale_item.category
+                and sale.sold_on between exemption.starts_on and coalesce(exemption.ends_on, 'infinity'))
+            and not exists (
+              select 1 from {access.holidays()}
+              where holiday.district = {district}
+                and sale.sold_on between holiday.starts_on and coalesce(holiday.ends_on, 'infinity')
+                and (holiday.category is null or holiday.category = sale_item.category)
+                and (max_price_cents is null or sale_item.price_cents <= max_price_cents)) as is_taxed
+          from {access.sale_items()} where sale_item.sale_id = sale.id),
+        running as (
+          select item, quantity,
+            div(coalesce(due.percent, 0)
+              * sum(case when is_taxed then price_cents * quantity else 0 end) over (order by item)
+              + 50, 100) as due_so_far
+          from bought),
+        amounts as (
+          select quantity, coalesce(charged.item_tax_cents[item + 1], 0) as charged_cents,
+            due_so_far - coalesce(lag(due_so_far) over (order by item), 0) as due_cents,
+            (select coalesce(sum(refund_item.quantity), 0) from {access.refund_items()}
+              where refund_item.sale_id = sale.id and refund_item.item = running.item) as returned
+          from running)
+        select case
+          when charged.percent = due.percent and not exists (
+            select 1 from bought where is_taxed <> (charged.item_treatments[item + 1] = 'taxed'))
+          then false
+          else (
+            select sum(due_cents) <> sum(charged_cents)
+              or sum(div(2 * due_cents * returned + quantity, 2 * quantity))
+                <> sum(div(2 * charged_cents * returned + quantity, 2 * quantity))
+            from amounts) end) end
+    """
 }
 
 // What a district still holds of this tax, once these units have come back.

@@ -219,3 +219,19 @@ test "the SQL finds the sales that a tax table does, however three rates and a b
     }
   })
 }
+
+// ## A district's list
+
+fn list_of(district: Str) -> Text {
+  "/districts/{district}/affected-sales?from={march(1)}&through={march(31)}"
+}
+
+test "a district's list is for accountants, and refuses dates as the totals owed do" {
+  with_server(() => {
+    add_district("FR")
+    expect add_account("ann", "accountant").get(list_of("FR")).status() == 200
+    expect add_account("shop", "checkout").get(list_of("FR")).status() == 403
+    expect admin().get(list_of("NOPE")).status() == 404
+    scene.expect_bad_dates_refused("/districts/FR/affected-sales")
+  })
+}

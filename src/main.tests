@@ -69,6 +69,7 @@ test "no kind of caller reads or writes once their token is ended, however early
     ("accountant", "GET", "/districts", Text("        "), 200),
     ("accountant", "GET", "/districts/FR/rates", Text("        "), 200),
     ("accountant", "GET", "/reports/no-district?{in_march}", Text("        "), 200),
+    ("accountant", "GET", "/districts/FR/affected-sales?{in_march}", Text("        "), 200),
     ("admin", "POST", "/accounts", Text(`{"name":"spare","role":"admin"}`), 201),
     ("admin", "GET", "/accounts", Text("        "), 200),
     ("admin", "DELETE", "/accounts/3/token", Text("        "), 204),
@@ -119,6 +120,7 @@ fn set_up_examples(name: Str) -> Customer {
   _ = give_back(name, "R", 11, [(0, 1)])
   _ = admin().put("{rate}/period", json.encode(since(1)))
   _ = admin().get("{rate}/affected-sales")
+  _ = admin().get("/districts/{district}/affected-sales?{in_march}")
   _ = admin().get("/reports/owed?{in_march}")
   _ = admin().get("/reports/no-district?{in_march}")
   Customer { people: [admin(), add_account(name, "checkout")] }

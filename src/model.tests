@@ -338,7 +338,18 @@ fn Model.affected(self, rate: Entry, at: Int) -> Text? {
   due = try @charge(rate.district, sale)
   charged = sale.charges.get(rate.district) else Charge { rate: -1, lines: [] }
   if @rate(rate.district, sale.day) != some(rate) or charged.rate == rate.number { return none }
+  @difference(at, charged, due)
+}
 
+// Returns the sale's line on the district's list, if it belongs there.
+fn Model.affected_in(self, district: Str, at: Int) -> Text? {
+  nothing = Charge { rate: 0, lines: [] }
+  sale = @sales[at]
+  @difference(at, sale.charges.get(district) else nothing, @charge(district, sale) else nothing)
+}
+
+fn Model.difference(self, at: Int, charged: Charge, due: Charge) -> Text? {
+  sale = @sales[at]
   (charged_cents, due_cents) =
     (sale.part(charged, sale.bought()).tax, sale.part(due, sale.bought()).tax)
   shortfall = due_cents - charged_cents
@@ -366,6 +377,24 @@ fn Model.check_affected(self, rate: Entry) {
 
   by_date = List.filled_by(@sales.size, at => Int(at)).sorted_by(at => @sales[at].day)
   expect listed == by_date.filter_map(at => @affected(rate, at))
+}
+
+// No sale that's left off the list costs a page, so every page but the last is full.
+fn Model.check_district(self, district: Str, first: Int, last: Int) {
+  path = "/districts/{district}/affected-sales?from={march(first)}&through={march(last)}&limit=2"
+  var listed = List<Text>(), after = "", pages = 0
+  loop {
+    page = json.parse(admin().get("{path}&after={after}").body)
+    pages += 1
+    for sale in page.at("items").items() { listed.push(sale.json()) }
+    after = page.at("next").opt_text() else break
+  }
+
+  by_date = List.filled_by(@sales.size, at => Int(at)).sorted_by(at => @sales[at].day)
+  expect listed == by_date
+    .filter(at => first <= @sales[at].day <= last)
+    .filter_map(at => @affected_in(district, at))
+  expect pages == max(1, listed.size.ceil_div(2))
 }
 
 test "the server agrees with a plain model" {
@@ -404,6 +433,7 @@ test "the server agrees with a plain model" {
     for (first, last) in [(1, 31), (1, 4), (5, 5), (6, 9)] {
       model.check_owed(first, last)
       model.check_no_district(first, last)
+      for district in districts { model.check_district(district, first, last) }
     }
 
     for entry in model.entries {
