@@ -1,4 +1,5 @@
 import keys
+import random
 import tasks
 import server/scenarios
 import server/test_db
@@ -7,7 +8,7 @@ import ./samples { during, march, since, toys }
 import ./scene {
   add_account, add_district, add_flat_district, admin, enter, give_back, sell, with_server,
 }
-import ./tax_table { Exemption, Membership, Rate }
+import ./tax_table { Exemption, Holiday, Membership, Rate }
 
 with scenarios
 with Keys, keys.KeyChecks = scene.secrets()
@@ -233,5 +234,119 @@ test "a district's list is for accountants, and refuses dates as the totals owed
     expect add_account("shop", "checkout").get(list_of("FR")).status() == 403
     expect admin().get(list_of("NOPE")).status() == 404
     scene.expect_bad_dates_refused("/districts/FR/affected-sales")
+  })
+}
+
+// Each sale's reference, shortfall, and shortfall after returns.
+fn shortfalls_in(district: Str) -> List<Text> {
+  json.decode<List<AffectedSale>>(admin().get(list_of(district)).json_at("items"))
+    .map(sale => "{sale.reference} {sale.shortfall_cents} {sale.shortfall_after_returns_cents}")
+}
+
+fn food(price_cents: money.Price) -> Item { Item { category: "food", price_cents, quantity: 1 } }
+
+test "where a late exemption cancels a late rate, the sale is listed only while a return shows it" {
+  with_server(() => {
+    _ = add_flat_district("FR", 5)
+    _ = sell("A", 10, [food(1000), toys(1000)])
+    _ = enter("FR", "rates", Rate { percent: 10, period: since(5) })
+    _ = enter("FR", "exemptions", Exemption { category: "food", period: since(5) })
+    expect shortfalls_in("FR").is_empty()
+
+    _ = give_back("A", "R1", 11, [(0, 1)])
+    expect shortfalls_in("FR") == ["A 0 50"]
+    _ = give_back("A", "R2", 11, [(1, 1)])
+    expect shortfalls_in("FR").is_empty()
+  })
+}
+
+test "sales whose terms have changed, but not their tax, take up no room on a page" {
+  with_server(() => {
+    _ = add_flat_district("FR", 5)
+    _ = enter("FR", "exemptions", Exemption { category: "food", period: since(1) })
+    for day in 10..=12 {
+      _ = sell("exempt-{day}", day, [food(1000)])
+      _ = sell("rounds-alike-{day}", day, [toys(9), toys(11)])
+      _ = sell("free-{day}", day, [toys(0)], "20002")
+      _ = sell("elsewhere-{day}", day, [toys(1000)], "99999")
+    }
+
+    _ = sell("A", 13, [toys(1000)])
+    _ = enter("FR", "rates", Rate { percent: 6, period: since(5) })
+    _ = enter("FR", "memberships", Membership { postal_code: "20002", period: since(1) })
+
+    page = admin().get("{list_of("FR")}&limit=1")
+    expect page.text_at("items.0.reference") == "A" and not page.contains(`"next"`)
+  })
+}
+
+// Prices are a few cents, so that halves are common, and different terms often come to one tax.
+fn sell_and_return_some(edit rng: random.Rng, reference: Str) {
+  var items = List<Item>()
+  for _ in 0..=rng.below(3) {
+    category: Text = if rng.below(2) == 0 { "food" } else { "toys" }
+    items.push(Item { category, price_cents: 5 * rng.below(5), quantity: 1 + rng.below(4) })
+  }
+
+  expect sell(reference, 1 + rng.below(4), items, "1000{1 + rng.below(2)}").status() == 201
+  for at, item in items {
+    for unit in 0..rng.below(item.quantity + 1) {
+      expect give_back(reference, "R{at}-{unit}", 20, [(at, 1)]).status() == 201
+    }
+  }
+}
+
+// Any of these may be missing, and each covers just some of the days. Returns their paths.
+fn enter_some(edit rng: random.Rng, district: Str) -> List<Text> {
+  periods = [1, 2, 3].flat_map(periods_from)
+  percents: [Percent] = [0, 5, 6, 10, 12.5, 100]
+  var paths = List<Text>()
+  for kind in 0..7 {
+    if rng.below(5) == 0 { continue }
+    period = periods[rng.below(periods.size)]
+    percent = percents[rng.below(percents.size)]
+    paths.push(match kind {
+      0 => enter(district, "memberships", Membership { postal_code: "10001", period: since(1) })
+      1 => enter(district, "memberships", Membership { postal_code: "10002", period })
+      2 => enter(district, "rates", Rate { percent, period: since(1) })
+      3 => enter(district, "rates", Rate { percent, period: during(2, 2 + rng.below(2)) })
+      4 => enter(district, "exemptions", Exemption { category: "food", period })
+      5 => enter(district, "holidays", Holiday { max_price_cents: 5 * rng.below(4), period })
+      else => enter(district, "holidays", Holiday { category: "toys", period })
+    })
+  }
+
+  paths
+}
+
+fn expect_sql_agrees_with_compare(district: DistrictCode) {
+  with db.Pool = db.new_pool(), db.Db = test_db.of_scene() {
+    dates = Dates { from: march(1), through: march(4) }
+    by_sql =
+      db.all<Text>("select reference from {sales_that_differ(district, dates)} found order by id")
+    every_sale = db.page<SaleRow>(access.sales(), "id", db.PageRequest { limit: 100 })
+    compared = db.snapshot(tx => compare_page(edit tx, district, every_sale))
+    expect by_sql == compared.items.map(sale => Text(sale.reference))
+  }
+}
+
+test "the SQL finds just the sales that the proved comparison lists, to the half cent" {
+  set_time_limit(2m)
+  var rng = random.new(each(0..4))
+  with_server(() => {
+    // Another district's entries and charges must make no difference.
+    for code in ["FR", "BUS"] { add_district(code) }
+    _ = enter_some(edit rng, "BUS")
+
+    for round in 0..10 {
+      paths = enter_some(edit rng, "FR")
+      for at in 0..6 { sell_and_return_some(edit rng, "{round}-{at}") }
+      expect_sql_agrees_with_compare("FR")
+
+      // With one entry gone, the latest sales still have most of their terms.
+      _ = admin().delete(paths[rng.below(paths.size)])
+      expect_sql_agrees_with_compare("FR")
+      for path in paths { _ = admin().delete(path) }
+    }
   })
 }
