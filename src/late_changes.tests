@@ -1,0 +1,122 @@
+// An accountant's year of late changes, through both lists of sales and the totals owed.
+import json
+import keys
+import time { Date }
+import server/scenarios
+import ./assessment { Item }
+import ./samples { toys }
+import ./scene { add_district, admin, enter, with_server }
+import ./tax_table { Day, Exemption, Holiday, Membership, Period, Rate }
+
+with scenarios
+with Keys, keys.KeyChecks = scene.secrets()
+
+const all_year: Str = "from=2026-01-01&through=2026-12-31"
+
+fn day_of(month: Int, day: Int) -> Day { Date.of(2026, month, day) else panic("2026 has that day") }
+
+fn sell(reference: Str, postal_code: Str, sold_on: Day, items: [Item]) {
+  body = json.object()
+    .put("reference", reference)
+    .put("postal_code", postal_code)
+    .put("sold_on", sold_on)
+    .put("items", items)
+    .finish()
+
+  expect admin().post("/orders", body).status() == 201
+}
+
+fn return_one(order: Str, returned_on: Day) {
+  body = `{"reference":"R","returned_on":"DAY","items":[{"item":0,"quantity":1}]}`
+  expect admin().post("/orders/{order}/returns", body.replace("DAY", "{returned_on}")).status()
+    == 201
+}
+
+// Each row of a list is its name, and then these amounts.
+fn rows(path: Str, name: Str, amounts: [Str]) -> List<Text> {
+  page = json.parse(admin().get(path).body)
+  expect page.at("next").opt_text() is none
+  page.at("items").items().map(row => {
+    "{row.at(name).text()}: {amounts.map(amount => "{row.at(amount).int()}").join(", ")}"
+  })
+}
+
+fn affected(district: Str, dates: Str = all_year) -> List<Text> {
+  rows("/districts/{district}/affected-sales?{dates}", "reference", [
+    "charged_cents", "due_cents", "shortfall_cents", "shortfall_after_returns_cents",
+  ])
+}
+
+fn no_district(dates: Str = all_year) -> List<Text> {
+  rows("/reports/no-district?{dates}", "postal_code", ["sales", "sold_cents"])
+}
+
+fn owed() -> List<Text> {
+  rows("/reports/owed?{all_year}", "district", ["collected_cents", "refunded_cents", "owed_cents"])
+}
+
+test "each late change shows on the districts' lists, and none alters what was recorded" {
+  with_server(() => {
+    new_year = Period { starts_on: day_of(1, 1) }
+    for code in ["OLD", "NEW"] { add_district(code) }
+    old_rate = enter("OLD", "rates", Rate { percent: 5, period: new_year })
+    old_area = enter("OLD", "memberships", Membership { postal_code: "10001", period: new_year })
+    _ = enter("NEW", "rates", Rate { percent: 8, period: new_year })
+    sell("A", "10001", day_of(3, 10), [toys(5000, 2)])
+    return_one("A", day_of(4, 2))
+    sell("B", "10001", day_of(2, 10), [
+      Item { category: "food", price_cents: 2000, quantity: 1 },
+      toys(1000),
+    ])
+    expect affected("OLD").is_empty() and affected("NEW").is_empty()
+    totals: List<Text> = ["NEW: 0, 0, 0", "OLD: 650, 250, 400"]
+    expect owed() == totals
+
+    // The postal code moves.
+    ended = Period { ..new_year, ends_on: day_of(2, 28) }
+    expect admin().put("{old_area}/period", json.encode(ended)).status() == 204
+    _ = enter("NEW", "memberships", Membership {
+      postal_code: "10001",
+      period: Period { starts_on: day_of(3, 1) },
+    })
+
+    (overcharged, short) = ("A: 500, 0, -500, -250", "A: 0, 800, 800, 400")
+    expect affected("OLD") == [overcharged] and affected("NEW") == [short]
+    expect affected("OLD", "from=2026-03-10&through=2026-03-10") == [overcharged]
+
+    // An exemption comes and goes.
+    exemption = enter("OLD", "exemptions", Exemption {
+      category: "food",
+      period: Period { starts_on: day_of(2, 1) },
+    })
+
+    expect affected("OLD") == ["B: 150, 50, -100, -100", overcharged]
+    expect affected("OLD", "from=2026-02-11&through=2026-12-31") == [overcharged]
+    expect admin().delete(exemption).status() == 204
+    expect affected("OLD") == [overcharged]
+
+    // A holiday is added, and the rate is deleted.
+    one_day = Period { starts_on: day_of(2, 10), ends_on: day_of(2, 10) }
+    _ = enter("OLD", "holidays", Holiday { max_price_cents: 1000, period: one_day })
+    expect affected("OLD") == ["B: 150, 100, -50, -50", overcharged]
+    expect admin().delete(old_rate).status() == 204
+    expect affected("OLD") == ["B: 150, 0, -150, -150", overcharged]
+    expect owed() == totals
+
+    // Three sales have no district, and one has a district that charges nothing.
+    sell("C", "100011234", day_of(3, 10), [toys(1999, 3)])
+    sell("D", "100011234", day_of(3, 31), [toys(1000)])
+    sell("E", "7870", day_of(3, 15), [toys(500)])
+    return_one("E", day_of(3, 15))
+    sell("F", "10001", day_of(2, 20), [toys(700)])
+    untaxed: List<Text> = ["100011234: 2, 6997", "7870: 1, 500"]
+    expect no_district() == untaxed
+    expect no_district("from=2026-01-01&through=2026-03-30")
+      == ["100011234: 1, 5997", "7870: 1, 500"]
+
+    // The mistyped postal code is given a district.
+    _ = enter("NEW", "memberships", Membership { postal_code: "100011234", period: new_year })
+    expect affected("NEW") == [short, "C: 0, 480, 480, 480", "D: 0, 80, 80, 80"]
+    expect no_district() == untaxed
+  })
+}
