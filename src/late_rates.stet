@@ -24,7 +24,11 @@ import ./tax_table { Day, Period, TaxTable }
 
 pub fn add_routes(edit router: http.Router<access.Identity>) {
   router.query("GET /rates/:id/affected-sales", list_affected)
-  router.query("GET /districts/:district/affected-sales", list_in_district)
+
+  // One page passes over any number of unaffected sales, and a million can take over 20 s.
+  router.with(http.Options { time_limit: 3m }, slow => {
+    slow.query("GET /districts/:district/affected-sales", list_in_district)
+  })
 }
 
 // The amounts are for the list's district alone. A negative shortfall is tax that was overcharged.
