@@ -1,6 +1,7 @@
 #!/usr/bin/env python3
 # Runs two copies of the built server on one database. It sends the largest order through each
-# route, has many clients sell and return at once, and times them after a long history.
+# route, has many clients sell and return at once, times them after a long history, and lists a
+# busy month.
 import json
 import os
 import statistics
@@ -15,6 +16,8 @@ DATABASE_URL = os.environ["DATABASE_URL"]
 TOKEN = "the-admin-token-for-this-script"
 PORTS = [int(os.environ["PORT"]) + copy for copy in range(2)]
 OPENER = urllib.request.build_opener(urllib.request.ProxyHandler({}))
+
+MARCH = "from=2027-03-01&through=2027-03-31"
 
 
 def send(path, body=None, copy=0):
@@ -34,6 +37,10 @@ def call(path, body=None, copy=0):
     status, reply = send(path, body, copy)
     assert status == (200 if body is None else 201), (path, status, reply)
     return reply
+
+
+def run_sql(statement):
+    subprocess.run(["psql", "--quiet", f"--command={statement}", DATABASE_URL], check=True, capture_output=True)
 
 
 def wait_until_up(copy):
@@ -78,6 +85,13 @@ def largest_orders():
     late = call("/districts/BIG-0/rates", {"percent": 100, "period": {"starts_on": "2027-03-01"}})
     affected = call(f"/rates/{late['id']}/affected-sales")["items"]
     assert [sale["shortfall_after_returns_cents"] for sale in affected] == [0] + [100_000] * 99
+    assert call(f"/districts/BIG-0/affected-sales?{MARCH}") == {"items": affected}
+    assert call(f"/districts/BIG-1/affected-sales?{MARCH}") == {"items": []}
+
+    for n in range(3):
+        call("/orders", order(f"nowhere-{n}", "9" * 64, items))
+    untaxed = call(f"/reports/no-district?{MARCH}")["items"]
+    assert untaxed == [{"postal_code": "9" * 64, "sales": 3, "sold_cents": 3 * 10**11}]
 
 
 def racing_clients():
@@ -98,7 +112,7 @@ def racing_clients():
         statuses = sorted(clients.map(give_back, range(4 * orders)))
     assert statuses == [201] * 3 * orders + [409] * orders, set(statuses)
 
-    report = call("/reports/owed?from=2027-03-01&through=2027-03-31")["items"]
+    report = call(f"/reports/owed?{MARCH}")["items"]
     totals = {row["district"]: (row["collected_cents"], row["owed_cents"]) for row in report}
     assert (totals["FR"], totals["BUS"]) == ((375 * orders, 0), (22 * orders, 0)), totals
 
@@ -126,7 +140,7 @@ def long_history():
         add_district(f"OLD-{n}", "30003", 1)
     for n in range(600):
         sell_and_return(f"old-{n}", "30003")
-    subprocess.run(["psql", "--quiet", "--command=analyze", DATABASE_URL], check=True, capture_output=True)
+    run_sql("analyze")
 
     # The copies take turns, so a busy machine slows both alike.
     add_district("NOW", "40004", 1)
@@ -134,6 +148,36 @@ def long_history():
     for at, step in enumerate(("a sale", "a return")):
         usual, large = (statistics.median(turn[copy][at] for turn in turns) for copy in range(2))
         assert large < 4 * usual, f"{step} takes {large:.3f} s after a long history, up from {usual:.3f} s"
+
+
+def busy_month():
+    add_district("BUSY", "50005", 5)
+
+    # These are the rows of 20,000 orders for a $10 toy, which would take too long to send.
+    run_sql("""
+        with sold as (
+            insert into sale (reference, postal_code, sold_on, tax_cents)
+            select 'busy-' || n, '50005', date '2027-04-01' + n % 30, 50 from generate_series(1, 20000) n
+            returning id, sold_on),
+          items as (insert into sale_item select id, 0, 'toys', 1000, 1 from sold)
+        insert into sale_district select id, sold_on, 'BUSY', 5, 1000, 50, '{taxed}', '{50}' from sold
+        """)
+
+    path = "/districts/BUSY/affected-sales?from=2027-04-01&through=2027-04-30"
+    assert call(path) == {"items": []}
+
+    # Now their terms have changed, but their tax hasn't.
+    call("/districts/BUSY/rates", {"percent": 5.01, "period": {"starts_on": "2027-04-01"}})
+    assert call(path) == {"items": []}
+
+    # The last day's 666 fill their pages, though all the others come before them.
+    call("/districts/BUSY/exemptions", {"category": "toys", "period": {"starts_on": "2027-04-30"}})
+    pages = [call(path)]
+    while "next" in pages[-1]:
+        pages.append(call(f"{path}&after={pages[-1]['next']}"))
+    assert [len(page["items"]) for page in pages] == [100] * 6 + [66]
+    listed = [sale["reference"] for page in pages for sale in page["items"]]
+    assert listed == [f"busy-{n}" for n in range(29, 20001, 30)]
 
 
 @contextmanager
@@ -160,6 +204,7 @@ for part, second_url in (
     (largest_orders, DATABASE_URL),
     (racing_clients, DATABASE_URL),
     (long_history, f"{DATABASE_URL}{'&' if '?' in DATABASE_URL else '?'}options={AS_IF_LARGE}"),
+    (busy_month, DATABASE_URL),
 ):
     with two_copies(second_url):
         began = time.monotonic()
