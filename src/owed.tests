@@ -38,3 +38,17 @@ test "a district is owed the period's tax, less the period's refunds" {
     expect add_account("shop", "checkout").get(report(1, 31)).status() == 403
   })
 }
+
+test "a sale with a mistyped date is corrected by returning it on that date, and sending it again" {
+  with_server(() => {
+    _ = add_flat_district("FR", 5)
+    order = scene.order_body("A", 10, [toys(333, 3)])
+    expect admin().post("/orders", order.replace("2027", "2207")).status() == 201
+    all_back = `{"reference":"R","returned_on":"2207-03-10","items":[{"item":0,"quantity":3}]}`
+    expect admin().post("/orders/A/returns", all_back).status() == 201
+    _ = sell("A-again", 10, [toys(333, 3)])
+
+    expect admin().get(report(10, 10)).int_at("items.0.owed_cents") == 50
+    expect admin().get(report(10, 10).replace("2027", "2207")).int_at("items.0.owed_cents") == 0
+  })
+}
