@@ -40,4 +40,4 @@ None.
 - A rate is 0 to 100 percent, with up to four places. An order has up to 500 items, of up to a million units at up to $100 million each, and comes to at most $1 billion. A request's body has up to 256 KiB.
 - An account is never removed. Once its token is ended it has none until it's given another, and the accounts that it added keep theirs. Account 1 always has a token. No list shows a token or its hash.
 - `/healthz` says only that the server is running. While the database is down it answers 200, and the other routes answer 503.
-- A page of a report has 30 seconds, which is enough at two million sales.
+- The reports are fast enough at two million sales. A page has 30 seconds, or 3 minutes on a district's list, since that may pass over every sale in its period.

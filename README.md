@@ -51,15 +51,16 @@ Send a bearer token. An `admin` may do all that an `accountant` may, who may do 
 | | `GET /accounts` | Each account's `id`, `name`, `role` and `has_token`, in order of id |
 | | `POST /accounts/:id/token` | A new token, which ends the account's last one. Account 1 gets 409, since its token is `ADMIN_TOKEN` |
 | | `DELETE /accounts/:id/token` | Ends the account's token, if it has one, and issues none. Account 1 gets 409 here too |
-| anyone | `GET /healthz` | |
+| anyone | `GET /healthz` | Says only that the server is running. It answers 200 even while the database is down |
 
 - A `period` has `starts_on` and optionally `ends_on`, and includes both days.
 - Of the rates that cover a day, the one that started last applies. So a new rate takes over by itself, and the old one comes back after a temporary one.
 - Each district's tax is rounded once, on the whole order, with half a cent going up.
 - An order or a return is safe to send again. The same `reference` gets the first reply, or 409 if the contents differ.
-- A list is `{"items": […], "next": "…"}`. Pass `next` as `?after=` until there's none. A page of affected sales can be short or empty and still have a `next`.
+- Dates in the future are accepted. To correct a mistyped sale, return all of it on its own sale date, and send it again under a new reference.
+- A list is `{"items": […], "next": "…"}`. Pass `next` as `?after=` until there's none. A page of a rate's affected sales can be short or empty and still have a `next`. A district's pages are full until the last, so one can be slow: passing over a million unaffected sales takes about half a minute.
 
-NOTES.md has the finer rules and the open questions.
+NOTES.md has the finer rules.
 
 ## How sure it is
 The numbers are those of the rules in NOTES.md.
@@ -70,7 +71,7 @@ The numbers are those of the rules in NOTES.md.
 - **Which returns are allowed (5).** The calculation accepts a return exactly when it isn't dated before its sale, names the order's items, and with the earlier returns comes to no more than was bought.
 - **Refunds (3).** Each of the sale's districts gets a refund, and no other does. After k of an item's n units are back, it has refunded k/n of that item's tax, to the nearest cent. The return's taxable amount is the price of the returned units that it taxed. In all, it has refunded the sale's rate on those, to within a cent and a half for each of the order's items.
 - **Piece by piece (3).** However an order is split into returns, a district's refunds never pass what it collected, and equal that once everything is back. This assumes that the sale and all of its earlier returns are loaded as they were saved.
-- **Late rates (7).** A sale that's compared with a district's table is listed exactly when its tax differs, at first or after its returns, and with those differences. Finding the sales, and giving each comparison the right table and returns, is only tested.
+- **Late changes (7, 9).** A sale that's compared with a district's table is listed exactly when its tax differs, at first or after its returns, and with those differences. Nothing is due if the table doesn't contain the postal code on the sale date, or has no rate then. Finding the sales, and giving each comparison the right table and returns, is only tested.
 
 **Proved,** of the handlers: the order or return that's passed on to be saved is the one that was sent, with the amounts calculated from the tables, or from the sale and earlier returns, that were loaded for it. No other handler calls the two functions that save. The proofs stop at SQL, and don't say what a statement reads or writes, or what the client is sent. That an accepted order or return is saved at all is only tested.
 
@@ -87,7 +88,10 @@ Before it calculates a refund or a shortfall, the server also checks that each o
 - Loading the tables, and saving and loading sales and returns. Generated histories are compared with a plain model, down to each amount in each sale, return and report.
 - The totals owed (6), which are summed in SQL, against that model.
 - The SQL that finds a late rate's sales (7). It's compared with the proved calculations on the ways that three rates and a boundary can overlap in five days, and with the model.
+- The SQL that finds a district's affected sales (9), which repeats the calculations so that it can pass over the others. It's compared with the proved ones on generated tables, sales and returns of a few cents, and with the model. A script runs it on a month of 20,000 sales.
+- The no-district report (10), which is counted in SQL, against the model.
+- The list of accounts, and that either route ends a token (8), even for a request that's held open.
 - Roles, retries, races and crashes. A script races two real servers, and checks that a long history doesn't slow a sale or a return. It needs `psql`.
 
 ## The code
-In src/, money, tax_table, assessment and refund are the calculations, and use no database. districts, entries, orders, returns, owed, late_rates and accounts have the routes. lookup and sales load and save, access says who may reach which table, and database has the schema. Claims stand at the top of their functions, and src/proofs/ has the lemmas.
+In src/, money, tax_table, assessment and refund are the calculations, and use no database. districts, entries, orders, returns, owed, no_district, late_rates (both lists of affected sales) and accounts have the routes. lookup and sales load and save, access says who may reach which table, and database has the schema. Claims stand at the top of their functions, and src/proofs/ has the lemmas.
