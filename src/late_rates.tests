@@ -267,6 +267,8 @@ test "sales whose terms have changed, but not their tax, take up no room on a pa
     for day in 10..=12 {
       _ = sell("exempt-{day}", day, [food(1000)])
       _ = sell("rounds-alike-{day}", day, [toys(9), toys(11)])
+      _ = sell("half-back-{day}", day, [toys(10, 2)])
+      _ = give_back("half-back-{day}", "R", day, [(0, 1)])  // half a cent at either rate
       _ = sell("free-{day}", day, [toys(0)], "20002")
       _ = sell("elsewhere-{day}", day, [toys(1000)], "99999")
     }
