@@ -14,6 +14,10 @@ None.
 8. Once a token has been ended, by a new one or with none in its place, no request begins to read or write with it, even one that had already arrived.
 9. A sale is on a district's list exactly when its tax for that district differs from what the district's entries now give, at first or after returns.
 10. Every sale that was recorded with no district is counted once in the no-district report for its day.
+11. A district's filed periods follow one another, with no gap and no overlap.
+12. Once a filing is made, each of the district's sales and returns within its reach is in exactly one of the district's filings, or was recorded too late and goes in the next, even when clients act at once.
+13. A filing's figures and lines never change, and its lines add up to what's payable.
+14. No shortfall is paid twice.
 
 ## Other rules
 - There's one seller and one currency. Any checkout client can see and return any order.
@@ -30,10 +34,14 @@ None.
 - Within a district, these get 409: two rates that start on one day, two holidays with the same start, category and limit, and overlapping periods for one postal code or one exempt category.
 - When the newest rate ends, the older one applies again. To stop a tax, enter a rate of 0.
 - To correct a rate's percent, delete it and enter it again. Sales that were taxed at a deleted or shortened rate are listed under the rate that now applies, if one does, and under their district.
-- A late entry doesn't change the totals owed, which count what was collected and refunded. The lists of affected sales give the difference, for an accountant to settle.
+- A late entry doesn't change the totals owed, which count what was collected and refunded. The lists of affected sales give the difference, and the district's next filing pays any shortfall within its reach. A sale stays on the lists once that's paid.
 - A rate lists the sales that it now applies to, that weren't taxed at its percent, and whose tax differs, before or after returns. What's due is calculated from the district's entries as they are now. So an overcharge by a district that has lost the postal code, or a late exemption or holiday alone, is only on the district's list.
 - A district lists the sales made on the days asked for, whichever entry was added, moved or deleted, and counts all their returns so far, whatever their dates. Nothing was charged if the district wasn't on the sale. Nothing is due if it now doesn't contain the postal code on the sale date, or has no rate then. A sale that isn't listed takes up no room on a page.
 - On either list, a sale whose tax differed before any return stays listed after it's returned.
+- A sale dated before a district's first filing is never filed or adjusted there, but a return of it that's dated within reach is filed.
+- A filing takes a sale or a return that was recorded with the district even if its tax is 0, or the district has since lost the postal code. A sale that was recorded without the district only gets adjustments.
+- A sale's adjustments so far always come to its shortfall at the latest filing, or to 0 if it was overcharged. So a later return or entry takes back what was paid, and overcharged tax never offsets another sale.
+- The preview of a filed period gives that filing's figures. A period in the future can be filed, and no filing can be withdrawn.
 - A refund counts in the period of its return, so a district's total can be negative.
 - A return can't be dated before its sale, names each item once, and is accepted or refused whole. Its reference only has to be unique within its order. It gives the tax to refund, and the price is the client's to refund.
 - After k of an item's n units have come back, each district has refunded k/n of that item's tax, to the nearest cent.
