@@ -152,3 +152,7 @@ pub fn refund_items() -> Writable<RefundItems> { RefundItems.rows() }
 pub type RefundDistricts {}
 RefundDistricts is tables.Shared { name = "refund_district" }
 pub fn refund_districts() -> Writable<RefundDistricts> { RefundDistricts.rows() }
+
+pub type Filings {}
+Filings is tables.Shared { name = "filing" }
+pub fn filings(_: Accountant) -> Writable<Filings> { Filings.rows() }

@@ -307,5 +307,29 @@ pub Migrations is db.Schema {
           check (id <> 1 or token_hash is null)
         """,
     ).ignorable(),
+    db.step(
+      "create_filing",
+      """
+        create table filing (
+          id bigserial primary key,
+          district text not null references district,
+          starts_on date not null,
+          ends_on date not null check (ends_on >= starts_on),
+          recorded_in xid8 not null default pg_current_xact_id(),
+          unique (district, starts_on),
+          unique (district, id))
+        """,
+    ).ignorable(),
+    db_rules.on_insert(
+      "filing_follows_last",
+      "filing",
+      """
+        new.starts_on = coalesce(
+          (select max(ends_on) + 1 from filing where district = new.district and id <> new.id),
+          new.starts_on)
+        """,
+    ).ignorable(),
+    db_rules.on_update("filing_is_final", "filing", "false").ignorable(),
+    db_rules.on_delete("filing_is_kept", "filing", "false").ignorable(),
   ]
 }

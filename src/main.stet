@@ -13,6 +13,7 @@ import ./accounts
 import ./database
 import ./districts
 import ./entries
+import ./filings
 import ./late_rates
 import ./no_district
 import ./orders
@@ -37,6 +38,7 @@ fn add_routes(edit router: http.Router<access.Identity>) {
   owed.add_routes(edit router)
   no_district.add_routes(edit router)
   late_rates.add_routes(edit router)
+  filings.add_routes(edit router)
   router.health("/healthz", () => true)
 }
 

@@ -1,0 +1,52 @@
+// Decides which periods a district may file, and how far back each reaches.
+import ./dates { Dates }
+import ./tax_table { Day }
+
+pub fn is_short_enough(period: Dates) -> Bool {
+  period.through.day_number() - period.from.day_number() + 1 <= 366
+}
+
+// `filed` has a position among the periods that have been filed.
+pub type Turn = filed(at: Int) | next(reach: Dates) | out_of_turn
+
+spec fn covers(period: Dates, day: Day) -> Bool {
+  period.from.day_number() <= day.day_number() <= period.through.day_number()
+}
+
+// Whether each period starts the day after the one before it ends.
+spec fn is_unbroken(periods: [Dates]) -> Bool {
+  every at in 1..periods.size {
+    periods[at].from.day_number() == periods[at - 1].through.day_number() + 1
+  }
+}
+
+spec fn ends_with_latest(periods: [Dates]) -> Bool {
+  every period in periods {
+    period.through.day_number() <= periods[periods.size - 1].through.day_number()
+  }
+}
+
+// `filed` has the district's periods, oldest first.
+pub fn turn_of(period: Dates, filed: List<Dates>) -> Turn {
+  claim (result is :filed(_)) == filed.has(period)
+  claim if result is :filed(at) { 0 <= at < filed.size and filed[at] == period }
+  claim if is_unbroken(filed) and not filed.has(period) {
+    (result is :next(_)) == is_unbroken(filed + [period])
+  }
+
+  claim if result is :next(reach) {
+    reach.from == (filed + [period])[0].from and reach.through == period.through
+  }
+
+  // No day is filed twice.
+  claim if result is :next(_) and ends_with_latest(filed) {
+    every day: Day {
+      every earlier in filed { not (covers(earlier, day) and covers(period, day)) }
+    }
+  }
+
+  if filed.find(period) is some(at) { return :filed(at) }
+  last = filed.last() else return :next(period)
+  if period.from.day_number() != last.through.day_number() + 1 { return :out_of_turn }
+  :next(Dates { from: filed[0].from, through: period.through })
+}

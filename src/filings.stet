@@ -1,0 +1,86 @@
+// Accountants file a district's periods, one after another.
+import error
+import json { Json }
+import sql { Row }
+import server/db { Page, Tx }
+import server/http { Created }
+import server/owned
+import server/row
+import server/verbs { Verbs }
+import ./access { Accountant }
+import ./codes { DistrictCode }
+import ./dates { Dates }
+import ./districts
+import ./filing_periods
+import ./tax_table { Day }
+
+pub fn add_routes(edit router: http.Router<access.Identity>) {
+  router.change("POST /districts/:district/filings", file)
+  router.query("GET /districts/:district/filings", list_filings)
+}
+
+data NewFiling is Json { from: Day, through: Day }
+data Filing is Json { id: Int, district: DistrictCode, from: Day, through: Day }
+
+fn file(by: Accountant, edit tx: Tx, district: DistrictCode, new: NewFiling) -> Created<Filing> {
+  period = Dates { from: new.from, through: new.through }
+  check_dates(period)
+  districts.check_exists(by, edit tx, district)
+  filed = match standing_of(by, edit tx, district, period) {
+    :filed(first) => first  // A retry gets the first reply.
+    :next(_) => save(by, edit tx, district, period)
+  }
+
+  Created(load(filed))
+}
+
+fn list_filings(
+  by: Accountant,
+  edit tx: Tx,
+  district: DistrictCode,
+  paging: owned.Wanted<100>,
+) -> Page<Filing> {
+  districts.check_exists(by, edit tx, district)
+  page = tx.page<FilingRow>(access.filings(by).where("district = {district}"), "id", paging.page())
+  Page { items: page.items.map(filed => load(filed)), next: page.next }
+}
+
+fn check_dates(period: Dates) {
+  period.check_order()
+  error.check(filing_periods.is_short_enough(period), "The period can't be over 366 days.")
+}
+
+type Standing = filed(FilingRow) | next(reach: Dates)
+
+// Fails with 409 unless the period has been filed, or is the district's next.
+fn standing_of(by: Accountant, edit tx: Tx, district: DistrictCode, period: Dates) -> Standing {
+  earlier = tx.all<FilingRow>(
+    "select * from {access.filings(by)} where district = {district} order by starts_on"
+  )
+
+  match filing_periods.turn_of(period, earlier.map(filed => filed.period())) {
+    :filed(at) => :filed(earlier[at])
+    :next(reach) => :next(reach)
+    :out_of_turn => fail error.conflict(
+      "A filing has to start the day after the district's last one ended.",
+      code: "out_of_turn",
+    )
+  }
+}
+
+// ## Storage
+
+data FilingRow is Row { id: Int, district: DistrictCode, starts_on: Day, ends_on: Day }
+
+fn FilingRow.period(self) -> Dates { Dates { from: @starts_on, through: @ends_on } }
+
+fn save(by: Accountant, edit tx: Tx, district: DistrictCode, period: Dates) -> FilingRow {
+  row.required(tx.execute_one<FilingRow>("""
+    insert into {access.filings(by)} (district, starts_on, ends_on)
+    values ({district}, {period.from}, {period.through}) returning *
+    """))
+}
+
+fn load(filed: FilingRow) -> Filing {
+  Filing { id: filed.id, district: filed.district, from: filed.starts_on, through: filed.ends_on }
+}
