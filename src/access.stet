@@ -156,3 +156,7 @@ pub fn refund_districts() -> Writable<RefundDistricts> { RefundDistricts.rows() 
 pub type Filings {}
 Filings is tables.Shared { name = "filing" }
 pub fn filings(_: Accountant) -> Writable<Filings> { Filings.rows() }
+
+pub type FilingLines {}
+FilingLines is tables.Shared { name = "filing_line" }
+pub fn filing_lines(_: Accountant) -> Writable<FilingLines> { FilingLines.rows() }

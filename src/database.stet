@@ -331,5 +331,46 @@ pub Migrations is db.Schema {
     ).ignorable(),
     db_rules.on_update("filing_is_final", "filing", "false").ignorable(),
     db_rules.on_delete("filing_is_kept", "filing", "false").ignorable(),
+    db.step(
+      "create_filing_line",
+      """
+        create table filing_line (
+          filing_id bigint not null,
+          line bigint not null,
+          district text not null,
+          kind text not null check (kind in ('sale', 'refund', 'adjustment')),
+          sale_id bigint not null references sale,
+          refund_id bigint references refund,
+          dated_on date not null,
+          gross_cents bigint not null,
+          exempt_cents bigint not null check (exempt_cents >= 0),
+          holiday_cents bigint not null check (holiday_cents >= 0),
+          taxable_cents bigint not null check (taxable_cents >= 0),
+          tax_cents bigint not null,
+          primary key (filing_id, line),
+          foreign key (district, filing_id) references filing (district, id),
+          check ((kind = 'refund') = (refund_id is not null)),
+          constraint gross_adds_up check (gross_cents = exempt_cents + holiday_cents + taxable_cents));
+        create unique index sale_filed_once on filing_line (sale_id, district) where kind = 'sale';
+        create unique index refund_filed_once on filing_line (refund_id, district)
+          where refund_id is not null;
+        create function check_filing_is_open() returns trigger language plpgsql as $$
+        begin
+          if exists (
+            select 1 from (select distinct filing_id from added) part
+            where (select recorded_in from filing where id = part.filing_id)
+              is distinct from pg_current_xact_id())
+          then
+            raise integrity_constraint_violation using constraint = 'filing_is_closed',
+              message = 'the statement would break the rule filing_is_closed';
+          end if;
+          return null;
+        end $$;
+        create trigger filing_is_closed after insert on filing_line
+          referencing new table as added for each statement execute function check_filing_is_open()
+        """,
+    ).ignorable(),
+    db_rules.on_update("filing_line_is_final", "filing_line", "false").ignorable(),
+    db_rules.on_delete("filing_line_is_kept", "filing_line", "false").ignorable(),
   ]
 }

@@ -11,12 +11,14 @@ import ./access { Accountant }
 import ./codes { DistrictCode }
 import ./dates { Dates }
 import ./districts
+import ./filing_lines { Line }
 import ./filing_periods
 import ./tax_table { Day }
 
 pub fn add_routes(edit router: http.Router<access.Identity>) {
   router.change("POST /districts/:district/filings", file)
   router.query("GET /districts/:district/filings", list_filings)
+  router.query("GET /filings/:id/lines", list_lines)
 }
 
 data NewFiling is Json { from: Day, through: Day }
@@ -28,7 +30,7 @@ fn file(by: Accountant, edit tx: Tx, district: DistrictCode, new: NewFiling) -> 
   districts.check_exists(by, edit tx, district)
   filed = match standing_of(by, edit tx, district, period) {
     :filed(first) => first  // A retry gets the first reply.
-    :next(_) => save(by, edit tx, district, period)
+    :next(reach) => save(by, edit tx, district, period, reach)
   }
 
   Created(load(filed))
@@ -43,6 +45,11 @@ fn list_filings(
   districts.check_exists(by, edit tx, district)
   page = tx.page<FilingRow>(access.filings(by).where("district = {district}"), "id", paging.page())
   Page { items: page.items.map(filed => load(filed)), next: page.next }
+}
+
+fn list_lines(by: Accountant, edit tx: Tx, id: Int, paging: owned.Wanted<100>) -> Page<Line> {
+  filed = error.found(tx.find<FilingRow>(access.filings(by), id))
+  filing_lines.page_of(by, edit tx, filed.id, paging.page())
 }
 
 fn check_dates(period: Dates) {
@@ -74,11 +81,20 @@ data FilingRow is Row { id: Int, district: DistrictCode, starts_on: Day, ends_on
 
 fn FilingRow.period(self) -> Dates { Dates { from: @starts_on, through: @ends_on } }
 
-fn save(by: Accountant, edit tx: Tx, district: DistrictCode, period: Dates) -> FilingRow {
-  row.required(tx.execute_one<FilingRow>("""
+fn save(
+  by: Accountant,
+  edit tx: Tx,
+  district: DistrictCode,
+  period: Dates,
+  reach: Dates,
+) -> FilingRow {
+  filed = row.required(tx.execute_one<FilingRow>("""
     insert into {access.filings(by)} (district, starts_on, ends_on)
     values ({district}, {period.from}, {period.through}) returning *
     """))
+
+  filing_lines.save(by, edit tx, filed.id, district, reach)
+  filed
 }
 
 fn load(filed: FilingRow) -> Filing {

@@ -1,6 +1,11 @@
 import keys
+import time { Date }
 import server/scenarios { Reply }
-import ./scene { add_account, add_district, admin, refusal_of, with_server }
+import ./assessment { Item }
+import ./refund { Piece }
+import ./samples { toys }
+import ./scene { add_account, add_district, admin, enter, refusal_of, with_server }
+import ./tax_table { Exemption, Holiday, Membership, Period, Rate }
 
 with scenarios
 with Keys, keys.KeyChecks = scene.secrets()
@@ -75,13 +80,14 @@ test "filings are for accountants, and for districts that exist" {
     expect client.post("/districts/ST/filings", period_body("03-01", "03-31")).status()
       == if is_allowed { 201 } else { 403 }
 
-    paths: [Str] = ["/districts/ST/filings"]
+    paths: [Str] = ["/districts/ST/filings", "/filings/1/lines"]
     for path in paths {
       expect client.get(path).status() == if is_allowed { 200 } else { 403 }
     }
 
     expect_refused(404, "03-01", "03-31", "NOPE")
     expect admin().get("/districts/NOPE/filings").status() == 404
+    expect admin().get("/filings/99999/lines").status() == 404
   })
 }
 
@@ -95,5 +101,156 @@ test "the database refuses to change a filing, or to keep one that's out of turn
       expect refusal_of("insert into filing values (9, 'ST', {day}::text::date, {day}::text::date)")
         .contains("filing_follows_last")
     }
+  })
+}
+
+// ## What a filing takes
+
+fn day_of(day: Str) -> Day { Date.parse(dated(day)) else panic("it's a date") }
+
+fn since(first: Str) -> Period { Period { starts_on: day_of(first) } }
+
+fn during(first: Str, last: Str) -> Period { Period { ..since(first), ends_on: day_of(last) } }
+
+fn sell(reference: Str, day: Str, items: [Item], postal_code: Str = "10001") {
+  body = json.object()
+    .put("reference", reference)
+    .put("postal_code", postal_code)
+    .put("sold_on", dated(day))
+    .put("items", items)
+    .finish()
+
+  expect admin().post("/orders", body).status() == 201
+}
+
+fn return_one(order: Str, reference: Str, day: Str, item: Int = 0) {
+  pieces: List<Piece> = [Piece { item, quantity: 1 }]
+  body = json.object()
+    .put("reference", reference)
+    .put("returned_on", dated(day))
+    .put("items", pieces)
+    .finish()
+
+  expect admin().post("/orders/{order}/returns", body).status() == 201
+}
+
+fn lines_of(filing: Reply) -> List<Text> {
+  path = "/filings/{filing.int_at("id")}/lines?limit=3"
+  var lines = List<Text>(), after = ""
+  loop {
+    page = json.parse(admin().get("{path}&after={after}").body)
+    for line in page.at("items").items() {
+      words = ["kind", "order", "reference", "date"].map(name => line.at(name).text())
+      lines.push("{words.join(" ").replace("2026-", "")} {line.at("tax_cents").int()}")
+    }
+
+    after = page.at("next").opt_text() else return lines
+  }
+}
+
+fn add_state_and_city() {
+  for code in ["ST", "CITY"] {
+    add_district(code)
+    _ = enter(code, "memberships", Membership { postal_code: "10001", period: since("01-01") })
+  }
+
+  _ = enter("ST", "rates", Rate { percent: 5, period: since("01-01") })
+  _ = enter("CITY", "rates", Rate { percent: 1, period: since("01-01") })
+  _ = enter("ST", "exemptions", Exemption { category: "food", period: since("01-01") })
+  _ = enter("ST", "holidays", Holiday {
+    category: "coats",
+    max_price_cents: 10_000,
+    period: during("03-10", "03-10"),
+  })
+}
+
+const toys_food_and_coat: List<Item> = [
+  toys(5000, 2),
+  Item { category: "food", price_cents: 2000, quantity: 1 },
+  Item { category: "coats", price_cents: 8000, quantity: 1 },
+]
+
+test "half a year is filed, and what comes late is carried into the next month" {
+  with_server(() => {
+    add_state_and_city()
+    sell("Z", "02-20", [toys(4000)])
+    return_one("Z", "Z1", "03-05")
+    sell("A", "03-10", toys_food_and_coat)
+    return_one("A", "A1", "03-20", item: 1)
+    return_one("A", "A2", "04-02")
+    sell("B", "03-31", [toys(1999, 3)])
+
+    march = post("03-01", "03-31")
+    march_lines: List<Text> = [
+      "sale A A 03-10 500",
+      "sale B B 03-31 300",
+      "return Z Z1 03-05 -200",
+      "return A A1 03-20 0",
+    ]
+    expect march.status() == 201 and lines_of(march) == march_lines
+
+    // A sale and a return come too late for March.
+    sell("C", "03-15", [toys(1000)])
+    return_one("B", "B1", "03-31")
+    sell("D", "04-10", [toys(3000)])
+    expect post("03-01", "03-31").body == march.body
+
+    april = post("04-01", "04-30")
+    april_lines: List<Text> = [
+      "sale C C 03-15 50",
+      "sale D D 04-10 150",
+      "return B B1 03-31 -100",
+      "return A A2 04-02 -250",
+    ]
+    expect lines_of(april) == april_lines
+  })
+}
+
+test "lines of one kind go by date, and then in the order that they were recorded" {
+  with_server(() => {
+    add_state_and_city()
+    for (reference, day) in [("Y", "03-02"), ("X", "03-02"), ("Z", "03-01")] {
+      sell(reference, day, [toys(100)])
+    }
+
+    for (order, day) in [("Z", "03-04"), ("X", "03-03"), ("Y", "03-03")] {
+      return_one(order, "R", day)
+    }
+
+    expect lines_of(post("03-01", "03-04")) == [
+      "sale Z Z 03-01 5",
+      "sale Y Y 03-02 5",
+      "sale X X 03-02 5",
+      "return X R 03-03 -5",
+      "return Y R 03-03 -5",
+      "return Z R 03-04 -5",
+    ]
+  })
+}
+
+// Saves an April whose one line is about sale 1.
+fn refusal_of_line(kind: Str, refund_id: Int?, gross_cents: Int = 0, tax_cents: Int = 0) -> Text {
+  refusal_of("""
+    with april as (insert into filing values (9, 'ST', '2026-04-01', '2026-04-30'))
+    insert into filing_line
+    values (9, 1, 'ST', {kind}, 1, {refund_id}, '2026-03-10', {gross_cents}, 0, 0, 0, {tax_cents})
+    """)
+}
+
+test "the database refuses to change a filing's lines, or to file anything twice" {
+  with_server(() => {
+    add_state_and_city()
+    sell("A", "03-10", [toys(100)])
+    return_one("A", "R", "03-10")
+    _ = post("03-01", "03-31")
+    expect refusal_of("update filing_line set line = line").contains("filing_line_is_final")
+    expect refusal_of("delete from filing_line").contains("filing_line_is_kept")
+    expect refusal_of(
+      "insert into filing_line values (1, 3, 'ST', 'adjustment', 1, null, '2026-03-10', 0, 0, 0, 0, 0)"
+    ).contains("filing_is_closed")
+
+    expect refusal_of_line("sale", none).contains("sale_filed_once")
+    expect refusal_of_line("refund", 1).contains("refund_filed_once")
+    expect refusal_of_line("adjustment", none, gross_cents: 1).contains("gross_adds_up")
   })
 }

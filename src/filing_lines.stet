@@ -1,0 +1,123 @@
+// Finds, saves and lists what's behind a filing. There can be millions of lines, so they stay in
+// the database.
+import json { Json }
+import sql { Row }
+import server/db { Page, PageRequest, Tx }
+import ./access { Accountant }
+import ./codes { DistrictCode, Reference }
+import ./dates { Dates }
+import ./tax_table { Day }
+
+type Kind = sale | refund | adjustment
+Kind is Json { refund as "return" }
+Kind is Row
+
+// `line` is its position in the filing, from 1.
+data LineRow is Row {
+  line: Int,
+  kind: Kind,
+  sale_id: Int,
+  refund_id: Int?,
+  dated_on: Day,
+  gross_cents: Int,
+  exempt_cents: Int,
+  holiday_cents: Int,
+  taxable_cents: Int,
+  tax_cents: Int,
+}
+
+// The lines of the district's next filing. A sale or a return is taken because it has no line yet,
+// and never by its id or its time, so one that commits during a filing is left for the next.
+fn unfiled(by: Accountant, district: DistrictCode, reach: Dates) -> sql.Rows<LineRow> {
+  """
+    select row_number() over (order by part, dated_on, refund_id, sale_id) as line, kind, sale_id,
+      refund_id, dated_on, gross_cents, exempt_cents, holiday_cents, taxable_cents, tax_cents
+    from (
+      select 1 as part, 'sale' as kind, charged.sale_id, null::bigint as refund_id,
+        charged.sold_on as dated_on, price.gross_cents, price.exempt_cents, price.holiday_cents,
+        charged.taxable_cents, charged.tax_cents
+      from {access.sale_districts()} charged
+      cross join lateral (
+        select {price_by_treatment} from (
+          select item, price_cents * quantity as cents from {access.sale_items()}
+          where sale_item.sale_id = charged.sale_id) goods) price
+      where charged.district = {district} and charged.sold_on between {reach.from} and {reach.through}
+        and not exists (
+          select 1 from {access.filing_lines(by)} filed
+          where filed.kind = 'sale' and filed.sale_id = charged.sale_id and filed.district = {district})
+      union all
+      select 2, 'refund', refunded.sale_id, refunded.refund_id, refunded.returned_on,
+        price.gross_cents, price.exempt_cents, price.holiday_cents,
+        refunded.taxable_cents, -refunded.tax_cents
+      from {access.refund_districts()} refunded
+      join {access.sale_districts()} charged
+        on charged.sale_id = refunded.sale_id and charged.district = refunded.district
+      cross join lateral (
+        select {price_by_treatment} from (
+          select item, price_cents * refund_item.quantity as cents
+          from {access.refund_items()} join {access.sale_items()} using (sale_id, item)
+          where refund_item.refund_id = refunded.refund_id) goods) price
+      where refunded.district = {district}
+        and refunded.returned_on between {reach.from} and {reach.through}
+        and not exists (
+          select 1 from {access.filing_lines(by)} filed
+          where filed.refund_id = refunded.refund_id and filed.district = {district})
+    ) found
+    """
+}
+
+// Sums some goods' `cents` by how `charged` treated each `item`.
+const price_by_treatment: Sql = """
+  coalesce(sum(cents), 0) as gross_cents,
+  coalesce(sum(cents) filter (where charged.item_treatments[item + 1] = 'exempt'), 0) as exempt_cents,
+  coalesce(sum(cents) filter (where charged.item_treatments[item + 1] = 'holiday'), 0) as holiday_cents
+  """
+
+pub fn save(by: Accountant, edit tx: Tx, filing_id: Int, district: DistrictCode, reach: Dates) {
+  tx.execute("""
+    insert into {access.filing_lines(by)} (filing_id, district, line, kind, sale_id, refund_id,
+      dated_on, gross_cents, exempt_cents, holiday_cents, taxable_cents, tax_cents)
+    select {filing_id}, {district}, line, kind, sale_id, refund_id,
+      dated_on, gross_cents, exempt_cents, holiday_cents, taxable_cents, tax_cents
+    from {unfiled(by, district, reach)} taken
+    """)
+}
+
+pub data Line is Json {
+  kind: Kind,
+  order: Reference,
+  reference: Reference,
+  date: Day,
+  tax_cents: Int,
+}
+
+data NamedLine is Row {
+  line: Int,
+  kind: Kind,
+  sale_reference: Reference,
+  refund_reference: Reference?,
+  dated_on: Day,
+  tax_cents: Int,
+}
+
+pub fn page_of(by: Accountant, edit tx: Tx, filing_id: Int, wanted: PageRequest) -> Page<Line> {
+  rows: sql.Rows<NamedLine> = """
+    select line, kind, sale.reference as sale_reference, refund.reference as refund_reference,
+      dated_on, filing_line.tax_cents
+    from {access.filing_lines(by)}
+    join {access.sales()} on sale.id = filing_line.sale_id
+    left join {access.refunds()} on refund.id = filing_line.refund_id
+    where filing_line.filing_id = {filing_id}
+    """
+
+  page = tx.page<NamedLine>(rows, "line", wanted)
+  items = page.items.map(row => Line {
+    kind: row.kind,
+    order: row.sale_reference,
+    reference: row.refund_reference else row.sale_reference,
+    date: row.dated_on,
+    tax_cents: row.tax_cents,
+  })
+
+  Page { items, next: page.next }
+}
