@@ -160,3 +160,7 @@ pub fn filings(_: Accountant) -> Writable<Filings> { Filings.rows() }
 pub type FilingLines {}
 FilingLines is tables.Shared { name = "filing_line" }
 pub fn filing_lines(_: Accountant) -> Writable<FilingLines> { FilingLines.rows() }
+
+pub type FilingTotals {}
+FilingTotals is tables.Shared { name = "filing_total" }
+pub fn filing_totals(_: Accountant) -> Writable<FilingTotals> { FilingTotals.rows() }

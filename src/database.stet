@@ -372,5 +372,33 @@ pub Migrations is db.Schema {
     ).ignorable(),
     db_rules.on_update("filing_line_is_final", "filing_line", "false").ignorable(),
     db_rules.on_delete("filing_line_is_kept", "filing_line", "false").ignorable(),
+    db.step(
+      "create_filing_total",
+      """
+        create table filing_total (
+          filing_id bigint not null references filing,
+          kind text not null,
+          is_late boolean not null,
+          count bigint not null,
+          gross_cents bigint not null,
+          exempt_cents bigint not null,
+          holiday_cents bigint not null,
+          taxable_cents bigint not null,
+          tax_cents bigint not null,
+          primary key (filing_id, kind, is_late));
+        create trigger filing_is_closed after insert on filing_total
+          referencing new table as added for each statement execute function check_filing_is_open()
+        """,
+    ).ignorable(),
+    db_rules.on_update("filing_total_is_final", "filing_total", "false").ignorable(),
+    db_rules.on_delete("filing_total_is_kept", "filing_total", "false").ignorable(),
+    db_rules.on_insert(
+      "filing_adds_up",
+      "filing",
+      """
+        (select coalesce(sum(tax_cents), 0) from filing_total where filing_id = new.id)
+          = (select coalesce(sum(tax_cents), 0) from filing_line where filing_id = new.id)
+        """,
+    ).ignorable(),
   ]
 }

@@ -6,11 +6,8 @@ import server/db { Page, PageRequest, Tx }
 import ./access { Accountant }
 import ./codes { DistrictCode, Reference }
 import ./dates { Dates }
+import ./figures { Kind, Total }
 import ./tax_table { Day }
-
-type Kind = sale | refund | adjustment
-Kind is Json { refund as "return" }
-Kind is Row
 
 // `line` is its position in the filing, from 1.
 data LineRow is Row {
@@ -73,13 +70,55 @@ const price_by_treatment: Sql = """
   coalesce(sum(cents) filter (where charged.item_treatments[item + 1] = 'holiday'), 0) as holiday_cents
   """
 
-pub fn save(by: Accountant, edit tx: Tx, filing_id: Int, district: DistrictCode, reach: Dates) {
+fn totals_of(lines: sql.Rows<LineRow>, period: Dates) -> sql.Rows<Total> {
+  """
+    select kind, is_late, count(*) as count, sum(gross_cents) as gross_cents,
+      sum(exempt_cents) as exempt_cents, sum(holiday_cents) as holiday_cents,
+      sum(taxable_cents) as taxable_cents, sum(tax_cents) as tax_cents
+    from (select *, dated_on < {period.from} as is_late from {lines} lines) dated
+    group by kind, is_late
+    """
+}
+
+// Returns the totals that `save` would save.
+pub fn unfiled_totals(
+  by: Accountant,
+  edit tx: Tx,
+  district: DistrictCode,
+  period: Dates,
+  reach: Dates,
+) -> List<Total> {
+  tx.all<Total>("select * from {totals_of(unfiled(by, district, reach), period)} totals")
+}
+
+pub fn saved_totals(by: Accountant, edit tx: Tx, filing_id: Int) -> List<Total> {
+  tx.all<Total>("select * from {access.filing_totals(by)} where filing_id = {filing_id}")
+}
+
+// The totals are summed from the saved lines, so the two agree whatever is recorded meanwhile.
+pub fn save(
+  by: Accountant,
+  edit tx: Tx,
+  filing_id: Int,
+  district: DistrictCode,
+  period: Dates,
+  reach: Dates,
+) {
   tx.execute("""
     insert into {access.filing_lines(by)} (filing_id, district, line, kind, sale_id, refund_id,
       dated_on, gross_cents, exempt_cents, holiday_cents, taxable_cents, tax_cents)
     select {filing_id}, {district}, line, kind, sale_id, refund_id,
       dated_on, gross_cents, exempt_cents, holiday_cents, taxable_cents, tax_cents
     from {unfiled(by, district, reach)} taken
+    """)
+
+  saved: sql.Rows<LineRow> = "select * from {access.filing_lines(by)} where filing_id = {filing_id}"
+  tx.execute("""
+    insert into {access.filing_totals(by)} (filing_id, kind, is_late,
+      count, gross_cents, exempt_cents, holiday_cents, taxable_cents, tax_cents)
+    select {filing_id}, kind, is_late,
+      count, gross_cents, exempt_cents, holiday_cents, taxable_cents, tax_cents
+    from {totals_of(saved, period)} totals
     """)
 }
 

@@ -1,5 +1,6 @@
 // Accountants file a district's periods, one after another.
 import error
+import format { Flat }
 import json { Json }
 import sql { Row }
 import server/db { Page, Tx }
@@ -11,18 +12,28 @@ import ./access { Accountant }
 import ./codes { DistrictCode }
 import ./dates { Dates }
 import ./districts
+import ./figures { Figures }
 import ./filing_lines { Line }
 import ./filing_periods
 import ./tax_table { Day }
 
 pub fn add_routes(edit router: http.Router<access.Identity>) {
   router.change("POST /districts/:district/filings", file)
+  router.query("GET /districts/:district/filing-preview", show_preview)
   router.query("GET /districts/:district/filings", list_filings)
   router.query("GET /filings/:id/lines", list_lines)
 }
 
 data NewFiling is Json { from: Day, through: Day }
-data Filing is Json { id: Int, district: DistrictCode, from: Day, through: Day }
+
+// A preview has no id.
+data Filing is Json {
+  id: Int?,
+  district: DistrictCode,
+  from: Day,
+  through: Day,
+  figures: Flat<Figures>,
+}
 
 fn file(by: Accountant, edit tx: Tx, district: DistrictCode, new: NewFiling) -> Created<Filing> {
   period = Dates { from: new.from, through: new.through }
@@ -33,7 +44,24 @@ fn file(by: Accountant, edit tx: Tx, district: DistrictCode, new: NewFiling) -> 
     :next(reach) => save(by, edit tx, district, period, reach)
   }
 
-  Created(load(filed))
+  Created(load(by, edit tx, filed))
+}
+
+fn show_preview(by: Accountant, edit tx: Tx, district: DistrictCode, period: Dates) -> Filing {
+  check_dates(period)
+  districts.check_exists(by, edit tx, district)
+  totals = match standing_of(by, edit tx, district, period) {
+    :filed(first) => filing_lines.saved_totals(by, edit tx, first.id)
+    :next(reach) => filing_lines.unfiled_totals(by, edit tx, district, period, reach)
+  }
+
+  Filing {
+    id: none,
+    district,
+    from: period.from,
+    through: period.through,
+    figures: Flat(Figures(totals)),
+  }
 }
 
 fn list_filings(
@@ -44,7 +72,7 @@ fn list_filings(
 ) -> Page<Filing> {
   districts.check_exists(by, edit tx, district)
   page = tx.page<FilingRow>(access.filings(by).where("district = {district}"), "id", paging.page())
-  Page { items: page.items.map(filed => load(filed)), next: page.next }
+  Page { items: page.items.map(filed => load(by, edit tx, filed)), next: page.next }
 }
 
 fn list_lines(by: Accountant, edit tx: Tx, id: Int, paging: owned.Wanted<100>) -> Page<Line> {
@@ -93,10 +121,16 @@ fn save(
     values ({district}, {period.from}, {period.through}) returning *
     """))
 
-  filing_lines.save(by, edit tx, filed.id, district, reach)
+  filing_lines.save(by, edit tx, filed.id, district, period, reach)
   filed
 }
 
-fn load(filed: FilingRow) -> Filing {
-  Filing { id: filed.id, district: filed.district, from: filed.starts_on, through: filed.ends_on }
+fn load(by: Accountant, edit tx: Tx, filed: FilingRow) -> Filing {
+  Filing {
+    id: filed.id,
+    district: filed.district,
+    from: filed.starts_on,
+    through: filed.ends_on,
+    figures: Flat(Figures(filing_lines.saved_totals(by, edit tx, filed.id))),
+  }
 }

@@ -23,11 +23,16 @@ fn post(from: Str, through: Str, district: Str = "ST") -> Reply {
   admin().post("/districts/{district}/filings", period_body(from, through))
 }
 
+fn preview(from: Str, through: Str, district: Str = "ST") -> Reply {
+  admin().get("/districts/{district}/filing-preview?from={dated(from)}&through={dated(through)}")
+}
+
 fn filings_of(district: Str) -> Text {
   admin().get("/districts/{district}/filings").json_at("items")
 }
 
 fn expect_refused(status: Int, from: Str, through: Str, district: Str = "ST") {
+  expect preview(from, through, district).status() == status
   expect post(from, through, district).status() == status
 }
 
@@ -55,10 +60,12 @@ test "a period has two good dates in order, and up to 366 days" {
   with_server(() => {
     add_district("ST")
     expect admin().post("/districts/ST/filings", `{"from":"2026-09-01"}`).status() == 400
+    expect admin().get("/districts/ST/filing-preview?from=2026-09-01").status() == 400
     expect_refused(400, "09-01", "08-31")
     expect_refused(400, "09-01", "09-31")
     expect_refused(400, "0000-12-31", "0001-01-01")
     expect_refused(400, "09-01", "2027-09-02")
+    expect preview("09-01", "2027-09-01").status() == 200
     expect post("09-01", "2027-09-01").status() == 201
   })
 }
@@ -80,7 +87,10 @@ test "filings are for accountants, and for districts that exist" {
     expect client.post("/districts/ST/filings", period_body("03-01", "03-31")).status()
       == if is_allowed { 201 } else { 403 }
 
-    paths: [Str] = ["/districts/ST/filings", "/filings/1/lines"]
+    paths: [Str] = [
+      "/districts/ST/filings", "/districts/ST/filing-preview?from=2026-03-01&through=2026-03-31",
+      "/filings/1/lines",
+    ]
     for path in paths {
       expect client.get(path).status() == if is_allowed { 200 } else { 403 }
     }
@@ -148,6 +158,27 @@ fn lines_of(filing: Reply) -> List<Text> {
   }
 }
 
+// It leaves out a group or an adjustment that's all 0.
+fn figures_of(filing: Reply) -> List<Text> {
+  var parts = List<Text>()
+  for group in ["sales", "returns", "late_sales", "late_returns"] {
+    amounts = [
+      "count", "gross_cents", "exempt_cents", "holiday_cents", "taxable_cents", "tax_cents",
+    ].map(name => "{filing.int_at("{group}.{name}")}")
+    if amounts.any(amount => amount != "0") { parts.push("{group} {amounts.join(", ")}") }
+  }
+
+  adjustment = filing.int_at("adjustment_cents")
+  if adjustment != 0 { parts.push("adjustment {adjustment}") }
+  parts + ["payable {filing.int_at("payable_cents")}"]
+}
+
+fn owed_to_state(from: Str, through: Str) -> Int {
+  admin()
+    .get("/reports/owed?from={dated(from)}&through={dated(through)}")
+    .int_at("items.1.owed_cents")
+}
+
 fn add_state_and_city() {
   for code in ["ST", "CITY"] {
     add_district(code)
@@ -180,7 +211,17 @@ test "half a year is filed, and what comes late is carried into the next month" 
     return_one("A", "A2", "04-02")
     sell("B", "03-31", [toys(1999, 3)])
 
+    march_figures: List<Text> = [
+      "sales 2, 25997, 2000, 8000, 15997, 800",
+      "returns 2, 6000, 2000, 0, 4000, 200",
+      "payable 600",
+    ]
+    previewed = preview("03-01", "03-31")
+    expect figures_of(previewed) == march_figures and filings_of("ST") == "[]"
+    expect previewed.body.starts_with(`{"district":"ST","from":"2026-03-01","through":"2026-03-31"`)
+
     march = post("03-01", "03-31")
+    expect march.body == `{"id":1,` + previewed.body[1..]
     march_lines: List<Text> = [
       "sale A A 03-10 500",
       "sale B B 03-31 300",
@@ -193,7 +234,9 @@ test "half a year is filed, and what comes late is carried into the next month" 
     sell("C", "03-15", [toys(1000)])
     return_one("B", "B1", "03-31")
     sell("D", "04-10", [toys(3000)])
+    expect owed_to_state("03-01", "03-31") == 550
     expect post("03-01", "03-31").body == march.body
+    expect preview("03-01", "03-31").body == previewed.body
 
     april = post("04-01", "04-30")
     april_lines: List<Text> = [
@@ -203,6 +246,13 @@ test "half a year is filed, and what comes late is carried into the next month" 
       "return A A2 04-02 -250",
     ]
     expect lines_of(april) == april_lines
+    expect figures_of(april) == [
+      "sales 1, 3000, 0, 0, 3000, 150",
+      "returns 1, 5000, 0, 0, 5000, 250",
+      "late_sales 1, 1000, 0, 0, 1000, 50",
+      "late_returns 1, 1999, 0, 0, 1999, 100",
+      "payable -150",
+    ]
   })
 }
 
@@ -237,7 +287,7 @@ fn refusal_of_line(kind: Str, refund_id: Int?, gross_cents: Int = 0, tax_cents: 
     """)
 }
 
-test "the database refuses to change a filing's lines, or to file anything twice" {
+test "the database refuses to change a filing's lines or totals, or to file anything twice" {
   with_server(() => {
     add_state_and_city()
     sell("A", "03-10", [toys(100)])
@@ -249,8 +299,14 @@ test "the database refuses to change a filing's lines, or to file anything twice
       "insert into filing_line values (1, 3, 'ST', 'adjustment', 1, null, '2026-03-10', 0, 0, 0, 0, 0)"
     ).contains("filing_is_closed")
 
+    expect refusal_of("update filing_total set count = count").contains("filing_total_is_final")
+    expect refusal_of("delete from filing_total").contains("filing_total_is_kept")
+    expect refusal_of("insert into filing_total values (1, 'sale', true, 1, 0, 0, 0, 0, 0)")
+      .contains("filing_is_closed")
+
     expect refusal_of_line("sale", none).contains("sale_filed_once")
     expect refusal_of_line("refund", 1).contains("refund_filed_once")
     expect refusal_of_line("adjustment", none, gross_cents: 1).contains("gross_adds_up")
+    expect refusal_of_line("adjustment", none, tax_cents: 1).contains("filing_adds_up")
   })
 }
