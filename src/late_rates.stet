@@ -133,28 +133,31 @@ fn sales_that_missed(rate: SavedRate) -> sql.Rows<access.Sales> {
     """)
 }
 
-// Just the sales that `compare` would list, so that no other takes up room on a page. That takes a
-// second copy of the calculations, and a test compares the two.
+// Just the sales that `compare` would list, so that no other takes up room on a page.
+fn sales_that_differ(district: DistrictCode, dates: Dates) -> sql.Rows<SaleRow> {
+  """
+    select id, reference, postal_code, sold_on, tax_cents
+    from {compared_sales(district, dates, returns_through: none)} compared
+    where shortfall_after_returns_cents is not null
+    """
+}
+
+// The shortfall is none if `compare` wouldn't list the sale.
+pub data ComparedSale is Row { sale: SaleRow, shortfall_after_returns_cents: Int? }
+
+// Does what `compare` does to every sale of these days, without loading any. That takes a second
+// copy of the calculations, and a test compares the two.
 //
 // Most sales are ruled out by their terms, which is quicker than by their amounts: either no rate
 // is involved, or the rate and the items that it taxes are the same.
-fn sales_that_differ(district: DistrictCode, dates: Dates) -> sql.Rows<SaleRow> {
+pub fn compared_sales(
+  district: DistrictCode,
+  dates: Dates,
+  returns_through: Day?,
+) -> sql.Rows<ComparedSale> {
   """
-    select sale.id, sale.reference, sale.postal_code, sale.sold_on, sale.tax_cents
-    from {access.sales()}
-    left join {access.sale_districts()} charged
-      on charged.sale_id = sale.id and charged.district = {district}
-    left join lateral (
-      select percent from {access.rates()}
-      where rate.district = {district}
-        and sale.sold_on between rate.starts_on and coalesce(rate.ends_on, 'infinity')
-      order by rate.starts_on desc limit 1) due
-      on exists (
-        select 1 from {access.memberships()}
-        where membership.district = {district} and membership.postal_code = sale.postal_code
-          and sale.sold_on between membership.starts_on and coalesce(membership.ends_on, 'infinity'))
-    where sale.sold_on between {dates.from} and {dates.through}
-      and case when coalesce(charged.percent, 0) = 0 and coalesce(due.percent, 0) = 0 then false
+    select sale.id, sale.reference, sale.postal_code, sale.sold_on, sale.tax_cents,
+      case when coalesce(charged.percent, 0) = 0 and coalesce(due.percent, 0) = 0 then null
       else (
         with bought as not materialized (
           select item, price_cents, quantity,
@@ -179,17 +182,35 @@ fn sales_that_differ(district: DistrictCode, dates: Dates) -> sql.Rows<SaleRow> 
           select quantity, coalesce(charged.item_tax_cents[item + 1], 0) as charged_cents,
             due_so_far - coalesce(lag(due_so_far) over (order by item), 0) as due_cents,
             (select coalesce(sum(refund_item.quantity), 0) from {access.refund_items()}
-              where refund_item.sale_id = sale.id and refund_item.item = running.item) as returned
+              where refund_item.sale_id = sale.id and refund_item.item = running.item
+                and ({returns_through}::date is null or {returns_through}::date >= (
+                  select returned_on from {access.refunds()} where refund.id = refund_item.refund_id))
+            ) as returned
           from running)
         select case
           when charged.percent = due.percent and not exists (
             select 1 from bought where is_taxed <> (charged.item_treatments[item + 1] = 'taxed'))
-          then false
+          then null
           else (
-            select sum(due_cents) <> sum(charged_cents)
-              or sum(div(2 * due_cents * returned + quantity, 2 * quantity))
-                <> sum(div(2 * charged_cents * returned + quantity, 2 * quantity))
-            from amounts) end) end
+            select case when at_first <> 0 or on_returned <> 0 then at_first - on_returned end
+            from (
+              select sum(due_cents) - sum(charged_cents) as at_first,
+                sum(div(2 * due_cents * returned + quantity, 2 * quantity))
+                  - sum(div(2 * charged_cents * returned + quantity, 2 * quantity)) as on_returned
+              from amounts) shortfall) end) end as shortfall_after_returns_cents
+    from {access.sales()}
+    left join {access.sale_districts()} charged
+      on charged.sale_id = sale.id and charged.district = {district}
+    left join lateral (
+      select percent from {access.rates()}
+      where rate.district = {district}
+        and sale.sold_on between rate.starts_on and coalesce(rate.ends_on, 'infinity')
+      order by rate.starts_on desc limit 1) due
+      on exists (
+        select 1 from {access.memberships()}
+        where membership.district = {district} and membership.postal_code = sale.postal_code
+          and sale.sold_on between membership.starts_on and coalesce(membership.ends_on, 'infinity'))
+    where sale.sold_on between {dates.from} and {dates.through}
     """
 }
 

@@ -321,6 +321,18 @@ fn enter_some(edit rng: random.Rng, district: Str) -> List<Text> {
   paths
 }
 
+fn shortfalls_by_sql(
+  district: DistrictCode,
+  dates: Dates,
+  returns_through: Day,
+) -> List<(Reference, Int)> {
+  db.all<ComparedSale>("""
+    select * from {compared_sales(district, dates, returns_through)} compared
+    where shortfall_after_returns_cents <> 0 order by id
+    """)
+    .filter_map(found => (found.sale.reference, try found.shortfall_after_returns_cents))
+}
+
 fn expect_sql_agrees_with_compare(district: DistrictCode) {
   with db.Pool = db.new_pool(), db.Db = test_db.of_scene() {
     dates = Dates { from: march(1), through: march(4) }
@@ -329,6 +341,16 @@ fn expect_sql_agrees_with_compare(district: DistrictCode) {
     every_sale = db.page<SaleRow>(access.sales(), "id", db.PageRequest { limit: 100 })
     compared = db.snapshot(tx => compare_page(edit tx, district, every_sale))
     expect by_sql == compared.items.map(sale => Text(sale.reference))
+
+    // The returns are all on the 20th.
+    expect shortfalls_by_sql(district, dates, march(20))
+      == compared.items
+        .map(sale => (sale.reference, sale.shortfall_after_returns_cents))
+        .filter(((_, cents)) => cents != 0)
+    expect shortfalls_by_sql(district, dates, march(19))
+      == compared.items
+        .map(sale => (sale.reference, sale.shortfall_cents))
+        .filter(((_, cents)) => cents != 0)
   }
 }
 
