@@ -400,5 +400,12 @@ pub Migrations is db.Schema {
           = (select coalesce(sum(tax_cents), 0) from filing_line where filing_id = new.id)
         """,
     ).ignorable(),
+    db.step(
+      "index_adjustments",
+      """
+        create unique index sale_adjusted_once on filing_line (district, filing_id, sale_id)
+          where kind = 'adjustment'
+        """,
+    ).ignorable(),
   ]
 }

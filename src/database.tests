@@ -32,7 +32,7 @@ test "nothing is added to a sale or a refund once it's recorded" {
 // These are the steps of the first release.
 const first_steps = 26
 
-test "an older release's sale is closed too, and can still be returned" {
+test "an older release's sale is closed too, and can still be returned and filed" {
   rows: Sql = """
     with districts as (insert into district select code, code, 'city' from unnest(array['FR', 'BUS', 'NEW']) code),
       sold as (insert into sale values (default, 'A', '10001', '2027-03-10', 30)),
@@ -54,6 +54,11 @@ test "an older release's sale is closed too, and can still be returned" {
       .contains("refund_is_closed")
 
     expect give_back("A", "R2", 12, [(1, 1)]).int_at("tax_cents") == 20
+
+    filing = admin().post("/districts/FR/filings", `{"from":"2027-03-01","through":"2027-03-11"}`)
+    expect ["sales.gross_cents", "returns.gross_cents", "payable_cents"].map(
+      name => filing.int_at(name)
+    ) == [300, 100, 20]
   })
 }
 

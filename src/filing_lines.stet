@@ -7,6 +7,7 @@ import ./access { Accountant }
 import ./codes { DistrictCode, Reference }
 import ./dates { Dates }
 import ./figures { Kind, Total }
+import ./late_rates
 import ./tax_table { Day }
 
 // `line` is its position in the filing, from 1.
@@ -25,6 +26,8 @@ data LineRow is Row {
 
 // The lines of the district's next filing. A sale or a return is taken because it has no line yet,
 // and never by its id or its time, so one that commits during a filing is left for the next.
+//
+// An adjustment brings what's been paid of a sale's shortfall to what that now is.
 fn unfiled(by: Accountant, district: DistrictCode, reach: Dates) -> sql.Rows<LineRow> {
   """
     select row_number() over (order by part, dated_on, refund_id, sale_id) as line, kind, sale_id,
@@ -59,6 +62,15 @@ fn unfiled(by: Accountant, district: DistrictCode, reach: Dates) -> sql.Rows<Lin
         and not exists (
           select 1 from {access.filing_lines(by)} filed
           where filed.refund_id = refunded.refund_id and filed.district = {district})
+      union all
+      select 3, 'adjustment', sale_id, null, sold_on, 0, 0, 0, 0, sum(cents)
+      from (
+        select id as sale_id, sold_on, greatest(shortfall_after_returns_cents, 0) as cents
+        from {late_rates.compared_sales(district, reach, returns_through: reach.through)} compared
+        union all
+        select sale_id, dated_on, -tax_cents from {access.filing_lines(by)} filed
+        where filed.kind = 'adjustment' and filed.district = {district}) unpaid
+      group by sale_id, sold_on having sum(cents) <> 0
     ) found
     """
 }

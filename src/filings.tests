@@ -253,6 +253,58 @@ test "half a year is filed, and what comes late is carried into the next month" 
       "late_returns 1, 1999, 0, 0, 1999, 100",
       "payable -150",
     ]
+
+    // A rate comes late. May doesn't count a return that's dated in June.
+    _ = enter("ST", "rates", Rate { percent: 7, period: since("03-01") })
+    return_one("B", "B2", "06-03")
+    may = post("05-01", "05-31")
+    may_lines: List<Text> = [
+      "adjustment A A 03-10 100",
+      "adjustment C C 03-15 20",
+      "adjustment B B 03-31 80",
+      "adjustment D D 04-10 60",
+    ]
+    expect figures_of(may) == ["adjustment 260", "payable 260"] and lines_of(may) == may_lines
+
+    june = post("06-01", "06-30")
+    june_lines: List<Text> = ["return B B2 06-03 -100", "adjustment B B 03-31 -40"]
+    expect figures_of(june)
+      == ["returns 1, 1999, 0, 0, 1999, 100", "adjustment -40", "payable -140"]
+    expect lines_of(june) == june_lines
+
+    // D turns out to have been overcharged, and E to have been in the state.
+    _ = enter("ST", "rates", Rate { percent: 4, period: during("04-01", "04-30") })
+    sell("E", "07-04", [toys(2000)], "10002")
+    _ = enter("ST", "memberships", Membership { postal_code: "10002", period: since("07-01") })
+    july = post("07-01", "07-31")
+    july_lines: List<Text> = ["adjustment D D 04-10 -60", "adjustment E E 07-04 140"]
+    expect figures_of(july) == ["adjustment 80", "payable 80"] and lines_of(july) == july_lines
+
+    august = post("08-01", "08-31")
+    expect figures_of(august) == ["payable 0"] and lines_of(august).is_empty()
+
+    filed = [march, april, may, june, july, august]
+    expect filings_of("ST") == "[{filed.map(filing => filing.body).join(",")}]"
+    expect filed.map(lines_of) == [march_lines, april_lines, may_lines, june_lines, july_lines, []]
+    expect owed_to_state("03-01", "08-31") == 350
+
+    expect figures_of(post("01-01", "03-31", "CITY"))
+      == ["sales 4, 30997, 0, 0, 30997, 310", "returns 3, 7999, 0, 0, 7999, 80", "payable 230"]
+  })
+}
+
+test "a shortfall is paid once, only within reach, and is taken back if its entry goes" {
+  with_server(() => {
+    add_state_and_city()
+    for day in ["02-28", "03-01", "03-31", "04-01"] { sell("S{day}", day, [toys(1000)], "10002") }
+    area = enter("ST", "memberships", Membership { postal_code: "10002", period: since("01-01") })
+    expect figures_of(post("03-01", "03-31")) == ["adjustment 100", "payable 100"]
+    expect lines_of(post("04-01", "04-01")) == ["adjustment S04-01 S04-01 04-01 50"]
+    expect lines_of(post("04-02", "04-02")).is_empty()
+
+    expect admin().delete(area).status() == 204
+    expect figures_of(post("04-03", "04-03")) == ["adjustment -150", "payable -150"]
+    expect lines_of(post("04-04", "04-04")).is_empty()
   })
 }
 
