@@ -11,6 +11,7 @@ with scenarios
 with Keys, KeyChecks = scene.secrets()
 
 const in_march: Str = "from=2027-03-01&through=2027-03-31"
+const all_of_march: Str = `{"from":"2027-03-01","through":"2027-03-31"}`
 
 test "only an admin hands out tokens, and a new token ends the last one" {
   with_server(() => {
@@ -70,6 +71,8 @@ test "no kind of caller reads or writes once their token is ended, however early
     ("accountant", "GET", "/districts/FR/rates", Text("        "), 200),
     ("accountant", "GET", "/reports/no-district?{in_march}", Text("        "), 200),
     ("accountant", "GET", "/districts/FR/affected-sales?{in_march}", Text("        "), 200),
+    ("accountant", "GET", "/districts/FR/filing-preview?{in_march}", Text("        "), 200),
+    ("accountant", "POST", "/districts/FR/filings", Text(all_of_march), 201),
     ("admin", "POST", "/accounts", Text(`{"name":"spare","role":"admin"}`), 201),
     ("admin", "GET", "/accounts", Text("        "), 200),
     ("admin", "DELETE", "/accounts/3/token", Text("        "), 204),
@@ -123,6 +126,10 @@ fn set_up_examples(name: Str) -> Customer {
   _ = admin().get("/districts/{district}/affected-sales?{in_march}")
   _ = admin().get("/reports/owed?{in_march}")
   _ = admin().get("/reports/no-district?{in_march}")
+  _ = admin().get("/districts/{district}/filing-preview?{in_march}")
+  filing = admin().post("/districts/{district}/filings", all_of_march)
+  _ = admin().get("/districts/{district}/filings")
+  _ = admin().get("/filings/{filing.int_at("id")}/lines")
   Customer { people: [admin(), add_account(name, "checkout")] }
 }
 

@@ -44,7 +44,8 @@ data Sale {
   day: Int,
   postal_code: Text,
   items: List<Item>,
-  back: List<Int>,  // how many units of each item have been returned
+  back: List<Int>,                       // how many units of each item have been returned
+  returns: List<(Int, List<Int>)> = [],  // each one's day, and its units of each item
   charges: Map<Text, Charge> = Map(),
   reply: Text = "",
   return_replies: List<Text> = [],
@@ -53,7 +54,26 @@ data Sale {
 data Amounts { taxable: Int, tax: Int }
 data Movement { district: Text, day: Int, is_refund: Bool, amounts: Amounts }
 
-data Model { entries: List<Entry> = [], sales: List<Sale> = [], ledger: List<Movement> = [] }
+// A sale, a return or an adjustment, as one district files it. `prices` are by treatment.
+data Filable {
+  district: Text,
+  kind: Text,
+  sale: Int,
+  reference: Text,
+  day: Int,
+  tax: Int,
+  prices: Map<Text, Int> = Map(),
+}
+
+data Filing { district: Text, first: Int, last: Int, lines: List<Filable>, id: Int? = none }
+
+data Model {
+  entries: List<Entry> = [],
+  sales: List<Sale> = [],
+  ledger: List<Movement> = [],
+  recorded: List<Filable> = [],
+  filings: List<Filing> = [],
+}
 
 fn Model.in_force(self, kind: Kind, district: Str, day: Int) -> List<Entry> {
   @entries.filter(e => e.kind == kind and e.district == district and e.first <= day <= e.last)
@@ -105,6 +125,15 @@ fn Sale.part(self, charge: Charge, units: [Int]) -> Amounts {
   }
 
   amounts
+}
+
+fn Sale.prices(self, charge: Charge, units: [Int]) -> Map<Text, Int> {
+  var prices = Map<Text, Int>()
+  for at, line in charge.lines {
+    prices.get_or_insert(line.treatment, 0) += @items[at].price_cents * units[at]
+  }
+
+  prices
 }
 
 fn pick(edit rng: random.Rng, choices: [Text]) -> Text { choices[rng.below(choices.size)] }
@@ -209,6 +238,15 @@ fn Model.add_sale(edit self, edit rng: random.Rng) {
 
   for district, amounts in collected {
     @ledger.push(Movement { district, day, is_refund: false, amounts })
+    @recorded.push(Filable {
+      district,
+      kind: "sale",
+      sale: @sales.size,
+      reference: "{@sales.size}",
+      day,
+      tax: amounts.tax,
+      prices: sale.prices(sale.charges[district], sale.bought()),
+    })
   }
 
   @sales.push(Sale { ..sale, reply: reply.body })
@@ -256,11 +294,22 @@ fn Model.return_pieces(edit self, edit rng: random.Rng, at: Int) {
     expect give_back("{at}", reference, day, pieces).body == reply.body
   }
 
+  units = List.filled_by(back.size, item => back[item] - sale.back[item])
   for district, amounts in refunded {
     @ledger.push(Movement { district, day, is_refund: true, amounts })
+    @recorded.push(Filable {
+      district,
+      kind: "return",
+      sale: at,
+      reference,
+      day,
+      tax: -amounts.tax,
+      prices: sale.prices(sale.charges[district], units),
+    })
   }
 
   sale.back = back
+  sale.returns.push((day, units))
   sale.return_replies.push(reply.body)
 }
 
@@ -397,6 +446,120 @@ fn Model.check_district(self, district: Str, first: Int, last: Int) {
   expect pages == max(1, listed.size.ceil_div(2))
 }
 
+// The shortfall after the returns that are dated up to `last`.
+fn Model.shortfall(self, district: Str, sale: Sale, last: Int) -> Int {
+  back = List.filled_by(sale.items.size, item => {
+    sale.returns.sum(((day, units)) => if day <= last { units[item] } else { 0 })
+  })
+
+  nothing = Charge { rate: 0, lines: [] }
+  kept = [@charge(district, sale) else nothing, sale.charges.get(district) else nothing].map(
+    charge => sale.part(charge, sale.bought()).tax - sale.part(charge, back).tax
+  )
+  kept[0] - kept[1]
+}
+
+fn Model.next_filing(self, district: Str, first: Int, last: Int) -> Filing {
+  earlier = @filings.filter(filing => filing.district == district)
+  filed = earlier.flat_map(filing => filing.lines)
+  reach = earlier.first()?.first else first
+  var lines = @recorded.filter(
+    one => one.district == district and reach <= one.day <= last and not filed.has(one)
+  )
+
+  for at, sale in @sales {
+    if not (reach <= sale.day <= last) { continue }
+    paid = filed.filter(one => one.kind == "adjustment" and one.sale == at).sum(one => one.tax)
+    tax = max(@shortfall(district, sale, last), 0) - paid
+    if tax == 0 { continue }
+    lines.push(Filable {
+      district,
+      kind: "adjustment",
+      sale: at,
+      reference: "{at}",
+      day: sale.day,
+      tax,
+    })
+  }
+
+  in_order = ["sale", "return", "adjustment"].flat_map(
+    kind => lines.filter(one => one.kind == kind).sorted_by(one => one.day)
+  )
+  Filing { district, first, last, lines: in_order }
+}
+
+data Group is json.Json {
+  count: Int,
+  gross_cents: Int,
+  exempt_cents: Int,
+  holiday_cents: Int,
+  taxable_cents: Int,
+  tax_cents: Int,
+}
+
+fn Filing.group(self, kind: Str, is_late: Bool) -> Group {
+  taken = @lines.filter(one => one.kind == kind and (one.day < @first) == is_late)
+  Group {
+    count: taken.size,
+    gross_cents: taken.sum(one => one.prices.values().sum()),
+    exempt_cents: taken.sum(one => one.prices.get("exempt") else 0),
+    holiday_cents: taken.sum(one => one.prices.get("holiday") else 0),
+    taxable_cents: taken.sum(one => one.prices.get("taxed") else 0),
+    tax_cents: taken.sum(one => one.tax.abs()),
+  }
+}
+
+fn Filing.body(self) -> Text {
+  var body = json.object()
+  if @id is some(id) { body = body.put("id", id) }
+  body
+    .put("district", @district)
+    .put("from", march(@first))
+    .put("through", march(@last))
+    .put("sales", @group("sale", is_late: false))
+    .put("returns", @group("return", is_late: false))
+    .put("late_sales", @group("sale", is_late: true))
+    .put("late_returns", @group("return", is_late: true))
+    .put("adjustment_cents", @lines.filter(one => one.kind == "adjustment").sum(one => one.tax))
+    .put("payable_cents", @lines.sum(one => one.tax))
+    .finish()
+}
+
+fn Filing.post(self) -> scenarios.Reply {
+  body = json.object().put("from", march(@first)).put("through", march(@last)).finish()
+  admin().post("/districts/{@district}/filings", body)
+}
+
+fn Model.file_next(edit self, edit rng: random.Rng, district: Str) {
+  first = 1 + (@filings.last_where(filing => filing.district == district)?.last else rng.below(3))
+  var filing = @next_filing(district, first, first + rng.below(3))
+  path = "/districts/{district}/filing-preview?from={march(first)}&through={march(filing.last)}"
+  expect admin().get(path).body == filing.body()
+
+  reply = filing.post()
+  filing.id = reply.int_at("id")
+  expect reply.body == filing.body()
+  @filings.push(filing)
+}
+
+// It still has the figures and the lines that it had when it was made.
+fn Filing.check(self) {
+  reply = @post()
+  expect reply.body == @body()
+  lines = @lines.map(one => {
+    json.object()
+      .put("kind", one.kind)
+      .put("order", "{one.sale}")
+      .put("reference", one.reference)
+      .put("date", march(one.day))
+      .put("tax_cents", one.tax)
+      .finish()
+  })
+
+  expect admin().get("/filings/{reply.int_at("id")}/lines").json_at("items")
+    == "[{lines.join(",")}]"
+}
+
 test "the server agrees with a plain model" {
   set_time_limit(5m)
   var rng = random.new(each(0..12)), model = Model {}
@@ -409,7 +572,7 @@ test "the server agrees with a plain model" {
       model.add_entry(edit rng, :rates)
     }
 
-    for _ in 0..150 {
+    for step in 1..=150 {
       match rng.below(20) {
         0..=2 => model.add_entry(edit rng, :rates)
         3..=4 => model.add_entry(edit rng, :memberships)
@@ -420,6 +583,10 @@ test "the server agrees with a plain model" {
           model.return_pieces(edit rng, rng.below(model.sales.size))
         else => model.add_sale(edit rng)
       }
+
+      if step % 25 == 0 {
+        for district in districts { model.file_next(edit rng, district) }
+      }
     }
 
     latest = model.sales.size - 1
@@ -429,6 +596,7 @@ test "the server agrees with a plain model" {
 
     model.check_recorded()
     for sale in model.sales { sale.check_refunds() }
+    for filing in model.filings { filing.check() }
 
     for (first, last) in [(1, 31), (1, 4), (5, 5), (6, 9)] {
       model.check_owed(first, last)
