@@ -1,0 +1,81 @@
+# Helpers for the scripts, which run two copies of the built server on one database.
+import json
+import os
+import subprocess
+import time
+import urllib.error
+import urllib.request
+from contextlib import contextmanager
+
+DATABASE_URL = os.environ["DATABASE_URL"]
+TOKEN = "the-admin-token-for-this-script"
+PORTS = [int(os.environ["PORT"]) + copy for copy in range(2)]
+OPENER = urllib.request.build_opener(urllib.request.ProxyHandler({}))
+
+
+def send(path, body=None, copy=0):
+    request = urllib.request.Request(
+        f"http://127.0.0.1:{PORTS[copy % 2]}{path}",
+        data=None if body is None else json.dumps(body).encode(),
+        headers={"authorization": f"Bearer {TOKEN}", "content-type": "application/json"},
+    )
+    try:
+        with OPENER.open(request, timeout=60) as reply:
+            return reply.status, json.load(reply)
+    except urllib.error.HTTPError as refusal:
+        return refusal.code, json.load(refusal)
+
+
+def call(path, body=None, copy=0):
+    status, reply = send(path, body, copy)
+    assert status == (200 if body is None else 201), (path, status, reply)
+    return reply
+
+
+def run_sql(statement):
+    subprocess.run(["psql", "--quiet", f"--command={statement}", DATABASE_URL], check=True, capture_output=True)
+
+
+def wait_until_up(copy):
+    for _ in range(600):
+        try:
+            return call("/districts", copy=copy)
+        except OSError:
+            time.sleep(0.1)
+    raise AssertionError("the server didn't start")
+
+
+def add_district(code, postal_code, percent):
+    period = {"starts_on": "2027-01-01"}
+    call("/districts", {"code": code, "name": code, "kind": "special"})
+    call(f"/districts/{code}/memberships", {"postal_code": postal_code, "period": period})
+    call(f"/districts/{code}/rates", {"percent": percent, "period": period})
+
+
+def order(reference, postal_code, items):
+    return {"reference": reference, "postal_code": postal_code, "sold_on": "2027-03-10", "items": items}
+
+
+def piece(reference, items, quantity):
+    pieces = [{"item": item, "quantity": quantity} for item in items]
+    return {"reference": reference, "returned_on": "2027-03-11", "items": pieces}
+
+
+@contextmanager
+def two_copies(second_url):
+    servers = [
+        subprocess.Popen(
+            [os.environ["PROGRAM"]],
+            env={**os.environ, "PORT": str(port), "ADMIN_TOKEN": TOKEN, "DATABASE_URL": url},
+        )
+        for port, url in zip(PORTS, (DATABASE_URL, second_url))
+    ]
+    try:
+        for copy in range(2):
+            wait_until_up(copy)
+        yield
+    finally:
+        for server in servers:
+            server.terminate()
+        for server in servers:
+            server.wait()
