@@ -9,5 +9,8 @@ limits src/main.stet
   only src/access may use server/tables
   nobody may use db.unchecked
 
+  // Every other transaction is serializable.
+  only src/filings may use db.read_committed
+
   // These callers would let a request act on a token that has been ended since it arrived.
   nobody may use http.SignedIn.admit, http.Staff.admit, http.MaybeStaff.admit, verbs.HasRole.admit

@@ -70,16 +70,19 @@ pub Checkout is verbs.Caller<Identity> {
   }
 }
 
-pub check Accountant {}
+pub check Accountant { caller: SignedIn<Identity> }
 
 pub Accountant is verbs.Caller<Identity> {
   checks = ["current token"]
   role = Int(Role.accountant)
   fn admit(take by: SignedIn<Identity>, _given: (), edit tx: Tx) -> Accountant {
     check_token(edit tx, by)
-    Accountant {}
+    Accountant { caller: by }
   }
 }
+
+// For a handler that begins a transaction of its own.
+pub fn Accountant.check_again(self, edit tx: Tx) { check_token(edit tx, @caller) }
 
 pub check Admin { staff: Staff<Identity> }
 

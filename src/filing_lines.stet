@@ -28,6 +28,9 @@ data LineRow is Row {
 // and never by its id or its time, so one that commits during a filing is left for the next.
 //
 // An adjustment brings what's been paid of a sale's shortfall to what that now is.
+//
+// `not in` looks each one up in an index. `not exists` would be planned as a join, which took over
+// a minute after a filing of 20,000 sales, until Postgres had statistics for their lines.
 fn unfiled(by: Accountant, district: DistrictCode, reach: Dates) -> sql.Rows<LineRow> {
   """
     select row_number() over (order by part, dated_on, refund_id, sale_id) as line, kind, sale_id,
@@ -42,9 +45,9 @@ fn unfiled(by: Accountant, district: DistrictCode, reach: Dates) -> sql.Rows<Lin
           select item, price_cents * quantity as cents from {access.sale_items()}
           where sale_item.sale_id = charged.sale_id) goods) price
       where charged.district = {district} and charged.sold_on between {reach.from} and {reach.through}
-        and not exists (
-          select 1 from {access.filing_lines(by)} filed
-          where filed.kind = 'sale' and filed.sale_id = charged.sale_id and filed.district = {district})
+        and charged.district not in (
+          select filed.district from {access.filing_lines(by)} filed
+          where filed.kind = 'sale' and filed.sale_id = charged.sale_id)
       union all
       select 2, 'refund', refunded.sale_id, refunded.refund_id, refunded.returned_on,
         price.gross_cents, price.exempt_cents, price.holiday_cents,
@@ -59,9 +62,9 @@ fn unfiled(by: Accountant, district: DistrictCode, reach: Dates) -> sql.Rows<Lin
           where refund_item.refund_id = refunded.refund_id) goods) price
       where refunded.district = {district}
         and refunded.returned_on between {reach.from} and {reach.through}
-        and not exists (
-          select 1 from {access.filing_lines(by)} filed
-          where filed.refund_id = refunded.refund_id and filed.district = {district})
+        and refunded.district not in (
+          select filed.district from {access.filing_lines(by)} filed
+          where filed.refund_id = refunded.refund_id)
       union all
       select 3, 'adjustment', sale_id, null, sold_on, 0, 0, 0, 0, sum(cents)
       from (
@@ -107,7 +110,8 @@ pub fn saved_totals(by: Accountant, edit tx: Tx, filing_id: Int) -> List<Total> 
   tx.all<Total>("select * from {access.filing_totals(by)} where filing_id = {filing_id}")
 }
 
-// The totals are summed from the saved lines, so the two agree whatever is recorded meanwhile.
+// One statement finds all of the lines, so they're of one moment even at read committed. The totals
+// are summed from what it saved, so they agree with it whatever is recorded meanwhile.
 pub fn save(
   by: Accountant,
   edit tx: Tx,

@@ -7,6 +7,7 @@ import server/db { Page, Tx }
 import server/http { Created }
 import server/owned
 import server/row
+import server/slots
 import server/verbs { Verbs }
 import ./access { Accountant }
 import ./codes { DistrictCode }
@@ -17,9 +18,16 @@ import ./filing_lines { Line }
 import ./filing_periods
 import ./tax_table { Day }
 
+// This is as long as a transaction may take.
+const time_limit = 30m
+
 pub fn add_routes(edit router: http.Router<access.Identity>) {
-  router.change("POST /districts/:district/filings", file)
-  router.query("GET /districts/:district/filing-preview", show_preview)
+  // These pass over every sale within reach, so they take longer each year.
+  router.with(http.Options { time_limit }, slow => {
+    slow.write("POST /districts/:district/filings", submit_filing)
+    slow.read("GET /districts/:district/filing-preview", show_preview)
+  })
+
   router.query("GET /districts/:district/filings", list_filings)
   router.query("GET /filings/:id/lines", list_lines)
 }
@@ -35,20 +43,33 @@ data Filing is Json {
   figures: Flat<Figures>,
 }
 
-fn file(by: Accountant, edit tx: Tx, district: DistrictCode, new: NewFiling) -> Created<Filing> {
+// It isn't serializable, because it would then conflict with checkout until it failed or had the
+// other writes paused. A district's filings take turns instead.
+fn submit_filing(by: Accountant, district: DistrictCode, new: NewFiling) -> Created<Filing> {
   period = Dates { from: new.from, through: new.through }
   check_dates(period)
+  Created(when_free(() => db.read_committed(tx => file(by, edit tx, district, period))))
+}
+
+fn file(by: Accountant, edit tx: Tx, district: DistrictCode, period: Dates) -> Filing {
+  districts.lock(by, edit tx, district)
+  by.check_again(edit tx)
   districts.check_exists(by, edit tx, district)
   filed = match standing_of(by, edit tx, district, period) {
     :filed(first) => first  // A retry gets the first reply.
     :next(reach) => save(by, edit tx, district, period, reach)
   }
 
-  Created(load(by, edit tx, filed))
+  load(by, edit tx, filed)
 }
 
-fn show_preview(by: Accountant, edit tx: Tx, district: DistrictCode, period: Dates) -> Filing {
+fn show_preview(by: Accountant, district: DistrictCode, period: Dates) -> Filing {
   check_dates(period)
+  when_free(() => db.snapshot(tx => preview_of(by, edit tx, district, period)))
+}
+
+fn preview_of(by: Accountant, edit tx: Tx, district: DistrictCode, period: Dates) -> Filing {
+  by.check_again(edit tx)
   districts.check_exists(by, edit tx, district)
   totals = match standing_of(by, edit tx, district, period) {
     :filed(first) => filing_lines.saved_totals(by, edit tx, first.id)
@@ -78,6 +99,12 @@ fn list_filings(
 fn list_lines(by: Accountant, edit tx: Tx, id: Int, paging: owned.Wanted<100>) -> Page<Line> {
   filed = error.found(tx.find<FilingRow>(access.filings(by), id))
   filing_lines.page_of(by, edit tx, filed.id, paging.page())
+}
+
+// Lets only a few run at once, so that they leave most of the connections to checkout.
+fn when_free(work: fn() -> Filing fails error.Error) -> Filing {
+  slots.run_when_free("filings", () => 4, time_limit, work)
+    else fail error.new(503, "Other filings took too long.")
 }
 
 fn check_dates(period: Dates) {

@@ -1,6 +1,8 @@
 import keys
+import tasks
 import time { Date }
 import server/scenarios { Reply }
+import server/test_db
 import ./assessment { Item }
 import ./refund { Piece }
 import ./samples { toys }
@@ -361,4 +363,111 @@ test "the database refuses to change a filing's lines or totals, or to file anyt
     expect refusal_of_line("adjustment", none, gross_cents: 1).contains("gross_adds_up")
     expect refusal_of_line("adjustment", none, tax_cents: 1).contains("filing_adds_up")
   })
+}
+
+// ## Races and failures
+
+test "ten clients file a month at once while 50 sales are recorded, and each sale is filed once" {
+  with_server(() => {
+    add_state_and_city()
+    _ = enter("ST", "rates", Rate { percent: 7, period: since("03-01") })
+    if each(true, false) { _ = post("08-01", "08-31") }
+
+    replies = tasks
+      .map_index(60, i => {
+        if i % 6 == 5 { return some(post("09-01", "09-30")) }
+        sell("S{i}", "09-15", [toys(1000)])
+        none
+      })
+      .filter_map(reply => reply)
+
+    (september, october) = (replies[0], post("10-01", "10-31"))
+    expect replies.count(reply => reply.status() == 201 and reply.body == september.body) == 10
+    expect september.int_at("sales.count") + october.int_at("late_sales.count") == 50
+    lines = lines_of(september) + lines_of(october)
+    expect lines.size == 50 and Set.of(lines).size == 50
+    expect september.int_at("payable_cents") + october.int_at("payable_cents") == 3500
+  })
+}
+
+test "of overlapping periods that are sent at once, one is filed" {
+  with_server(() => {
+    add_district("ST")
+    statuses = tasks.map_index(3, i => post("03-1{i}", "03-31").status())
+    expect statuses.sorted() == [201, 409, 409]
+  })
+}
+
+// Its tax is 50, and its shortfall is 20.
+fn sell_before_a_late_rate() {
+  add_state_and_city()
+  sell("A", "03-10", [toys(1000)])
+  _ = enter("ST", "rates", Rate { percent: 7, period: since("03-01") })
+}
+
+fn expect_paid_in_march_alone() {
+  expect lines_of(post("03-01", "03-31")) == ["sale A A 03-10 50", "adjustment A A 03-10 20"]
+  expect post("03-01", "03-31").int_at("payable_cents") == 70
+  expect figures_of(post("04-01", "04-30")) == ["payable 0"]
+}
+
+test "two months that are sent at once don't both pay a shortfall" {
+  with_server(() => {
+    sell_before_a_late_rate()
+    _ = post("02-01", "02-28")
+    _ = tasks.map_index(4, i => if i % 2 == 0 {
+      post("03-01", "03-31")
+    } else {
+      post("04-01", "04-30")
+    })
+
+    expect_paid_in_march_alone()
+  })
+}
+
+test "a filing is recorded whole and once, whatever fails" {
+  set_time_limit(5m)
+  with_server(() => {
+    sell_before_a_late_rate()
+    simulate(() => { _ = post("03-01", "03-31") })
+    expect_paid_in_march_alone()
+  })
+}
+
+test "filings that wait their turn don't hold up a sale, and don't outlast their token" {
+  with_server(() => {
+    add_state_and_city()
+    eve = add_account("eve", "accountant")
+    _ = tasks.map_index(23, i => match i {
+      0 => hold_state(2s)
+      1 => {
+        scenarios.wait(1s)
+        sell("A", "03-10", [toys(1000)])
+        expect admin().delete("/accounts/2/token").status() == 204
+      }
+      2 => {
+        scenarios.wait(700ms)
+        expect eve.get("/districts/ST/filing-preview?from=2026-03-01&through=2026-03-31").status()
+          == 401
+      }
+      else => {
+        scenarios.wait(500ms)
+        expect eve.post("/districts/ST/filings", period_body("03-01", "03-31")).status() == 401
+      }
+    })
+
+    expect filings_of("ST") == "[]"
+  })
+}
+
+// Locks ST, as a slow filing on another copy of the server would.
+fn hold_state(duration: Duration) {
+  with db.Pool = db.new_pool(), db.Db = test_db.of_scene() {
+    db.transaction_no_retry(tx => {
+      _ = tx.one<Text>(
+        db.unchecked("select code from district where code = 'ST' for no key update")
+      )
+      scenarios.wait(duration)
+    })
+  }
 }

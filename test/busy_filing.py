@@ -1,0 +1,83 @@
+#!/usr/bin/env python3
+# Files a month of 20,000 sales that all missed a rate, on two copies of the built server, while
+# checkout clients go on selling and returning.
+import itertools
+import threading
+import time
+from concurrent.futures import ThreadPoolExecutor
+
+from service import DATABASE_URL, add_district, call, order, piece, run_sql, two_copies
+
+SALES = 20_000
+SHOPS = 8
+ACCOUNTANTS = 40  # which is more than both copies have connections
+
+
+def add_sales_that_missed_a_rate():
+    add_district("BUSY", "10001", 5)
+
+    # These are the rows of orders for a $10 toy, which would take too long to send.
+    run_sql(f"""
+        with sold as (
+            insert into sale (reference, postal_code, sold_on, tax_cents)
+            select 'busy-' || n, '10001', date '2027-03-01' + n % 31, 50 from generate_series(1, {SALES}) n
+            returning id, sold_on),
+          items as (insert into sale_item select id, 0, 'toys', 1000, 1 from sold)
+        insert into sale_district select id, sold_on, 'BUSY', 5, 1000, 50, array['taxed'], array[50] from sold
+        """)
+    call("/districts/BUSY/rates", {"percent": 7, "period": {"starts_on": "2027-03-01"}})
+
+
+# Sells two toys and takes one back, until it's stopped. Returns when each order was done.
+def keep_selling(shop, stop):
+    done = {}
+    for n in itertools.count():
+        reference = f"shop-{shop}-{n}"
+        call("/orders", order(reference, "10001", [{"category": "toys", "price_cents": 1000, "quantity": 2}]), shop)
+        call(f"/orders/{reference}/returns", piece("R", [0], 1), shop)
+        done[reference] = time.monotonic()
+        if stop.is_set():
+            return done
+
+
+def file(first, last, copy=0):
+    return call("/districts/BUSY/filings", {"from": f"2027-{first}", "through": f"2027-{last}"}, copy)
+
+
+def lines_of(filing):
+    path = f"/filings/{filing['id']}/lines"
+    pages = [call(path)]
+    while "next" in pages[-1]:
+        pages.append(call(f"{path}?after={pages[-1]['next']}"))
+    lines = [line for page in pages for line in page["items"]]
+    assert sum(line["tax_cents"] for line in lines) == filing["payable_cents"]
+    return lines
+
+
+with two_copies(DATABASE_URL), ThreadPoolExecutor(SHOPS + ACCOUNTANTS) as clients:
+    add_sales_that_missed_a_rate()
+    stop = threading.Event()
+    shops = [clients.submit(keep_selling, shop, stop) for shop in range(SHOPS)]
+    try:
+        preview = call("/districts/BUSY/filing-preview?from=2027-03-01&through=2027-03-31")
+        began = time.monotonic()
+        replies = list(clients.map(lambda n: file("03-01", "03-31", n), range(ACCOUNTANTS)))
+        ended = time.monotonic()
+    finally:
+        stop.set()
+
+    done = {reference: moment for shop in shops for reference, moment in shop.result().items()}
+    moments = [began, *sorted(moment for moment in done.values() if began < moment < ended), ended]
+    pause = max(later - earlier for earlier, later in zip(moments, moments[1:]))
+    print(f"filed in {ended - began:.1f} s, beside {len(moments) - 2} orders, at most {pause:.2f} s apart")
+    assert pause < (ended - began) / 2, "checkout waited for the filing"
+
+    march, april = replies[0], file("04-01", "04-30")
+    assert replies == [march] * ACCOUNTANTS
+    assert [one["adjustment_cents"] for one in (preview, march, april)] == [20 * SALES, 20 * SALES, 0]
+
+    missed = [f"busy-{n}" for n in range(1, SALES + 1)]
+    expected = [(reference, *line) for reference in missed for line in (("sale", 50), ("adjustment", 20))]
+    expected += [(reference, *line) for reference in done for line in (("sale", 140), ("return", -70))]
+    lines = lines_of(march) + lines_of(april)
+    assert sorted((line["order"], line["kind"], line["tax_cents"]) for line in lines) == sorted(expected)
