@@ -30,7 +30,8 @@ data LineRow is Row {
 // An adjustment brings what's been paid of a sale's shortfall to what that now is.
 //
 // `not in` looks each one up in an index. `not exists` would be planned as a join, which took over
-// a minute after a filing of 20,000 sales, until Postgres had statistics for their lines.
+// a minute after a filing of 20,000 sales, until Postgres had statistics for their lines. The
+// `offset 0` is there for a like reason, as in `compared_sales`.
 fn unfiled(by: Accountant, district: DistrictCode, reach: Dates) -> sql.Rows<LineRow> {
   """
     select row_number() over (order by part, dated_on, refund_id, sale_id) as line, kind, sale_id,
@@ -53,8 +54,9 @@ fn unfiled(by: Accountant, district: DistrictCode, reach: Dates) -> sql.Rows<Lin
         price.gross_cents, price.exempt_cents, price.holiday_cents,
         refunded.taxable_cents, -refunded.tax_cents
       from {access.refund_districts()} refunded
-      join {access.sale_districts()} charged
-        on charged.sale_id = refunded.sale_id and charged.district = refunded.district
+      join lateral (
+        select * from {access.sale_districts()} where sale_district.sale_id = refunded.sale_id offset 0
+      ) charged on charged.district = {district}
       cross join lateral (
         select {price_by_treatment} from (
           select item, price_cents * refund_item.quantity as cents

@@ -150,6 +150,9 @@ pub data ComparedSale is Row { sale: SaleRow, shortfall_after_returns_cents: Int
 //
 // Most sales are ruled out by their terms, which is quicker than by their amounts: either no rate
 // is involved, or the rate and the items that it taxes are the same.
+//
+// `offset 0` has each charge looked up by its sale. Without it, Postgres reads all of a district's
+// charges for each sale, if the district is newer than its statistics.
 pub fn compared_sales(
   district: DistrictCode,
   dates: Dates,
@@ -199,8 +202,9 @@ pub fn compared_sales(
                   - sum(div(2 * charged_cents * returned + quantity, 2 * quantity)) as on_returned
               from amounts) shortfall) end) end as shortfall_after_returns_cents
     from {access.sales()}
-    left join {access.sale_districts()} charged
-      on charged.sale_id = sale.id and charged.district = {district}
+    left join lateral (
+      select * from {access.sale_districts()} where sale_district.sale_id = sale.id offset 0
+    ) charged on charged.district = {district}
     left join lateral (
       select percent from {access.rates()}
       where rate.district = {district}

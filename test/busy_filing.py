@@ -11,13 +11,21 @@ from service import DATABASE_URL, add_district, call, order, piece, run_sql, two
 SALES = 20_000
 SHOPS = 8
 ACCOUNTANTS = 40  # which is more than both copies have connections
+TWO_TOYS = [{"category": "toys", "price_cents": 1000, "quantity": 2}]
 
 
 def add_sales_that_missed_a_rate():
+    # Postgres's statistics are left saying that the district has no sales.
+    add_district("QUIET", "20002", 5)
+    for n in range(30):
+        call("/orders", order(f"quiet-{n}", "20002", TWO_TOYS))
+        call(f"/orders/quiet-{n}/returns", piece("R", [0], 1))
+    run_sql("analyze sale, sale_district, refund_district")
     add_district("BUSY", "10001", 5)
 
     # These are the rows of orders for a $10 toy, which would take too long to send.
     run_sql(f"""
+        set enable_seqscan = off;
         with sold as (
             insert into sale (reference, postal_code, sold_on, tax_cents)
             select 'busy-' || n, '10001', date '2027-03-01' + n % 31, 50 from generate_series(1, {SALES}) n
@@ -33,7 +41,7 @@ def keep_selling(shop, stop):
     done = {}
     for n in itertools.count():
         reference = f"shop-{shop}-{n}"
-        call("/orders", order(reference, "10001", [{"category": "toys", "price_cents": 1000, "quantity": 2}]), shop)
+        call("/orders", order(reference, "10001", TWO_TOYS), shop)
         call(f"/orders/{reference}/returns", piece("R", [0], 1), shop)
         done[reference] = time.monotonic()
         if stop.is_set():
