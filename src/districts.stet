@@ -36,13 +36,6 @@ pub fn check_exists(accountant: Accountant, edit tx: Tx, code: DistrictCode) {
   )
 }
 
-// Waits for whoever else has locked the district. This kind of lock doesn't hold up a sale.
-pub fn lock(accountant: Accountant, edit tx: Tx, code: DistrictCode) {
-  _ = tx.one<Text>(
-    "select code from {access.districts(accountant)} where code = {code} for no key update"
-  )
-}
-
 fn list_districts(accountant: Accountant, paging: owned.Wanted<100>) -> Page<District> {
   db.page<District>(access.districts(accountant), "code", paging.page())
 }

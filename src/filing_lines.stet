@@ -3,6 +3,7 @@
 import json { Json }
 import sql { Row }
 import server/db { Page, PageRequest, Tx }
+import server/row
 import ./access { Accountant }
 import ./codes { DistrictCode, Reference }
 import ./dates { Dates }
@@ -112,24 +113,27 @@ pub fn saved_totals(by: Accountant, edit tx: Tx, filing_id: Int) -> List<Total> 
   tx.all<Total>("select * from {access.filing_totals(by)} where filing_id = {filing_id}")
 }
 
-// One statement finds all of the lines, so they're of one moment even at read committed. The totals
-// are summed from what it saved, so they agree with it whatever is recorded meanwhile.
-pub fn save(
-  by: Accountant,
-  edit tx: Tx,
-  filing_id: Int,
-  district: DistrictCode,
-  period: Dates,
-  reach: Dates,
-) {
-  tx.execute("""
+// Saves the next filing's lines, and returns the id for that filing. One statement finds them all,
+// so they're of one moment even at read committed. Drawing an id counts as a write, so that's left
+// until the first line needs it.
+pub fn save(by: Accountant, edit tx: Tx, district: DistrictCode, reach: Dates) -> Int {
+  count = tx.execute_and_count("""
     insert into {access.filing_lines(by)} (filing_id, district, line, kind, sale_id, refund_id,
       dated_on, gross_cents, exempt_cents, holiday_cents, taxable_cents, tax_cents)
-    select {filing_id}, {district}, line, kind, sale_id, refund_id,
+    select (select nextval('filing_id_seq')), {district}, line, kind, sale_id, refund_id,
       dated_on, gross_cents, exempt_cents, holiday_cents, taxable_cents, tax_cents
     from {unfiled(by, district, reach)} taken
     """)
 
+  row.required(
+    tx.execute_one<Int>(
+      "select case when {count} > 0 then currval('filing_id_seq') else nextval('filing_id_seq') end"
+    )
+  )
+}
+
+// They're summed from the saved lines, so the two agree whatever is recorded meanwhile.
+pub fn save_totals(by: Accountant, edit tx: Tx, filing_id: Int, period: Dates) {
   saved: sql.Rows<LineRow> = "select * from {access.filing_lines(by)} where filing_id = {filing_id}"
   tx.execute("""
     insert into {access.filing_totals(by)} (filing_id, kind, is_late,
@@ -168,12 +172,12 @@ pub fn page_of(by: Accountant, edit tx: Tx, filing_id: Int, wanted: PageRequest)
     """
 
   page = tx.page<NamedLine>(rows, "line", wanted)
-  items = page.items.map(row => Line {
-    kind: row.kind,
-    order: row.sale_reference,
-    reference: row.refund_reference else row.sale_reference,
-    date: row.dated_on,
-    tax_cents: row.tax_cents,
+  items = page.items.map(line => Line {
+    kind: line.kind,
+    order: line.sale_reference,
+    reference: line.refund_reference else line.sale_reference,
+    date: line.dated_on,
+    tax_cents: line.tax_cents,
   })
 
   Page { items, next: page.next }

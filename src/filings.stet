@@ -6,7 +6,6 @@ import sql { Row }
 import server/db { Page, Tx }
 import server/http { Created }
 import server/owned
-import server/row
 import server/slots
 import server/verbs { Verbs }
 import ./access { Accountant }
@@ -52,7 +51,7 @@ fn submit_filing(by: Accountant, district: DistrictCode, new: NewFiling) -> Crea
 }
 
 fn file(by: Accountant, edit tx: Tx, district: DistrictCode, period: Dates) -> Filing {
-  districts.lock(by, edit tx, district)
+  take_turn(edit tx, district)
   by.check_again(edit tx)
   districts.check_exists(by, edit tx, district)
   filed = match standing_of(by, edit tx, district, period) {
@@ -61,6 +60,14 @@ fn file(by: Accountant, edit tx: Tx, district: DistrictCode, period: Dates) -> F
   }
 
   load(by, edit tx, filed)
+}
+
+// Waits for any other filing of the district to end, on any copy of the server. A row's lock would
+// count as a write, which `save` puts off.
+fn take_turn(edit tx: Tx, district: DistrictCode) {
+  tx.execute("""
+    select pg_advisory_xact_lock(hashtextextended(current_schema() || ' filing ' || {district}, 0))
+    """)
 }
 
 fn show_preview(by: Accountant, district: DistrictCode, period: Dates) -> Filing {
@@ -136,6 +143,9 @@ data FilingRow is Row { id: Int, district: DistrictCode, starts_on: Day, ends_on
 
 fn FilingRow.period(self) -> Dates { Dates { from: @starts_on, through: @ends_on } }
 
+// From a transaction's first write to its end, Postgres keeps the predicate locks of checkout's
+// overlapping transactions, and refuses sales once it has no room for more. So nothing is written
+// until the lines have been found, which is the slow part.
 fn save(
   by: Accountant,
   edit tx: Tx,
@@ -143,12 +153,10 @@ fn save(
   period: Dates,
   reach: Dates,
 ) -> FilingRow {
-  filed = row.required(tx.execute_one<FilingRow>("""
-    insert into {access.filings(by)} (district, starts_on, ends_on)
-    values ({district}, {period.from}, {period.through}) returning *
-    """))
-
-  filing_lines.save(by, edit tx, filed.id, district, period, reach)
+  id = filing_lines.save(by, edit tx, district, reach)
+  filed = FilingRow { id, district, starts_on: period.from, ends_on: period.through }
+  tx.insert(access.filings(by), filed)
+  filing_lines.save_totals(by, edit tx, id, period)
   filed
 }
 

@@ -464,9 +464,7 @@ test "filings that wait their turn don't hold up a sale, and don't outlast their
 fn hold_state(duration: Duration) {
   with db.Pool = db.new_pool(), db.Db = test_db.of_scene() {
     db.transaction_no_retry(tx => {
-      _ = tx.one<Text>(
-        db.unchecked("select code from district where code = 'ST' for no key update")
-      )
+      take_turn(edit tx, "ST")
       scenarios.wait(duration)
     })
   }
