@@ -1,6 +1,6 @@
 #!/usr/bin/env python3
 # Files a month of 20,000 sales that all missed a rate, on two copies of the built server, while
-# checkout clients go on selling and returning.
+# checkout clients go on selling and returning. Then it files the largest orders.
 import itertools
 import threading
 import time
@@ -62,7 +62,7 @@ def lines_of(filing):
     return lines
 
 
-with two_copies(DATABASE_URL), ThreadPoolExecutor(SHOPS + ACCOUNTANTS) as clients:
+def busy_month(clients):
     add_sales_that_missed_a_rate()
     stop = threading.Event()
     shops = [clients.submit(keep_selling, shop, stop) for shop in range(SHOPS)]
@@ -89,3 +89,25 @@ with two_copies(DATABASE_URL), ThreadPoolExecutor(SHOPS + ACCOUNTANTS) as client
     expected += [(reference, *line) for reference in done for line in (("sale", 140), ("return", -70))]
     lines = lines_of(march) + lines_of(april)
     assert sorted((line["order"], line["kind"], line["tax_cents"]) for line in lines) == sorted(expected)
+
+
+def largest_orders():
+    add_district("BIG", "30003", 99.9999)
+    items = [{"category": f"{n:064}", "price_cents": 200, "quantity": 10**6} for n in range(500)]
+    for n in range(100):
+        call("/orders", order(f"big-{n}", "30003", items))
+    for units in (1, 333_333, 666_666):
+        call("/orders/big-0/returns", piece(f"R{units}", range(500), units))
+    call("/districts/BIG/rates", {"percent": 100, "period": {"starts_on": "2027-03-01"}})
+
+    preview = call("/districts/BIG/filing-preview?from=2027-01-01&through=2028-01-01")
+    filing = call("/districts/BIG/filings", {"from": "2027-01-01", "through": "2028-01-01"})
+    assert filing == {"id": filing["id"], **preview}
+    assert (filing["sales"]["gross_cents"], filing["returns"]["gross_cents"]) == (100 * 10**11, 10**11)
+    assert (filing["adjustment_cents"], filing["payable_cents"]) == (99 * 100_000, 99 * 10**11)
+    assert len(lines_of(filing)) == 100 + 3 + 99
+
+
+with two_copies(DATABASE_URL), ThreadPoolExecutor(SHOPS + ACCOUNTANTS) as threads:
+    busy_month(threads)
+    largest_orders()
