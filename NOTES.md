@@ -49,3 +49,4 @@ None.
 - An account is never removed. Once its token is ended it has none until it's given another, and the accounts that it added keep theirs. Account 1 always has a token. No list shows a token or its hash.
 - `/healthz` says only that the server is running. While the database is down it answers 200, and the other routes answer 503.
 - The reports are fast enough at two million sales. A page has 30 seconds, or 3 minutes on a district's list, since that may pass over every sale in its period.
+- A filing or a preview has 30 minutes. Each copy of the server runs four at once, and the rest wait.

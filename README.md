@@ -10,7 +10,7 @@ It needs Postgres 14 or later, and creates its own tables. Several copies can sh
     export ADMIN_TOKEN=$(openssl rand -hex 16)
     tmp/main &    # listens on 127.0.0.1:8080, or on HOST and PORT
 
-This enters a state, sells three toys, returns one, and then enters a rate late:
+This enters a state, sells three toys, returns one, enters a rate late, and then files the month:
 
 ```sh
 api() { curl -sS -w '\n' "127.0.0.1:8080$1" -H "Authorization: Bearer $ADMIN_TOKEN" ${2:+--json} ${2:+"$2"}; }
@@ -27,6 +27,8 @@ api '/reports/owed?from=2027-03-01&through=2027-03-31'                     # owe
 
 api /districts/FR/rates '{"percent": 7, "period": {"starts_on": "2027-03-01"}}'
 api /rates/2/affected-sales                                                # shortfall_cents: 45
+api /districts/FR/filings '{"from": "2027-03-01",
+  "through": "2027-03-31"}'                                                # payable_cents: 280
 ```
 
 ## Routes
@@ -47,6 +49,9 @@ Send a bearer token. An `admin` may do all that an `accountant` may, who may do 
 | | `GET /reports/no-district?from=…&through=…` | The sales that were recorded with no district, by `postal_code`: how many `sales`, and their `sold_cents` before returns |
 | | `GET /rates/:id/affected-sales` | The sales that missed this rate, with what was charged and due, and the shortfall before and after returns |
 | | `GET /districts/:code/affected-sales?from=…&through=…` | The same, for the sales of those days whose tax differs from what the district's entries now give, whichever of them changed |
+| | `POST`, `GET /districts/:code/filings` | `from` and `through`. It records a filing, as below. The list is oldest first |
+| | `GET /districts/:code/filing-preview?from=…&through=…` | The figures or the refusal that posting would give, with no `id`. It records nothing |
+| | `GET /filings/:id/lines` | Its sales, then returns, then adjustments, each with `kind`, `order`, `reference`, `date` and `tax_cents`, which is negative for a refund |
 | admin | `POST /accounts` | `name` and `role` |
 | | `GET /accounts` | Each account's `id`, `name`, `role` and `has_token`, in order of id |
 | | `POST /accounts/:id/token` | A new token, which ends the account's last one. Account 1 gets 409, since its token is `ADMIN_TOKEN` |
@@ -60,6 +65,17 @@ Send a bearer token. An `admin` may do all that an `accountant` may, who may do 
 - Dates in the future are accepted. To correct a mistyped sale, return all of it on its own sale date, and send it again under a new reference.
 - A list is `{"items": […], "next": "…"}`. Pass `next` as `?after=` until there's none. A page of a rate's affected sales can be short or empty and still have a `next`. A district's pages are full until the last, so one can be slow: passing over a million unaffected sales takes about half a minute.
 
+### Filings
+- A district's first filing starts on any day, and each later one the day after the last ended, or gets 409. A period has up to 366 days. Sending a filed period again gets its first reply.
+- A filing reaches back to the start of the district's first. It takes the sales and returns of those days that were recorded with the district and haven't been filed there. Those dated before its own `from` are late.
+- `sales`, `returns`, `late_sales` and `late_returns` each have `count`, `gross_cents`, `exempt_cents`, `holiday_cents`, `taxable_cents` and `tax_cents`, as they were recorded.
+- `adjustment_cents` is the tax that the seller failed to charge on the sales within reach, after the returns dated up to `through`, less what earlier filings paid of it. An overcharge counts as 0.
+- `payable_cents` is the sales' tax, less the returns', plus the adjustment. It can be negative.
+
+A month of 20,000 sales that all missed a rate files in 3 to 5 seconds, while checkout carries on. A filing or a preview passes over every sale within reach, which takes about 9 seconds for 200,000, so let a proxy wait for it.
+
+If a filing has many more lines than that month's 40,000, and checkout is never idle, raise Postgres's `max_pred_locks_per_transaction`. At its default, with eight clients selling flat out, Postgres ran out of those locks while it saved 400,000 lines, and sales and returns got 503. They're safe to send again.
+
 NOTES.md has the finer rules.
 
 ## How sure it is
@@ -72,6 +88,8 @@ The numbers are those of the rules in NOTES.md.
 - **Refunds (3).** Each of the sale's districts gets a refund, and no other does. After k of an item's n units are back, it has refunded k/n of that item's tax, to the nearest cent. The return's taxable amount is the price of the returned units that it taxed. In all, it has refunded the sale's rate on those, to within a cent and a half for each of the order's items.
 - **Piece by piece (3).** However an order is split into returns, a district's refunds never pass what it collected, and equal that once everything is back. This assumes that the sale and all of its earlier returns are loaded as they were saved.
 - **Late changes (7, 9).** A sale that's compared with a district's table is listed exactly when its tax differs, at first or after its returns, and with those differences. Nothing is due if the table doesn't contain the postal code on the sale date, or has no rate then. Finding the sales, and giving each comparison the right table and returns, is only tested.
+- **Periods (11).** Given a district's filed periods, unbroken and in order, a period counts as filed exactly when it's one of them. Any other is let through exactly when it keeps them unbroken, so no day is filed twice, and it reaches back to the first one's start. Loading them, and the limit of 366 days, are only tested.
+- **What's payable (13).** It's the tax of both groups of sales, less that of both groups of returns, plus the adjustment, and that equals the sum of the totals of lines that it was given. Finding the lines and totaling them is only tested.
 
 **Proved,** of the handlers: the order or return that's passed on to be saved is the one that was sent, with the amounts calculated from the tables, or from the sale and earlier returns, that were loaded for it. No other handler calls the two functions that save. The proofs stop at SQL, and don't say what a statement reads or writes, or what the client is sent. That an accepted order or return is saved at all is only tested.
 
@@ -80,6 +98,9 @@ The numbers are those of the rules in NOTES.md.
 - No refund is negative, no more is returned or refunded than was bought or collected, and the return that completes an order leaves none of its tax unrefunded (3, 5).
 - The rows of a sale or a refund are never updated or deleted, and no item or district is added to one later (4).
 - No reference is used twice (5).
+- Each of a district's filings after its first starts the day after the last ended (11).
+- No sale or return is taken twice by one district's filings (12).
+- A filing's rows are never updated or deleted, none is added to it later, and its lines' tax adds up to that of its totals (13).
 - Account 1 has no stored token, so `ADMIN_TOKEN` is its only one.
 
 Before it calculates a refund or a shortfall, the server also checks that each of the sale's districts has an amount for each item. It checks a stored token again as each request begins to read or write (8), and a route that takes one of the library's own signed-in callers, which don't, doesn't compile.
@@ -88,10 +109,11 @@ Before it calculates a refund or a shortfall, the server also checks that each o
 - Loading the tables, and saving and loading sales and returns. Generated histories are compared with a plain model, down to each amount in each sale, return and report.
 - The totals owed (6), which are summed in SQL, against that model.
 - The SQL that finds a late rate's sales (7). It's compared with the proved calculations on the ways that three rates and a boundary can overlap in five days, and with the model.
-- The SQL that finds a district's affected sales (9), which repeats the calculations so that it can pass over the others. It's compared with the proved ones on generated tables, sales and returns of a few cents, and with the model. A script runs it on a month of 20,000 sales.
+- The SQL that finds a district's affected sales (9) and a filing's shortfalls (14), which repeats the calculations so that it can pass over the others. It's compared with the proved ones on generated tables, sales and returns of a few cents, and with the model. A script runs it on a month of 20,000 sales.
+- What a filing takes, its figures, and that no shortfall is paid twice (12 to 14), which are all found in SQL. They're compared with the model, and tried with races and crashes. A script has 40 clients file a month of 20,000 sales on two real servers, while eight more sell and return.
 - The no-district report (10), which is counted in SQL, against the model.
 - The list of accounts, and that either route ends a token (8), even for a request that's held open.
 - Roles, retries, races and crashes. A script races two real servers, and checks that a long history doesn't slow a sale or a return. It needs `psql`.
 
 ## The code
-In src/, money, tax_table, assessment and refund are the calculations, and use no database. districts, entries, orders, returns, owed, no_district, late_rates (both lists of affected sales) and accounts have the routes. lookup and sales load and save, access says who may reach which table, and database has the schema. Claims stand at the top of their functions, and src/proofs/ has the lemmas.
+In src/, money, tax_table, assessment, refund, filing_periods and figures are the calculations, and use no database. districts, entries, orders, returns, owed, no_district, late_rates (both lists of affected sales), filings and accounts have the routes. lookup, sales and filing_lines load and save, access says who may reach which table, and database has the schema. Claims stand at the top of their functions, and src/proofs/ has the lemmas.
