@@ -146,8 +146,10 @@ fn return_one(order: Str, reference: Str, day: Str, item: Int = 0) {
   expect admin().post("/orders/{order}/returns", body).status() == 201
 }
 
-fn lines_of(filing: Reply) -> List<Text> {
-  path = "/filings/{filing.int_at("id")}/lines?limit=3"
+fn lines_of(filing: Reply) -> List<Text> { lines_by_pages_of(3, filing) }
+
+fn lines_by_pages_of(limit: Int, filing: Reply) -> List<Text> {
+  path = "/filings/{filing.int_at("id")}/lines?limit={limit}"
   var lines = List<Text>(), after = ""
   loop {
     page = json.parse(admin().get("{path}&after={after}").body)
@@ -329,6 +331,35 @@ test "lines of one kind go by date, and then in the order that they were recorde
       "return Y R 03-03 -5",
       "return Z R 03-04 -5",
     ]
+  })
+}
+
+test "a long filing's pages have each line once, in order" {
+  with_server(() => {
+    add_state_and_city()
+    with db.Pool = db.new_pool(), db.Db = test_db.of_scene() {
+      _ = db.execute("""
+        with sold as (
+            insert into sale select n, 'S' || n, '10001', '2026-03-10', 5 * n
+            from generate_series(1, 1050) n returning id, sold_on),
+          items as (insert into sale_item select id, 0, 'toys', 100 * id, 1 from sold)
+        insert into sale_district
+        select id, sold_on, 'ST', 5, 100 * id, 5 * id, array['taxed'], array[5 * id] from sold
+        """)
+    }
+
+    _ = enter("ST", "rates", Rate { percent: 7, period: since("03-01") })
+    march = post("03-01", "03-31")
+    numbers = List.filled_by(1050, at => at + 1)
+    expected = numbers.map(n => "sale S{n} S{n} 03-10 {5 * n}")
+      + numbers.map(n => "adjustment S{n} S{n} 03-10 {2 * n}")
+    for limit in [100, 91, 37] { expect lines_by_pages_of(limit, march) == expected }
+    expect march.int_at("payable_cents") == numbers.sum(n => 7 * n)
+    expect figures_of(post("04-01", "04-30")) == ["payable 0"]
+
+    for after in ["x", "-1", "9223372036854775808"] {
+      expect admin().get("/filings/1/lines?after={after}").status() == 400
+    }
   })
 }
 
