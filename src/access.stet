@@ -160,10 +160,6 @@ pub type Filings {}
 Filings is tables.Shared { name = "filing" }
 pub fn filings(_: Accountant) -> Writable<Filings> { Filings.rows() }
 
-pub type FilingLines {}
-FilingLines is tables.Shared { name = "filing_line" }
-pub fn filing_lines(_: Accountant) -> Writable<FilingLines> { FilingLines.rows() }
-
-pub type FilingTotals {}
-FilingTotals is tables.Shared { name = "filing_total" }
-pub fn filing_totals(_: Accountant) -> Writable<FilingTotals> { FilingTotals.rows() }
+pub type FilingBatches {}
+FilingBatches is tables.Shared { name = "filing_batch" }
+pub fn filing_batches(_: Accountant) -> Writable<FilingBatches> { FilingBatches.rows() }

@@ -331,30 +331,40 @@ pub Migrations is db.Schema {
     ).ignorable(),
     db_rules.on_update("filing_is_final", "filing", "false").ignorable(),
     db_rules.on_delete("filing_is_kept", "filing", "false").ignorable(),
-    // A filing's lines are saved before its own row. They have no foreign keys, since what they
-    // refer to is never deleted, and checking each would take most of the time spent writing.
+    // A batch is a run of a filing's lines that are alike in kind and lateness, with their sums.
+    // Its `ids` are of refunds if that's its kind, and else of sales. It's saved before its
+    // filing's row. Its arrays aren't compressed, since it has to be quick to write.
     db.step(
-      "create_filing_line",
+      "create_filing_batch",
       """
-        create table filing_line (
+        create function greatest_of(ids bigint[]) returns bigint language plpgsql immutable as $$
+        begin
+          return (select max(id) from unnest(ids) id);
+        end $$;
+        create table filing_batch (
           filing_id bigint not null,
-          line bigint not null,
           district text not null,
+          first_line bigint not null,
           kind text not null check (kind in ('sale', 'refund', 'adjustment')),
-          sale_id bigint not null,
-          refund_id bigint,
-          dated_on date not null,
+          is_late boolean not null,
+          count bigint not null,
           gross_cents bigint not null,
           exempt_cents bigint not null check (exempt_cents >= 0),
           holiday_cents bigint not null check (holiday_cents >= 0),
           taxable_cents bigint not null check (taxable_cents >= 0),
           tax_cents bigint not null,
-          primary key (filing_id, line),
-          check ((kind = 'refund') = (refund_id is not null)),
-          constraint gross_adds_up check (gross_cents = exempt_cents + holiday_cents + taxable_cents));
-        create unique index sale_filed_once on filing_line (sale_id, district) where kind = 'sale';
-        create unique index refund_filed_once on filing_line (refund_id, district)
-          where refund_id is not null;
+          ids bigint[] not null,
+          line_tax_cents bigint[] not null,
+          max_id bigint not null generated always as (greatest_of(ids)) stored,
+          primary key (filing_id, first_line),
+          foreign key (district, filing_id) references filing (district, id) initially deferred,
+          constraint gross_adds_up check (gross_cents = exempt_cents + holiday_cents + taxable_cents),
+          constraint filing_adds_up check (
+            tax_cents = total_of(line_tax_cents)
+            and count = cardinality(ids) and count = cardinality(line_tax_cents)));
+        alter table filing_batch
+          alter ids set storage external, alter line_tax_cents set storage external;
+        create index filing_batch_by_district on filing_batch (district, kind, max_id);
         create function check_filing_is_open() returns trigger language plpgsql as $$
         begin
           if exists (
@@ -366,45 +376,28 @@ pub Migrations is db.Schema {
           end if;
           return null;
         end $$;
-        create trigger filing_is_closed after insert on filing_line
+        create trigger filing_is_closed after insert on filing_batch
           referencing new table as added for each statement execute function check_filing_is_open()
         """,
     ).ignorable(),
-    db_rules.on_update("filing_line_is_final", "filing_line", "false").ignorable(),
-    db_rules.on_delete("filing_line_is_kept", "filing_line", "false").ignorable(),
-    db.step(
-      "create_filing_total",
-      """
-        create table filing_total (
-          filing_id bigint not null references filing,
-          kind text not null,
-          is_late boolean not null,
-          count bigint not null,
-          gross_cents bigint not null,
-          exempt_cents bigint not null,
-          holiday_cents bigint not null,
-          taxable_cents bigint not null,
-          tax_cents bigint not null,
-          primary key (filing_id, kind, is_late));
-        create trigger filing_is_closed after insert on filing_total
-          referencing new table as added for each statement execute function check_filing_is_open()
-        """,
-    ).ignorable(),
-    db_rules.on_update("filing_total_is_final", "filing_total", "false").ignorable(),
-    db_rules.on_delete("filing_total_is_kept", "filing_total", "false").ignorable(),
+    db_rules.on_update("filing_batch_is_final", "filing_batch", "false").ignorable(),
+    db_rules.on_delete("filing_batch_is_kept", "filing_batch", "false").ignorable(),
+    // A district takes a sale or a refund once, and adjusts a sale at most once in each filing.
+    // `max_id` rules out most of the older batches without unpacking them.
     db_rules.on_insert(
-      "filing_adds_up",
+      "filed_once",
       "filing",
       """
-        (select coalesce(sum(tax_cents), 0) from filing_total where filing_id = new.id)
-          = (select coalesce(sum(tax_cents), 0) from filing_line where filing_id = new.id)
-        """,
-    ).ignorable(),
-    db.step(
-      "index_adjustments",
-      """
-        create unique index sale_adjusted_once on filing_line (district, filing_id, sale_id)
-          where kind = 'adjustment'
+        not exists (
+          select 1 from (
+            select own.kind, min((select min(line.id) from unnest(own.ids) line (id))) as min_id
+            from filing_batch own where own.filing_id = new.id group by own.kind) added
+          where (
+            select count(*) <> count(distinct filed.id) from (
+              select unnest(batch.ids) as id from filing_batch batch
+              where batch.district = new.district and batch.kind = added.kind
+                and batch.max_id >= added.min_id
+                and (batch.kind <> 'adjustment' or batch.filing_id = new.id)) filed))
         """,
     ).ignorable(),
   ]

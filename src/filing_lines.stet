@@ -1,5 +1,6 @@
 // Finds, saves and lists what's behind a filing. There can be millions of lines, so they stay in
 // the database.
+import error
 import json { Json }
 import sql { Row }
 import server/db { Page, PageRequest, Tx }
@@ -11,12 +12,11 @@ import ./figures { Kind, Total }
 import ./late_rates
 import ./tax_table { Day }
 
-// `line` is its position in the filing, from 1.
+// `line` is its position in the filing, from 1. `id` is a refund's own, and else the sale's.
 data LineRow is Row {
   line: Int,
   kind: Kind,
-  sale_id: Int,
-  refund_id: Int?,
+  id: Int,
   dated_on: Day,
   gross_cents: Int,
   exempt_cents: Int,
@@ -30,31 +30,38 @@ data LineRow is Row {
 //
 // An adjustment brings what's been paid of a sale's shortfall to what that now is.
 //
-// `not in` looks each one up in an index. `not exists` would be planned as a join, which took over
-// a minute after a filing of 20,000 sales, until Postgres had statistics for their lines. The
-// `offset 0` is there for a like reason, as in `compared_sales`.
+// `except` is never planned as a nested loop, as `not exists` can be when Postgres's statistics are
+// out of date. Each `offset 0` is there for a like reason, as in `compared_sales`.
 fn unfiled(by: Accountant, district: DistrictCode, reach: Dates) -> sql.Rows<LineRow> {
   """
-    select row_number() over (order by part, dated_on, refund_id, sale_id) as line, kind, sale_id,
-      refund_id, dated_on, gross_cents, exempt_cents, holiday_cents, taxable_cents, tax_cents
+    select row_number() over (order by part, dated_on, id) as line, kind, id, dated_on,
+      gross_cents, exempt_cents, holiday_cents, taxable_cents, tax_cents
     from (
-      select 1 as part, 'sale' as kind, charged.sale_id, null::bigint as refund_id,
-        charged.sold_on as dated_on, price.gross_cents, price.exempt_cents, price.holiday_cents,
+      select 1 as part, 'sale' as kind, taken.id, charged.sold_on as dated_on,
+        price.gross_cents, price.exempt_cents, price.holiday_cents,
         charged.taxable_cents, charged.tax_cents
-      from {access.sale_districts()} charged
+      from (
+        select sale_id as id from {access.sale_districts()}
+        where sale_district.district = {district} and sold_on between {reach.from} and {reach.through}
+        except select id from {filed(by, district, :sale)} filed) taken
+      join lateral (
+        select * from {access.sale_districts()} where sale_district.sale_id = taken.id offset 0
+      ) charged on charged.district = {district}
       cross join lateral (
         select {price_by_treatment} from (
           select item, price_cents * quantity as cents from {access.sale_items()}
           where sale_item.sale_id = charged.sale_id) goods) price
-      where charged.district = {district} and charged.sold_on between {reach.from} and {reach.through}
-        and charged.district not in (
-          select filed.district from {access.filing_lines(by)} filed
-          where filed.kind = 'sale' and filed.sale_id = charged.sale_id)
       union all
-      select 2, 'refund', refunded.sale_id, refunded.refund_id, refunded.returned_on,
+      select 2, 'refund', taken.id, refunded.returned_on,
         price.gross_cents, price.exempt_cents, price.holiday_cents,
         refunded.taxable_cents, -refunded.tax_cents
-      from {access.refund_districts()} refunded
+      from (
+        select refund_id as id from {access.refund_districts()}
+        where refund_district.district = {district} and returned_on between {reach.from} and {reach.through}
+        except select id from {filed(by, district, :refund)} filed) taken
+      join lateral (
+        select * from {access.refund_districts()} where refund_district.refund_id = taken.id offset 0
+      ) refunded on refunded.district = {district}
       join lateral (
         select * from {access.sale_districts()} where sale_district.sale_id = refunded.sale_id offset 0
       ) charged on charged.district = {district}
@@ -63,21 +70,24 @@ fn unfiled(by: Accountant, district: DistrictCode, reach: Dates) -> sql.Rows<Lin
           select item, price_cents * refund_item.quantity as cents
           from {access.refund_items()} join {access.sale_items()} using (sale_id, item)
           where refund_item.refund_id = refunded.refund_id) goods) price
-      where refunded.district = {district}
-        and refunded.returned_on between {reach.from} and {reach.through}
-        and refunded.district not in (
-          select filed.district from {access.filing_lines(by)} filed
-          where filed.refund_id = refunded.refund_id)
       union all
-      select 3, 'adjustment', sale_id, null, sold_on, 0, 0, 0, 0, sum(cents)
+      select 3, 'adjustment', id, max(sold_on), 0, 0, 0, 0, sum(cents)::bigint
       from (
-        select id as sale_id, sold_on, greatest(shortfall_after_returns_cents, 0) as cents
+        select id, sold_on, greatest(shortfall_after_returns_cents, 0) as cents
         from {late_rates.compared_sales(district, reach, returns_through: reach.through)} compared
         union all
-        select sale_id, dated_on, -tax_cents from {access.filing_lines(by)} filed
-        where filed.kind = 'adjustment' and filed.district = {district}) unpaid
-      group by sale_id, sold_on having sum(cents) <> 0
+        select id, null, -tax_cents from {filed(by, district, :adjustment)} filed) unpaid
+      group by id having sum(cents) <> 0
     ) found
+    """
+}
+
+data FiledLine is Row { id: Int, tax_cents: Int }
+
+fn filed(by: Accountant, district: DistrictCode, kind: Kind) -> sql.Rows<FiledLine> {
+  """
+    select unnest(ids) as id, unnest(line_tax_cents) as tax_cents from {access.filing_batches(by)}
+    where filing_batch.district = {district} and filing_batch.kind = {kind}
     """
 }
 
@@ -88,13 +98,18 @@ const price_by_treatment: Sql = """
   coalesce(sum(cents) filter (where charged.item_treatments[item + 1] = 'holiday'), 0) as holiday_cents
   """
 
-fn totals_of(lines: sql.Rows<LineRow>, period: Dates) -> sql.Rows<Total> {
+data Batch is Row { first_line: Int, total: Total, ids: List<Int>, line_tax_cents: List<Int> }
+
+// Up to 1,000 lines share a row. With a row each, a busy month took so long to write that checkout
+// was refused, for the reason that `filings.save` gives.
+fn batches_of(lines: sql.Rows<LineRow>, period: Dates) -> sql.Rows<Batch> {
   """
-    select kind, is_late, count(*) as count, sum(gross_cents) as gross_cents,
+    select min(line) as first_line, kind, is_late, count(*) as count, sum(gross_cents) as gross_cents,
       sum(exempt_cents) as exempt_cents, sum(holiday_cents) as holiday_cents,
-      sum(taxable_cents) as taxable_cents, sum(tax_cents) as tax_cents
+      sum(taxable_cents) as taxable_cents, sum(tax_cents) as tax_cents,
+      array_agg(id order by line) as ids, array_agg(tax_cents order by line) as line_tax_cents
     from (select *, dated_on < {period.from} as is_late from {lines} lines) dated
-    group by kind, is_late
+    group by (line - 1) / 1000, kind, is_late
     """
 }
 
@@ -106,23 +121,31 @@ pub fn unfiled_totals(
   period: Dates,
   reach: Dates,
 ) -> List<Total> {
-  tx.all<Total>("select * from {totals_of(unfiled(by, district, reach), period)} totals")
+  tx.all<Total>("select * from {batches_of(unfiled(by, district, reach), period)} batches")
 }
 
 pub fn saved_totals(by: Accountant, edit tx: Tx, filing_id: Int) -> List<Total> {
-  tx.all<Total>("select * from {access.filing_totals(by)} where filing_id = {filing_id}")
+  tx.all<Total>("select * from {access.filing_batches(by)} where filing_id = {filing_id}")
 }
 
 // Saves the next filing's lines, and returns the id for that filing. One statement finds them all,
-// so they're of one moment even at read committed. Drawing an id counts as a write, so that's left
-// until the first line needs it.
-pub fn save(by: Accountant, edit tx: Tx, district: DistrictCode, reach: Dates) -> Int {
+// so they're of one moment even at read committed. The sort has it find the last batch before it
+// writes the first. Drawing an id counts as a write, so that's left until a batch needs it.
+pub fn save(
+  by: Accountant,
+  edit tx: Tx,
+  district: DistrictCode,
+  period: Dates,
+  reach: Dates,
+) -> Int {
   count = tx.execute_and_count("""
-    insert into {access.filing_lines(by)} (filing_id, district, line, kind, sale_id, refund_id,
-      dated_on, gross_cents, exempt_cents, holiday_cents, taxable_cents, tax_cents)
-    select (select nextval('filing_id_seq')), {district}, line, kind, sale_id, refund_id,
-      dated_on, gross_cents, exempt_cents, holiday_cents, taxable_cents, tax_cents
-    from {unfiled(by, district, reach)} taken
+    insert into {access.filing_batches(by)} (filing_id, district, first_line, kind, is_late, count,
+      gross_cents, exempt_cents, holiday_cents, taxable_cents, tax_cents, ids, line_tax_cents)
+    select (select nextval('filing_id_seq')), {district}, first_line, kind, is_late, count,
+      gross_cents, exempt_cents, holiday_cents, taxable_cents, tax_cents, ids, line_tax_cents
+    from (
+      select * from {batches_of(unfiled(by, district, reach), period)} batches
+      order by first_line) sorted
     """)
 
   row.required(
@@ -130,18 +153,6 @@ pub fn save(by: Accountant, edit tx: Tx, district: DistrictCode, reach: Dates) -
       "select case when {count} > 0 then currval('filing_id_seq') else nextval('filing_id_seq') end"
     )
   )
-}
-
-// They're summed from the saved lines, so the two agree whatever is recorded meanwhile.
-pub fn save_totals(by: Accountant, edit tx: Tx, filing_id: Int, period: Dates) {
-  saved: sql.Rows<LineRow> = "select * from {access.filing_lines(by)} where filing_id = {filing_id}"
-  tx.execute("""
-    insert into {access.filing_totals(by)} (filing_id, kind, is_late,
-      count, gross_cents, exempt_cents, holiday_cents, taxable_cents, tax_cents)
-    select {filing_id}, kind, is_late,
-      count, gross_cents, exempt_cents, holiday_cents, taxable_cents, tax_cents
-    from {totals_of(saved, period)} totals
-    """)
 }
 
 pub data Line is Json {
@@ -153,7 +164,6 @@ pub data Line is Json {
 }
 
 data NamedLine is Row {
-  line: Int,
   kind: Kind,
   sale_reference: Reference,
   refund_reference: Reference?,
@@ -161,18 +171,26 @@ data NamedLine is Row {
   tax_cents: Int,
 }
 
+// A page's `next` is the number of its last line, so that only the next page's batches are
+// unpacked.
 pub fn page_of(by: Accountant, edit tx: Tx, filing_id: Int, wanted: PageRequest) -> Page<Line> {
-  rows: sql.Rows<NamedLine> = """
-    select line, kind, sale.reference as sale_reference, refund.reference as refund_reference,
-      dated_on, filing_line.tax_cents
-    from {access.filing_lines(by)}
-    join {access.sales()} on sale.id = filing_line.sale_id
-    left join {access.refunds()} on refund.id = filing_line.refund_id
-    where filing_line.filing_id = {filing_id}
-    """
+  after = lines_before(wanted)
+  rows = tx.all<NamedLine>("""
+    select kind, sale.reference as sale_reference, refund.reference as refund_reference,
+      coalesce(refund.returned_on, sale.sold_on) as dated_on, listed.tax_cents
+    from (
+      select first_line + place - 1 as line, kind, packed.id, packed.tax_cents
+      from {access.filing_batches(by)}
+      cross join unnest(ids, line_tax_cents) with ordinality packed (id, tax_cents, place)
+      where filing_id = {filing_id} and first_line + place - 1 > {after}
+        and {after} between first_line - 1 - {wanted.limit} and first_line + count - 2
+      order by line limit {wanted.limit + 1}) listed
+    left join {access.refunds()} on kind = 'refund' and refund.id = listed.id
+    join {access.sales()} on sale.id = coalesce(refund.sale_id, listed.id)
+    order by line
+    """)
 
-  page = tx.page<NamedLine>(rows, "line", wanted)
-  items = page.items.map(line => Line {
+  items = rows[..min(rows.size, wanted.limit)].map(line => Line {
     kind: line.kind,
     order: line.sale_reference,
     reference: line.refund_reference else line.sale_reference,
@@ -180,5 +198,11 @@ pub fn page_of(by: Accountant, edit tx: Tx, filing_id: Int, wanted: PageRequest)
     tax_cents: line.tax_cents,
   })
 
-  Page { items, next: page.next }
+  Page { items, next: if rows.size > wanted.limit { "{after + wanted.limit}" } else { none } }
+}
+
+fn lines_before(wanted: PageRequest) -> Int {
+  after = wanted.after else return 0
+  if after.to_int() is some(count) and count >= 0 { return count }
+  fail error.bad_request("`after` has to be the `next` of an earlier page.")
 }

@@ -145,7 +145,7 @@ fn FilingRow.period(self) -> Dates { Dates { from: @starts_on, through: @ends_on
 
 // From a transaction's first write to its end, Postgres keeps the predicate locks of checkout's
 // overlapping transactions, and refuses sales once it has no room for more. So nothing is written
-// until the lines have been found, which is the slow part.
+// until the lines have been found, which is the slow part, and they're then written as a few rows.
 fn save(
   by: Accountant,
   edit tx: Tx,
@@ -153,10 +153,9 @@ fn save(
   period: Dates,
   reach: Dates,
 ) -> FilingRow {
-  id = filing_lines.save(by, edit tx, district, reach)
+  id = filing_lines.save(by, edit tx, district, period, reach)
   filed = FilingRow { id, district, starts_on: period.from, ends_on: period.through }
   tx.insert(access.filings(by), filed)
-  filing_lines.save_totals(by, edit tx, id, period)
   filed
 }
 

@@ -363,12 +363,12 @@ test "a long filing's pages have each line once, in order" {
   })
 }
 
-// Saves an April whose one line is about sale 1.
-fn refusal_of_line(kind: Str, refund_id: Int?, gross_cents: Int = 0, tax_cents: Int = 0) -> Text {
+// Saves an April of one batch, whose lines have no tax.
+fn refusal_of_batch(kind: Str, ids: [Int], gross_cents: Int = 0, tax_cents: Int = 0) -> Text {
   refusal_of("""
     with april as (insert into filing values (9, 'ST', '2026-04-01', '2026-04-30'))
-    insert into filing_line
-    values (9, 1, 'ST', {kind}, 1, {refund_id}, '2026-03-10', {gross_cents}, 0, 0, 0, {tax_cents})
+    insert into filing_batch values (9, 'ST', 1, {kind}, true, {ids.size}, {gross_cents}, 0, 0, 0,
+      {tax_cents}, {ids}::bigint[], {ids.map(_ => 0)}::bigint[])
     """)
 }
 
@@ -378,21 +378,20 @@ test "the database refuses to change a filing's lines or totals, or to file anyt
     sell("A", "03-10", [toys(100)])
     return_one("A", "R", "03-10")
     _ = post("03-01", "03-31")
-    expect refusal_of("update filing_line set line = line").contains("filing_line_is_final")
-    expect refusal_of("delete from filing_line").contains("filing_line_is_kept")
-    expect refusal_of(
-      "insert into filing_line values (1, 3, 'ST', 'adjustment', 1, null, '2026-03-10', 0, 0, 0, 0, 0)"
-    ).contains("filing_is_closed")
-
-    expect refusal_of("update filing_total set count = count").contains("filing_total_is_final")
-    expect refusal_of("delete from filing_total").contains("filing_total_is_kept")
-    expect refusal_of("insert into filing_total values (1, 'sale', true, 1, 0, 0, 0, 0, 0)")
+    expect refusal_of("update filing_batch set count = count").contains("filing_batch_is_final")
+    expect refusal_of("delete from filing_batch").contains("filing_batch_is_kept")
+    expect refusal_of("""
+      insert into filing_batch
+      values (1, 'ST', 3, 'adjustment', false, 1, 0, 0, 0, 0, 0, array[1], array[0])
+      """)
       .contains("filing_is_closed")
 
-    expect refusal_of_line("sale", none).contains("sale_filed_once")
-    expect refusal_of_line("refund", 1).contains("refund_filed_once")
-    expect refusal_of_line("adjustment", none, gross_cents: 1).contains("gross_adds_up")
-    expect refusal_of_line("adjustment", none, tax_cents: 1).contains("filing_adds_up")
+    expect refusal_of_batch("sale", [2, 1]).contains("filed_once")
+    expect refusal_of_batch("sale", [2, 2]).contains("filed_once")
+    expect refusal_of_batch("refund", [1]).contains("filed_once")
+    expect refusal_of_batch("adjustment", [1, 1]).contains("filed_once")
+    expect refusal_of_batch("adjustment", [1], gross_cents: 1).contains("gross_adds_up")
+    expect refusal_of_batch("adjustment", [1], tax_cents: 1).contains("filing_adds_up")
   })
 }
 
