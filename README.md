@@ -74,8 +74,6 @@ Send a bearer token. An `admin` may do all that an `accountant` may, who may do 
 
 A month of 20,000 sales that all missed a rate files in 3 to 5 seconds, while checkout carries on. A filing or a preview passes over every sale within reach, which takes about 9 seconds for 200,000, so let a proxy wait for it.
 
-If a filing has many more lines than that month's 40,000, and checkout is never idle, raise Postgres's `max_pred_locks_per_transaction`. At its default, with eight clients selling flat out, Postgres ran out of those locks while it saved 400,000 lines, and sales and returns got 503. They're safe to send again.
-
 NOTES.md has the finer rules.
 
 ## How sure it is
@@ -100,7 +98,7 @@ The numbers are those of the rules in NOTES.md.
 - No reference is used twice (5).
 - Each of a district's filings after its first starts the day after the last ended (11).
 - No sale or return is taken twice by one district's filings (12).
-- A filing's rows are never updated or deleted, none is added to it later, and its lines' tax adds up to that of its totals (13).
+- A filing's rows are never updated or deleted, none is added to it later, and its lines' tax adds up to the sums that are saved with them (13).
 - Account 1 has no stored token, so `ADMIN_TOKEN` is its only one.
 
 Before it calculates a refund or a shortfall, the server also checks that each of the sale's districts has an amount for each item. It checks a stored token again as each request begins to read or write (8), and a route that takes one of the library's own signed-in callers, which don't, doesn't compile.
@@ -110,7 +108,7 @@ Before it calculates a refund or a shortfall, the server also checks that each o
 - The totals owed (6), which are summed in SQL, against that model.
 - The SQL that finds a late rate's sales (7). It's compared with the proved calculations on the ways that three rates and a boundary can overlap in five days, and with the model.
 - The SQL that finds a district's affected sales (9) and a filing's shortfalls (14), which repeats the calculations so that it can pass over the others. It's compared with the proved ones on generated tables, sales and returns of a few cents, and with the model. A script runs it on a month of 20,000 sales.
-- What a filing takes, its figures, and that no shortfall is paid twice (12 to 14), which are all found in SQL. They're compared with the model, and tried with races and crashes. A script has 40 clients file a month of 20,000 sales on two real servers, while eight more sell and return.
+- What a filing takes, its figures, and that no shortfall is paid twice (12 to 14), which are all found in SQL. They're compared with the model, and tried with races and crashes. A script has 40 clients file a month of 20,000 sales on two real servers, while eight more sell and return. slow/large_filing.sh, which the gate doesn't run, does that with 200,000.
 - The no-district report (10), which is counted in SQL, against the model.
 - The list of accounts, and that either route ends a token (8), even for a request that's held open.
 - Roles, retries, races and crashes. A script races two real servers, and checks that a long history doesn't slow a sale or a return. It needs `psql`.

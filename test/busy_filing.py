@@ -2,13 +2,14 @@
 # Files a month of 20,000 sales that all missed a rate, on two copies of the built server, while
 # checkout clients go on selling and returning. Then it files the largest orders.
 import itertools
+import sys
 import threading
 import time
 from concurrent.futures import ThreadPoolExecutor
 
 from service import DATABASE_URL, add_district, call, order, piece, run_sql, two_copies
 
-SALES = 20_000
+SALES = int(sys.argv[1]) if len(sys.argv) > 1 else 20_000
 SHOPS = 8
 ACCOUNTANTS = 40  # which is more than both copies have connections
 TWO_TOYS = [{"category": "toys", "price_cents": 1000, "quantity": 2}]
