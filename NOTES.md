@@ -1,9 +1,11 @@
 # Notes
 
 ## Open questions for the owner
-None.
+- **Is it enough that filings are withdrawn newest first?** The ticket doesn't say what happens to the filings after a withdrawn one, and they can't change. Withdrawing one from the middle would leave a gap (rule 11). Withdrawing the first would leave days that the later ones reach in no filing, with no way to file them (rule 12). So a filing gets 409 while a later one of its district stands. To correct March once April is filed, withdraw April and then March, and file both again.
 
 ## Rules that must always hold
+A filing *stands* until it's withdrawn.
+
 1. A sale is taxed by the districts that contained its address on the sale date, and by no others, each under its rate, exemptions and holidays of that date.
 2. The district amounts add up to the tax charged, to the cent.
 3. Returning an order piece by piece refunds exactly the tax originally collected, to each district, and never more along the way.
@@ -14,10 +16,11 @@ None.
 8. Once a token has been ended, by a new one or with none in its place, no request begins to read or write with it, even one that had already arrived.
 9. A sale is on a district's list exactly when its tax for that district differs from what the district's entries now give, at first or after returns.
 10. Every sale that was recorded with no district is counted once in the no-district report for its day.
-11. A district's filed periods follow one another, with no gap and no overlap.
-12. Once a filing is made, each of the district's sales and returns within its reach is in exactly one of the district's filings, or was recorded too late and goes in the next, even when clients act at once.
-13. A filing's figures and lines never change, and its lines add up to what's payable.
-14. No shortfall is paid twice.
+11. The periods of a district's filings that stand follow one another, with no gap and no overlap.
+12. While a filing stands, each of the district's sales and returns within its reach is in exactly one of the district's filings that stand, or was recorded too late and goes in the next, even when clients act at once.
+13. A filing's figures and lines never change, even once it's withdrawn, and its lines add up to what's payable.
+14. No shortfall is paid twice. A withdrawn filing's adjustments count as never paid.
+15. Withdrawing a filing changes no other filing, and no sale, return or total owed.
 
 ## Other rules
 - There's one seller and one currency. Any checkout client can see and return any order.
@@ -38,10 +41,11 @@ None.
 - A rate lists the sales that it now applies to, that weren't taxed at its percent, and whose tax differs, before or after returns. What's due is calculated from the district's entries as they are now. So an overcharge by a district that has lost the postal code, or a late exemption or holiday alone, is only on the district's list.
 - A district lists the sales made on the days asked for, whichever entry was added, moved or deleted, and counts all their returns so far, whatever their dates. Nothing was charged if the district wasn't on the sale. Nothing is due if it now doesn't contain the postal code on the sale date, or has no rate then. A sale that isn't listed takes up no room on a page.
 - On either list, a sale whose tax differed before any return stays listed after it's returned.
-- A sale dated before a district's first filing is never filed or adjusted there, but a return of it that's dated within reach is filed.
+- A sale dated before a district's first filing that stands isn't filed or adjusted there, but a return of it that's dated within reach is filed.
 - A filing takes a sale or a return that was recorded with the district even if its tax is 0, or the district has since lost the postal code. A sale that was recorded without the district only gets adjustments.
-- A sale's adjustments so far always come to its shortfall at the latest filing, or to 0 if it was overcharged. So a later return or entry takes back what was paid, and overcharged tax never offsets another sale.
-- The preview of a filed period gives that filing's figures. A period in the future can be filed, and no filing can be withdrawn.
+- A sale's adjustments in the filings that stand always come to its shortfall at the latest of them, or to 0 if it was overcharged. So a later return or entry takes back what was paid, and overcharged tax never offsets another sale.
+- The preview of a filed period gives that filing's figures, while it stands. A period in the future can be filed.
+- A withdrawal can't be undone. A request to file that's sent again after its filing was withdrawn makes a new filing.
 - A refund counts in the period of its return, so a district's total can be negative.
 - A return can't be dated before its sale, names each item once, and is accepted or refused whole. Its reference only has to be unique within its order. It gives the tax to refund, and the price is the client's to refund.
 - After k of an item's n units have come back, each district has refunded k/n of that item's tax, to the nearest cent.
@@ -49,4 +53,4 @@ None.
 - An account is never removed. Once its token is ended it has none until it's given another, and the accounts that it added keep theirs. Account 1 always has a token. No list shows a token or its hash.
 - `/healthz` says only that the server is running. While the database is down it answers 200, and the other routes answer 503.
 - The reports are fast enough at two million sales. A page has 30 seconds, or 3 minutes on a district's list, since that may pass over every sale in its period.
-- A filing or a preview has 30 minutes. Each copy of the server runs four at once, and the rest wait.
+- A filing, a preview or a withdrawal has 30 minutes. Each copy of the server runs four at once, and the rest wait. A withdrawal also waits for any filing that its district is making, and gets 409 if that one then stands after it.
