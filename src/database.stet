@@ -400,5 +400,10 @@ pub Migrations is db.Schema {
                 and (batch.kind <> 'adjustment' or batch.filing_id = new.id)) filed))
         """,
     ).ignorable(),
+    // An older build would count a withdrawn filing as paid, so it mustn't start.
+    db.step(
+      "add_filing_withdrawn",
+      "alter table filing add column withdrawn boolean not null default false",
+    ).block_rollback(),
   ]
 }

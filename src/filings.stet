@@ -33,9 +33,10 @@ pub fn add_routes(edit router: http.Router<access.Identity>) {
 
 data NewFiling is Json { from: Day, through: Day }
 
-// A preview has no id.
+// A preview has no `id` and no `withdrawn`.
 data Filing is Json {
   id: Int?,
+  withdrawn: Bool?,
   district: DistrictCode,
   from: Day,
   through: Day,
@@ -85,6 +86,7 @@ fn preview_of(by: Accountant, edit tx: Tx, district: DistrictCode, period: Dates
 
   Filing {
     id: none,
+    withdrawn: none,
     district,
     from: period.from,
     through: period.through,
@@ -139,7 +141,13 @@ fn standing_of(by: Accountant, edit tx: Tx, district: DistrictCode, period: Date
 
 // ## Storage
 
-data FilingRow is Row { id: Int, district: DistrictCode, starts_on: Day, ends_on: Day }
+data FilingRow is Row {
+  id: Int,
+  district: DistrictCode,
+  starts_on: Day,
+  ends_on: Day,
+  withdrawn: Bool,
+}
 
 fn FilingRow.period(self) -> Dates { Dates { from: @starts_on, through: @ends_on } }
 
@@ -154,7 +162,14 @@ fn save(
   reach: Dates,
 ) -> FilingRow {
   id = filing_lines.save(by, edit tx, district, period, reach)
-  filed = FilingRow { id, district, starts_on: period.from, ends_on: period.through }
+  filed = FilingRow {
+    id,
+    district,
+    starts_on: period.from,
+    ends_on: period.through,
+    withdrawn: false,
+  }
+
   tx.insert(access.filings(by), filed)
   filed
 }
@@ -162,6 +177,7 @@ fn save(
 fn load(by: Accountant, edit tx: Tx, filed: FilingRow) -> Filing {
   Filing {
     id: filed.id,
+    withdrawn: filed.withdrawn,
     district: filed.district,
     from: filed.starts_on,
     through: filed.ends_on,

@@ -225,7 +225,7 @@ test "half a year is filed, and what comes late is carried into the next month" 
     expect previewed.body.starts_with(`{"district":"ST","from":"2026-03-01","through":"2026-03-31"`)
 
     march = post("03-01", "03-31")
-    expect march.body == `{"id":1,` + previewed.body[1..]
+    expect march.body == `{"id":1,"withdrawn":false,` + previewed.body[1..]
     march_lines: List<Text> = [
       "sale A A 03-10 500",
       "sale B B 03-31 300",

@@ -65,7 +65,14 @@ data Filable {
   prices: Map<Text, Int> = Map(),
 }
 
-data Filing { district: Text, first: Int, last: Int, lines: List<Filable>, id: Int? = none }
+data Filing {
+  district: Text,
+  first: Int,
+  last: Int,
+  lines: List<Filable>,
+  id: Int? = none,
+  is_withdrawn: Bool = false,
+}
 
 data Model {
   entries: List<Entry> = [],
@@ -511,7 +518,7 @@ fn Filing.group(self, kind: Str, is_late: Bool) -> Group {
 
 fn Filing.body(self) -> Text {
   var body = json.object()
-  if @id is some(id) { body = body.put("id", id) }
+  if @id is some(id) { body = body.put("id", id).put("withdrawn", @is_withdrawn) }
   body
     .put("district", @district)
     .put("from", march(@first))

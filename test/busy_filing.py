@@ -103,7 +103,7 @@ def largest_orders():
 
     preview = call("/districts/BIG/filing-preview?from=2027-01-01&through=2028-01-01")
     filing = call("/districts/BIG/filings", {"from": "2027-01-01", "through": "2028-01-01"})
-    assert filing == {"id": filing["id"], **preview}
+    assert filing == {"id": filing["id"], "withdrawn": False, **preview}
     assert (filing["sales"]["gross_cents"], filing["returns"]["gross_cents"]) == (100 * 10**11, 10**11)
     assert (filing["adjustment_cents"], filing["payable_cents"]) == (99 * 100_000, 99 * 10**11)
     assert len(lines_of(filing)) == 100 + 3 + 99
