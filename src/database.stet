@@ -405,5 +405,65 @@ pub Migrations is db.Schema {
       "add_filing_withdrawn",
       "alter table filing add column withdrawn boolean not null default false",
     ).block_rollback(),
+    // These take the place of the filing's earlier rules, which are dropped once they're in force.
+    db_rules.on_update(
+      "filing_is_final_but_for_withdrawal",
+      "filing",
+      """
+        new.withdrawn and not old.withdrawn
+        and (new.id, new.district, new.starts_on, new.ends_on, new.recorded_in)
+          = (old.id, old.district, old.starts_on, old.ends_on, old.recorded_in)
+        """,
+    ),
+    db_rules.on_update(
+      "newest_is_withdrawn_first",
+      "filing",
+      """
+        not exists (
+          select 1 from filing later
+          where later.district = new.district and later.starts_on > new.starts_on
+            and not later.withdrawn)
+        """,
+    ),
+    db_rules.on_insert(
+      "filing_follows_last_that_stands",
+      "filing",
+      """
+        new.starts_on = coalesce(
+          (select max(ends_on) + 1 from filing
+            where district = new.district and id <> new.id and not withdrawn),
+          new.starts_on)
+        """,
+    ),
+    db_rules.on_insert(
+      "filed_once_unless_withdrawn",
+      "filing",
+      """
+        not exists (
+          select 1 from (
+            select own.kind, min((select min(line.id) from unnest(own.ids) line (id))) as min_id
+            from filing_batch own where own.filing_id = new.id group by own.kind) added
+          where (
+            select count(*) <> count(distinct filed.id) from (
+              select unnest(batch.ids) as id from filing_batch batch
+              where batch.district = new.district and batch.kind = added.kind
+                and batch.max_id >= added.min_id
+                and (batch.kind <> 'adjustment' or batch.filing_id = new.id)
+                and batch.filing_id not in (
+                  select gone.id from filing gone
+                  where gone.district = new.district and gone.withdrawn)) filed))
+        """,
+    ),
+    db.step(
+      "free_withdrawn_start",
+      """
+        create unique index filing_start_is_taken_once on filing (district, starts_on)
+          where not withdrawn;
+        alter table filing drop constraint filing_district_starts_on_key
+        """,
+    ),
+    db_rules.drop("filing_is_final"),
+    db_rules.drop("filing_follows_last"),
+    db_rules.drop("filed_once"),
   ]
 }

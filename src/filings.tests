@@ -116,6 +116,30 @@ test "the database refuses to change a filing, or to keep one that's out of turn
   })
 }
 
+test "the database lets the newest filing that stands be withdrawn, for good and with no other change" {
+  with_server(() => {
+    add_district("ST")
+    _ = (post("03-01", "03-31"), post("04-01", "04-30"))
+    expect refusal_of("update filing set withdrawn = true where id = 1")
+      .contains("newest_is_withdrawn_first")
+    expect refusal_of("update filing set withdrawn = true, ends_on = ends_on + 1 where id = 2")
+      .contains("filing_is_final")
+    expect refusal_of("update filing set withdrawn = true, recorded_in = '1' where id = 2")
+      .contains("filing_is_final")
+    expect refusal_of("insert into filing values (9, 'ST', '2026-04-01', '2026-04-15')")
+      .contains("filing_start_is_taken_once")
+
+    expect refusal_of("update filing set withdrawn = true where id = 2") == "it wasn't refused"
+    expect refusal_of("update filing set withdrawn = false where id = 2")
+      .contains("filing_is_final")
+    expect refusal_of("delete from filing where id = 2").contains("filing_is_kept")
+    expect refusal_of("insert into filing values (9, 'ST', '2026-05-01', '2026-05-31')")
+      .contains("filing_follows_last")
+    expect refusal_of("insert into filing values (9, 'ST', '2026-04-01', '2026-04-15')")
+      == "it wasn't refused"
+  })
+}
+
 // ## What a filing takes
 
 fn day_of(day: Str) -> Day { Date.parse(dated(day)) else panic("it's a date") }
@@ -392,6 +416,19 @@ test "the database refuses to change a filing's lines or totals, or to file anyt
     expect refusal_of_batch("adjustment", [1, 1]).contains("filed_once")
     expect refusal_of_batch("adjustment", [1], gross_cents: 1).contains("gross_adds_up")
     expect refusal_of_batch("adjustment", [1], tax_cents: 1).contains("filing_adds_up")
+  })
+}
+
+test "the database lets a sale be filed again only if the filing that took it is withdrawn" {
+  with_server(() => {
+    add_state_and_city()
+    sell("A", "03-10", [toys(100)])
+    sell("B", "04-10", [toys(100)])
+    _ = (post("03-01", "03-31"), post("04-01", "04-30"))
+    _ = refusal_of("update filing set withdrawn = true where id = 2")
+    expect refusal_of_batch("sale", [1]).contains("filed_once")
+    expect refusal_of_batch("sale", [2, 2]).contains("filed_once")
+    expect refusal_of_batch("sale", [2]) == "it wasn't refused"
   })
 }
 
