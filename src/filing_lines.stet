@@ -84,10 +84,14 @@ fn unfiled(by: Accountant, district: DistrictCode, reach: Dates) -> sql.Rows<Lin
 
 data FiledLine is Row { id: Int, tax_cents: Int }
 
+// A withdrawn filing's lines don't count.
 fn filed(by: Accountant, district: DistrictCode, kind: Kind) -> sql.Rows<FiledLine> {
   """
     select unnest(ids) as id, unnest(line_tax_cents) as tax_cents from {access.filing_batches(by)}
     where filing_batch.district = {district} and filing_batch.kind = {kind}
+      and filing_batch.filing_id not in (
+        select filing.id from {access.filings(by)}
+        where filing.district = {district} and filing.withdrawn)
     """
 }
 

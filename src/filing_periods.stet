@@ -1,4 +1,5 @@
-// Decides which periods a district may file, and how far back each reaches.
+// Decides which periods a district may file or withdraw, and how far back each reaches. A withdrawn
+// period no longer counts as filed.
 import ./dates { Dates }
 import ./tax_table { Day }
 
@@ -49,4 +50,18 @@ pub fn turn_of(period: Dates, filed: List<Dates>) -> Turn {
   last = filed.last() else return :next(period)
   if period.from.day_number() != last.through.day_number() + 1 { return :out_of_turn }
   :next(Dates { from: filed[0].from, through: period.through })
+}
+
+spec fn without(periods: [Dates], at: Int) -> List<Dates> { periods[..at] + periods[at + 1..] }
+
+// Withdrawing an earlier one would leave days that a later filing reaches in no filing, for good.
+pub fn may_withdraw(at: Int, filed: List<Dates>) -> Bool {
+  require 0 <= at < filed.size
+
+  // It's allowed exactly when it leaves no gap, and its days can then be filed again.
+  claim if is_unbroken(filed) and ends_with_latest(filed) and covers(filed[at], filed[at].from) {
+    result == is_unbroken(without(filed, at) + [filed[at]])
+  }
+
+  at == filed.size - 1
 }

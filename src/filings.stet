@@ -1,4 +1,4 @@
-// Accountants file a district's periods, one after another.
+// Accountants file a district's periods, one after another, and withdraw them newest first.
 import error
 import format { Flat }
 import json { Json }
@@ -21,10 +21,12 @@ import ./tax_table { Day }
 const time_limit = 30m
 
 pub fn add_routes(edit router: http.Router<access.Identity>) {
-  // These pass over every sale within reach, so they take longer each year.
+  // These pass over every sale within reach, so they take longer each year, or wait for one that
+  // does.
   router.with(http.Options { time_limit }, slow => {
     slow.write("POST /districts/:district/filings", submit_filing)
     slow.read("GET /districts/:district/filing-preview", show_preview)
+    slow.write("POST /filings/:id/withdrawal", submit_withdrawal)
   })
 
   router.query("GET /districts/:district/filings", list_filings)
@@ -63,8 +65,34 @@ fn file(by: Accountant, edit tx: Tx, district: DistrictCode, period: Dates) -> F
   load(by, edit tx, filed)
 }
 
-// Waits for any other filing of the district to end, on any copy of the server. A row's lock would
-// count as a write, which `save` puts off.
+fn submit_withdrawal(by: Accountant, id: Int) -> Filing {
+  when_free(() => db.read_committed(tx => withdraw(by, edit tx, id)))
+}
+
+fn withdraw(by: Accountant, edit tx: Tx, id: Int) -> Filing {
+  by.check_again(edit tx)
+  filed = error.found(tx.find<FilingRow>(access.filings(by), id))
+  take_turn(edit tx, filed.district)
+  by.check_again(edit tx)  // Its turn may have been long in coming.
+
+  // A retry doesn't find it among these, and so changes nothing.
+  standing = filings_that_stand(by, edit tx, filed.district)
+  if standing.find(filed) is some(at) {
+    if not filing_periods.may_withdraw(at, standing.map(one => one.period())) {
+      fail error.conflict(
+        "The district's later filings have to be withdrawn first.",
+        code: "later_filing_stands",
+      )
+    }
+
+    tx.must_change("update {access.filings(by)} set withdrawn = true where id = {id}")
+  }
+
+  load(by, edit tx, FilingRow { ..filed, withdrawn: true })
+}
+
+// Waits for the district's other filings and withdrawals to end, on any copy of the server. A row's
+// lock would count as a write, which `save` puts off.
 fn take_turn(edit tx: Tx, district: DistrictCode) {
   tx.execute("""
     select pg_advisory_xact_lock(hashtextextended(current_schema() || ' filing ' || {district}, 0))
@@ -125,10 +153,7 @@ type Standing = filed(FilingRow) | next(reach: Dates)
 
 // Fails with 409 unless the period has been filed, or is the district's next.
 fn standing_of(by: Accountant, edit tx: Tx, district: DistrictCode, period: Dates) -> Standing {
-  earlier = tx.all<FilingRow>(
-    "select * from {access.filings(by)} where district = {district} order by starts_on"
-  )
-
+  earlier = filings_that_stand(by, edit tx, district)
   match filing_periods.turn_of(period, earlier.map(filed => filed.period())) {
     :filed(at) => :filed(earlier[at])
     :next(reach) => :next(reach)
@@ -150,6 +175,13 @@ data FilingRow is Row {
 }
 
 fn FilingRow.period(self) -> Dates { Dates { from: @starts_on, through: @ends_on } }
+
+fn filings_that_stand(by: Accountant, edit tx: Tx, district: DistrictCode) -> List<FilingRow> {
+  tx.all<FilingRow>("""
+    select * from {access.filings(by)} where district = {district} and not withdrawn
+    order by starts_on
+    """)
+}
 
 // From a transaction's first write to its end, Postgres keeps the predicate locks of checkout's
 // overlapping transactions, and refuses sales once it has no room for more. So nothing is written

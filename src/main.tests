@@ -130,6 +130,8 @@ fn set_up_examples(name: Str) -> Customer {
   filing = admin().post("/districts/{district}/filings", all_of_march)
   _ = admin().get("/districts/{district}/filings")
   _ = admin().get("/filings/{filing.int_at("id")}/lines")
+  _ = admin().post("/filings/{filing.int_at("id")}/withdrawal", "")
+  _ = admin().post("/districts/{district}/filings", all_of_march)
   Customer { people: [admin(), add_account(name, "checkout")] }
 }
 
