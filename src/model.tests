@@ -466,8 +466,12 @@ fn Model.shortfall(self, district: Str, sale: Sale, last: Int) -> Int {
   kept[0] - kept[1]
 }
 
+fn Model.standing(self, district: Str) -> List<Filing> {
+  @filings.filter(filing => filing.district == district and not filing.is_withdrawn)
+}
+
 fn Model.next_filing(self, district: Str, first: Int, last: Int) -> Filing {
-  earlier = @filings.filter(filing => filing.district == district)
+  earlier = @standing(district)
   filed = earlier.flat_map(filing => filing.lines)
   reach = earlier.first()?.first else first
   var lines = @recorded.filter(
@@ -538,7 +542,7 @@ fn Filing.post(self) -> scenarios.Reply {
 }
 
 fn Model.file_next(edit self, edit rng: random.Rng, district: Str) {
-  first = 1 + (@filings.last_where(filing => filing.district == district)?.last else rng.below(3))
+  first = 1 + (@standing(district).last()?.last else rng.below(3))
   var filing = @next_filing(district, first, first + rng.below(3))
   path = "/districts/{district}/filing-preview?from={march(first)}&through={march(filing.last)}"
   expect admin().get(path).body == filing.body()
@@ -549,9 +553,37 @@ fn Model.file_next(edit self, edit rng: random.Rng, district: Str) {
   @filings.push(filing)
 }
 
+fn Filing.withdraw(self) -> scenarios.Reply {
+  admin().post("/filings/{@id else panic("it was filed")}/withdrawal", "")
+}
+
+fn Model.withdraw(edit self, at: Int) {
+  filing = @filings[at]
+  is_followed = @standing(filing.district).any(other => other.first > filing.last)
+  reply = filing.withdraw()
+  if is_followed and not filing.is_withdrawn {
+    expect reply.status() == 409
+    return
+  }
+
+  @filings[at].is_withdrawn = true
+  expect reply.status() == 200 and reply.body == @filings[at].body()
+}
+
+// Tries to withdraw any filing, and then the newest few, newest first. Each district then files as
+// many as it lost.
+fn Model.withdraw_and_refile(edit self, edit rng: random.Rng) {
+  counts = districts.map(district => @standing(district).size)
+  @withdraw(rng.below(@filings.size))
+  for at in reverse max(@filings.size - rng.below(5), 0)..@filings.size { @withdraw(at) }
+  for at, district in districts {
+    while @standing(district).size < counts[at] { @file_next(edit rng, district) }
+  }
+}
+
 // It still has the figures and the lines that it had when it was made.
 fn Filing.check(self) {
-  reply = @post()
+  reply = if @is_withdrawn { @withdraw() } else { @post() }
   expect reply.body == @body()
   lines = @lines.map(one => {
     json.object()
@@ -594,6 +626,8 @@ test "the server agrees with a plain model" {
       if step % 25 == 0 {
         for district in districts { model.file_next(edit rng, district) }
       }
+
+      if step % 25 == 12 and not model.filings.is_empty() { model.withdraw_and_refile(edit rng) }
     }
 
     latest = model.sales.size - 1
@@ -604,6 +638,10 @@ test "the server agrees with a plain model" {
     model.check_recorded()
     for sale in model.sales { sale.check_refunds() }
     for filing in model.filings { filing.check() }
+    for district in districts {
+      bodies = model.filings.filter(filing => filing.district == district).map(one => one.body())
+      expect admin().get("/districts/{district}/filings").json_at("items") == "[{bodies.join(",")}]"
+    }
 
     for (first, last) in [(1, 31), (1, 4), (5, 5), (6, 9)] {
       model.check_owed(first, last)
