@@ -96,3 +96,31 @@ test "no stored token signs in to the account of ADMIN_TOKEN, even one from an o
       .contains("admin_token_is_not_stored")
   })
 }
+
+// These are the steps of the last release that had no withdrawals.
+const steps_before_withdrawals = 44
+
+test "an older release's filing stands, and can be withdrawn and filed again" {
+  rows: Sql = """
+    with districts as (insert into district values ('FR', 'FR', 'state')),
+      sold as (insert into sale values (default, 'A', '10001', '2027-03-10', 10)),
+      items as (insert into sale_item values (1, 0, 'toys', 100, 1)),
+      charged as (insert into sale_district
+        values (1, '2027-03-10', 'FR', 10, 100, 10, array['taxed'], array[10])),
+      filed as (insert into filing values (default, 'FR', '2027-03-01', '2027-03-31'))
+    insert into filing_batch values (1, 'FR', 1, 'sale', false, 1, 100, 0, 0, 100, 10, array[1], array[10])
+    """
+
+  test_db.run(main.main, Migrations.steps[..steps_before_withdrawals], inserts: [rows], () => {
+    march = `{"from":"2027-03-01","through":"2027-03-31"}`
+    replies = [
+      admin().post("/districts/FR/filings", march),
+      admin().post("/filings/1/withdrawal", ""),
+      admin().post("/districts/FR/filings", march),
+    ]
+
+    expect replies.map(reply => (reply.int_at("id"), reply.json_at("withdrawn")))
+      == [(1, "false"), (1, "true"), (2, "false")]
+    expect replies.all(reply => reply.int_at("payable_cents") == 10)
+  })
+}

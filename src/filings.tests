@@ -672,6 +672,74 @@ test "filings that wait their turn don't hold up a sale, and don't outlast their
   })
 }
 
+test "a withdrawal and the next month's filing that are sent at once leave no gap" {
+  turn = each(0, 1)
+  with_server(() => {
+    sell_before_a_late_rate()
+    _ = post("02-01", "02-28")
+    march = post("03-01", "03-31")
+    replies = tasks.map_index(2, i => {
+      if i == turn { post_withdrawal(march) } else { post("04-01", "04-30") }
+    })
+
+    is_withdrawn = admin().get("/districts/ST/filings").json_at("items.1.withdrawn") == "true"
+    expect (replies[turn].status(), replies[1 - turn].status())
+      == if is_withdrawn { (200, 409) } else { (409, 201) }
+    expect_paid_in_march_alone()
+  })
+}
+
+test "clients withdraw a month and file it again at once, and it's paid once" {
+  with_server(() => {
+    sell_before_a_late_rate()
+    march = post("03-01", "03-31")
+    _ = tasks.map_index(10, _ => {
+      expect_withdrawn(march)
+      expect post("03-01", "03-31").int_at("id") == 2
+    })
+
+    expect_paid_in_march_alone()
+  })
+}
+
+test "a withdrawal can be sent again, whatever fails" {
+  set_time_limit(5m)
+  with_server(() => {
+    sell_before_a_late_rate()
+    march = post("03-01", "03-31")
+    reply = simulate(() => post_withdrawal(march))
+    if reply.end is :status(200) { expect filings_of("ST") == "[{as_withdrawn(march)}]" }
+    expect_withdrawn(march)
+    expect_paid_in_march_alone()
+  })
+}
+
+test "withdrawals wait their turn, don't hold up a sale, and don't outlast their token" {
+  with_server(() => {
+    add_state_and_city()
+    march = post("03-01", "03-31")
+    eve = add_account("eve", "accountant")
+    _ = tasks.map_index(23, i => match i {
+      0 => hold_state(2s)
+      1 => {
+        scenarios.wait(1s)
+        sell("A", "03-10", [toys(1000)])
+        expect admin().delete("/accounts/2/token").status() == 204
+      }
+      2 => {
+        scenarios.wait(700ms)
+        expect eve.post("/filings/99999/withdrawal", "").status() == 401
+      }
+      else => {
+        scenarios.wait(500ms)
+        expect eve.post(withdrawal_path(march), "").status() == 401
+      }
+    })
+
+    expect filings_of("ST") == "[{march.body}]"
+  })
+}
+
 // Locks ST, as a slow filing on another copy of the server would.
 fn hold_state(duration: Duration) {
   with db.Pool = db.new_pool(), db.Db = test_db.of_scene() {
