@@ -1,13 +1,14 @@
 #!/usr/bin/env python3
 # Files a month of 20,000 sales that all missed a rate, on two copies of the built server, while
-# checkout clients go on selling and returning. Then it files the largest orders.
+# checkout clients go on selling and returning. It does so twice, since the first filing is withdrawn.
+# Then it files the largest orders.
 import itertools
 import sys
 import threading
 import time
 from concurrent.futures import ThreadPoolExecutor
 
-from service import DATABASE_URL, add_district, call, order, piece, run_sql, two_copies
+from service import DATABASE_URL, add_district, call, order, piece, run_sql, send, two_copies
 
 SALES = int(sys.argv[1]) if len(sys.argv) > 1 else 20_000
 SHOPS = 8
@@ -53,6 +54,11 @@ def file(first, last, copy=0):
     return call("/districts/BUSY/filings", {"from": f"2027-{first}", "through": f"2027-{last}"}, copy)
 
 
+def withdraw(filing, copy=0):
+    reply = send(f"/filings/{filing['id']}/withdrawal", {}, copy)
+    assert reply == (200, {**filing, "withdrawn": True}), reply
+
+
 def lines_of(filing):
     path = f"/filings/{filing['id']}/lines"
     pages = [call(path)]
@@ -69,6 +75,8 @@ def busy_month(clients):
     shops = [clients.submit(keep_selling, shop, stop) for shop in range(SHOPS)]
     try:
         preview = call("/districts/BUSY/filing-preview?from=2027-03-01&through=2027-03-31")
+        mistake = file("03-01", "03-31")
+        list(clients.map(lambda n: withdraw(mistake, n), range(ACCOUNTANTS)))
         began = time.monotonic()
         replies = list(clients.map(lambda n: file("03-01", "03-31", n), range(ACCOUNTANTS)))
         ended = time.monotonic()
@@ -82,7 +90,7 @@ def busy_month(clients):
     assert pause < (ended - began) / 2, "checkout waited for the filing"
 
     march, april = replies[0], file("04-01", "04-30")
-    assert replies == [march] * ACCOUNTANTS
+    assert replies == [march] * ACCOUNTANTS and march["id"] != mistake["id"]
     assert [one["adjustment_cents"] for one in (preview, march, april)] == [20 * SALES, 20 * SALES, 0]
 
     missed = [f"busy-{n}" for n in range(1, SALES + 1)]
@@ -106,6 +114,7 @@ def largest_orders():
     assert filing == {"id": filing["id"], "withdrawn": False, **preview}
     assert (filing["sales"]["gross_cents"], filing["returns"]["gross_cents"]) == (100 * 10**11, 10**11)
     assert (filing["adjustment_cents"], filing["payable_cents"]) == (99 * 100_000, 99 * 10**11)
+    withdraw(filing)
     assert len(lines_of(filing)) == 100 + 3 + 99
 
 
