@@ -3,7 +3,7 @@
 An HTTP service on Postgres that calculates sales tax for overlapping districts whose boundaries, rates and exemptions change, and refunds returns under the terms of the original sale.
 
 ## Running it
-It needs Postgres 14 or later, and creates its own tables. Several copies can share a database.
+It needs Postgres 14 or later, and creates its own tables. Several copies can share a database. A build from before withdrawals would count a withdrawn filing as paid, so it won't start once this one has, and any that's running has to be stopped before a filing is withdrawn.
 
     stet build
     export DATABASE_URL=postgres://user:password@localhost/salestax
@@ -49,8 +49,9 @@ Send a bearer token. An `admin` may do all that an `accountant` may, who may do 
 | | `GET /reports/no-district?from=…&through=…` | The sales that were recorded with no district, by `postal_code`: how many `sales`, and their `sold_cents` before returns |
 | | `GET /rates/:id/affected-sales` | The sales that missed this rate, with what was charged and due, and the shortfall before and after returns |
 | | `GET /districts/:code/affected-sales?from=…&through=…` | The same, for the sales of those days whose tax differs from what the district's entries now give, whichever of them changed |
-| | `POST`, `GET /districts/:code/filings` | `from` and `through`. It records a filing, as below. The list is oldest first |
-| | `GET /districts/:code/filing-preview?from=…&through=…` | The figures or the refusal that posting would give, with no `id`. It records nothing |
+| | `POST`, `GET /districts/:code/filings` | `from` and `through`. It records a filing, as below. The list is in the order that they were made, withdrawn or not |
+| | `GET /districts/:code/filing-preview?from=…&through=…` | The figures or the refusal that posting would give, with no `id` or `withdrawn`. It records nothing |
+| | `POST /filings/:id/withdrawal` | No body. It withdraws the filing, as below, and answers 200 with it |
 | | `GET /filings/:id/lines` | Its sales, then returns, then adjustments, each with `kind`, `order`, `reference`, `date` and `tax_cents`, which is negative for a refund |
 | admin | `POST /accounts` | `name` and `role` |
 | | `GET /accounts` | Each account's `id`, `name`, `role` and `has_token`, in order of id |
@@ -71,6 +72,8 @@ Send a bearer token. An `admin` may do all that an `accountant` may, who may do 
 - `sales`, `returns`, `late_sales` and `late_returns` each have `count`, `gross_cents`, `exempt_cents`, `holiday_cents`, `taxable_cents` and `tax_cents`, as they were recorded.
 - `adjustment_cents` is the tax that the seller failed to charge on the sales within reach, after the returns dated up to `through`, less what earlier filings paid of it. An overcharge counts as 0.
 - `payable_cents` is the sales' tax, less the returns', plus the adjustment. It can be negative.
+- Once a filing is withdrawn, the district files and previews as if it had never been made, so the rules above count only the filings that stand. It keeps its figures and lines, with `withdrawn` true. Withdrawing it again gets the same reply.
+- Filings are withdrawn newest first. One gets 409 while a later filing of its district stands.
 
 A month of 20,000 sales that all missed a rate files in 3 to 5 seconds, while checkout carries on. A filing or a preview passes over every sale within reach, which takes about 9 seconds for 200,000, so let a proxy wait for it.
 
@@ -86,7 +89,8 @@ The numbers are those of the rules in NOTES.md.
 - **Refunds (3).** Each of the sale's districts gets a refund, and no other does. After k of an item's n units are back, it has refunded k/n of that item's tax, to the nearest cent. The return's taxable amount is the price of the returned units that it taxed. In all, it has refunded the sale's rate on those, to within a cent and a half for each of the order's items.
 - **Piece by piece (3).** However an order is split into returns, a district's refunds never pass what it collected, and equal that once everything is back. This assumes that the sale and all of its earlier returns are loaded as they were saved.
 - **Late changes (7, 9).** A sale that's compared with a district's table is listed exactly when its tax differs, at first or after its returns, and with those differences. Nothing is due if the table doesn't contain the postal code on the sale date, or has no rate then. Finding the sales, and giving each comparison the right table and returns, is only tested.
-- **Periods (11).** Given a district's filed periods, unbroken and in order, a period counts as filed exactly when it's one of them. Any other is let through exactly when it keeps them unbroken, so no day is filed twice, and it reaches back to the first one's start. Loading them, and the limit of 366 days, are only tested.
+- **Periods (11).** Given the periods of a district's filings that stand, unbroken and in order, a period counts as filed exactly when it's one of them. Any other is let through exactly when it keeps them unbroken, so no day is filed twice, and it reaches back to the first one's start. Loading them, and the limit of 366 days, are only tested.
+- **Which filing may be withdrawn (11).** Given the periods that stand, unbroken and in order, one may be withdrawn exactly when the others, followed by that period filed again, would be unbroken. Loading them, and saving the withdrawal, are only tested.
 - **What's payable (13).** It's the tax of both groups of sales, less that of both groups of returns, plus the adjustment, and that equals the sum of the totals of lines that it was given. Finding the lines and totaling them is only tested.
 
 **Proved,** of the handlers: the order or return that's passed on to be saved is the one that was sent, with the amounts calculated from the tables, or from the sale and earlier returns, that were loaded for it. No other handler calls the two functions that save. The proofs stop at SQL, and don't say what a statement reads or writes, or what the client is sent. That an accepted order or return is saved at all is only tested.
@@ -96,9 +100,9 @@ The numbers are those of the rules in NOTES.md.
 - No refund is negative, no more is returned or refunded than was bought or collected, and the return that completes an order leaves none of its tax unrefunded (3, 5).
 - The rows of a sale or a refund are never updated or deleted, and no item or district is added to one later (4).
 - No reference is used twice (5).
-- Each of a district's filings after its first starts the day after the last ended (11).
-- No sale or return is taken twice by one district's filings (12).
-- A filing's rows are never updated or deleted, none is added to it later, and its lines' tax adds up to the sums that are saved with them (13).
+- A filing starts the day after the district's last one that stands, if it has one, and isn't withdrawn while a later one stands (11).
+- No sale or return is taken twice by one district's filings that stand (12).
+- A filing's rows never change, except once to mark it withdrawn. None is deleted, none is added to it later, and its lines' tax adds up to the sums that are saved with them (13).
 - Account 1 has no stored token, so `ADMIN_TOKEN` is its only one.
 
 Before it calculates a refund or a shortfall, the server also checks that each of the sale's districts has an amount for each item. It checks a stored token again as each request begins to read or write (8), and a route that takes one of the library's own signed-in callers, which don't, doesn't compile.
@@ -109,6 +113,7 @@ Before it calculates a refund or a shortfall, the server also checks that each o
 - The SQL that finds a late rate's sales (7). It's compared with the proved calculations on the ways that three rates and a boundary can overlap in five days, and with the model.
 - The SQL that finds a district's affected sales (9) and a filing's shortfalls (14), which repeats the calculations so that it can pass over the others. It's compared with the proved ones on generated tables, sales and returns of a few cents, and with the model. A script runs it on a month of 20,000 sales.
 - What a filing takes, its figures, and that no shortfall is paid twice (12 to 14), which are all found in SQL. They're compared with the model, and tried with races and crashes. A script has 40 clients file a month of 20,000 sales on two real servers, while eight more sell and return. slow/large_filing.sh, which the gate doesn't run, does that with 200,000.
+- That a withdrawn filing's sales, returns and adjustments are free again, and that withdrawing it changes nothing else (12, 14, 15). That's compared with the model, and tried with races, crashes and an older release's filing. Both of those scripts withdraw their month and file it again.
 - The no-district report (10), which is counted in SQL, against the model.
 - The list of accounts, and that either route ends a token (8), even for a request that's held open.
 - Roles, retries, races and crashes. A script races two real servers, and checks that a long history doesn't slow a sale or a return. It needs `psql`.
