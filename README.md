@@ -82,18 +82,20 @@ NOTES.md has the finer rules.
 ## How sure it is
 The numbers are those of the rules in NOTES.md.
 
-**Proved,** of the calculations:
-- **Tax (1, 2).** Of the tax tables that were loaded, exactly those that contain the postal code on the sale date tax the sale. Each charges its rate of that date, to the nearest cent, on the items that no exemption or holiday of that date spares, and marks each item with how it was treated. A district can tax any order that's within the limits.
-- **Sums (2).** The district amounts add up to the tax charged, and to the tax refunded. A district's amounts for the items add up to its own. Each is less than a cent from exact, and an item that wasn't taxed bears nothing.
+**Proved,** of the calculations. The proofs don't cover loading, saving or what the client is sent. So they assume that the right tax tables, sales and returns were loaded, as they were saved, and that the filings that stand come in date order, with no gap or overlap.
+- **Tax (1, 2).** A sale is taxed by exactly the districts that contain its postal code on the sale date. Each charges its rate of that date, to the nearest cent, on the items that no exemption or holiday of that date spares, and marks each item with how it was treated. A district can tax any order that's within the limits.
+- **Sums (2).** The district amounts add up to the tax charged, and to the tax refunded. A district's amounts for the items add up to its own. Each item's tax is less than a cent from exact, and an item that wasn't taxed bears nothing.
 - **Which returns are allowed (5).** The calculation accepts a return exactly when it isn't dated before its sale, names the order's items, and with the earlier returns comes to no more than was bought.
 - **Refunds (3).** Each of the sale's districts gets a refund, and no other does. After k of an item's n units are back, it has refunded k/n of that item's tax, to the nearest cent. The return's taxable amount is the price of the returned units that it taxed. In all, it has refunded the sale's rate on those, to within a cent and a half for each of the order's items.
-- **Piece by piece (3).** However an order is split into returns, a district's refunds never pass what it collected, and equal that once everything is back. This assumes that the sale and all of its earlier returns are loaded as they were saved.
+- **Piece by piece (3).** However an order is split into returns, a district's refunds never pass what it collected, and equal that once everything is back.
 - **Late changes (7, 9).** A sale that's compared with a district's table is listed exactly when its tax differs, at first or after its returns, and with those differences. Nothing is due if the table doesn't contain the postal code on the sale date, or has no rate then. Finding the sales, and giving each comparison the right table and returns, is only tested.
-- **Periods (11).** Given the periods of a district's filings that stand, unbroken and in order, a period counts as filed exactly when it's one of them. Any other is let through exactly when it keeps them unbroken, so no day is filed twice, and it reaches back to the first one's start. Loading them, and the limit of 366 days, are only tested.
-- **Which filing may be withdrawn (11).** Given the periods that stand, unbroken and in order, one may be withdrawn exactly when the others, followed by that period filed again, would be unbroken. Loading them, and saving the withdrawal, are only tested.
-- **What's payable (13).** It's the tax of both groups of sales, less that of both groups of returns, plus the adjustment, and that equals the sum of the totals of lines that it was given. Finding the lines and totaling them is only tested.
+- **Periods (11).** A period counts as filed exactly when a filing that stands has those same days. Any other is allowed exactly when no filing stands, or it starts the day after the last one ends, so no day is filed twice. It reaches back to the first one's start. Refusing backward dates, or over 366 days, is only tested.
+- **Which filing may be withdrawn (11).** Of a district's filings that stand, the newest may be withdrawn, and no other.
+- **What's payable (13).** It's the tax of the sales and late sales, less that of the returns and late returns, plus the adjustment. Given the right totals of a filing's lines, it equals their sum. Finding and totaling the lines is only tested, and so is every other figure, including the adjustment and what counts as late.
 
-**Proved,** of the handlers: the order or return that's passed on to be saved is the one that was sent, with the amounts calculated from the tables, or from the sale and earlier returns, that were loaded for it. No other handler calls the two functions that save. The proofs stop at SQL, and don't say what a statement reads or writes, or what the client is sent. That an accepted order or return is saved at all is only tested.
+**Proved,** of the handlers for orders and returns: what's passed on to be saved is what was sent, with the amounts that the calculations gave for it. No other handler calls the two functions that save. That an accepted order or return is saved at all is only tested.
+
+Nothing is proved of the handlers that file, preview and withdraw. That they follow the last three rules above is tested, and the database checks some of it.
 
 **Checked at run time,** by the database, whichever program writes:
 - A sale's or a refund's district amounts add up, and a district's item amounts add up to its tax (2).
