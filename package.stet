@@ -9,6 +9,12 @@ limits src/main.stet
   only src/access may use server/tables
   nobody may use db.unchecked
 
+  // The accountants read through one file, which leaves checkout some of the connections. The
+  // other routes only read one order, or a page of accounts.
+  only src/orders, src/returns may use verbs.Verbs.query
+  only src/queues, src/orders, src/returns, deps/server may use db.snapshot
+  only src/accounts, deps/server may use db.page, db.all, db.one, db.find, db.each_batch, db.long_snapshot
+
   // Every other transaction is serializable.
   only src/filings may use db.read_committed
 

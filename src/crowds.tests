@@ -5,12 +5,13 @@ import server/db
 import server/scenarios
 import server/test_db
 import ./samples { toys }
-import ./scene { add_district, admin, give_back, sell, with_server }
+import ./scene { add_account, add_district, admin, give_back, sell, with_server }
 
 with scenarios
 with Keys, keys.KeyChecks = scene.secrets()
 
 const in_march: Str = "from=2027-03-01&through=2027-03-31"
+const all_of_march: Str = `{"from":"2027-03-01","through":"2027-03-31"}`
 
 // A statement takes none of a test's time, so this makes the accountants' ones slow, for 2 s. An
 // order that's in no district, and its return, don't need these tables.
@@ -21,6 +22,21 @@ fn stall_accountants() {
       scenarios.wait(2s)
     })
   }
+}
+
+// Sends a crowd of requests, and calls `meanwhile` while none of them can end.
+fn while_stalled(size: Size, meanwhile: fn(), send: fn(Int)) {
+  _ = tasks.map_index(size + 2, i => match i {
+    0 => stall_accountants()
+    1 => {
+      scenarios.wait(1s)
+      meanwhile()
+    }
+    else => {
+      scenarios.wait(500ms)
+      send(i - 2)
+    }
+  })
 }
 
 fn expect_prompt(work: fn()) {
@@ -39,16 +55,34 @@ fn expect_checkout_open() {
 test "fourteen cities' lists at once don't hold up an order or a return" {
   with_server(() => {
     for city in 0..14 { add_district("C{city}") }
-    _ = tasks.map_index(16, i => match i {
-      14 => stall_accountants()
-      15 => {
-        scenarios.wait(1s)
-        expect_checkout_open()
-      }
-      else => {
-        scenarios.wait(500ms)
-        expect admin().get("/districts/C{i}/affected-sales?{in_march}").json_at("items") == "[]"
-      }
+    while_stalled(14, expect_checkout_open, i => {
+      expect admin().get("/districts/C{i}/affected-sales?{in_march}").json_at("items") == "[]"
+    })
+  })
+}
+
+test "no crowd of lists, reports, previews, filings or withdrawals holds up an order or a return" {
+  (method, path, status) = each(
+    ("GET", "/districts", 200),
+    ("GET", "/districts/D#/rates", 200),
+    ("GET", "/districts/D#/memberships", 200),
+    ("GET", "/districts/D#/exemptions", 200),
+    ("GET", "/districts/D#/holidays", 200),
+    ("GET", "/districts/D#/affected-sales?{in_march}", 200),
+    ("GET", "/districts/D#/filing-preview?{in_march}", 200),
+    ("GET", "/districts/D#/filings", 200),
+    ("GET", "/reports/owed?{in_march}", 200),
+    ("GET", "/filings/#/lines", 404),
+    ("POST", "/districts/D#/filings", 201),
+    ("POST", "/filings/#/withdrawal", 404),
+  )
+
+  with_server(() => {
+    for district in 0..20 { add_district("D{district}") }
+    ann = add_account("ann", "accountant")
+    body: Str = if status == 201 { all_of_march } else { "" }
+    while_stalled(40, expect_checkout_open, i => {
+      expect ann.call(method, path.replace("#", "{i % 20}"), body).status() == status
     })
   })
 }
