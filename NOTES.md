@@ -1,7 +1,7 @@
 # Notes
 
 ## Open questions for the owner
-- **Is it enough that filings are withdrawn newest first?** The ticket doesn't say what happens to the filings after a withdrawn one, and they can't change. Withdrawing one from the middle would leave a gap (rule 11). Withdrawing the first would leave days that the later ones reach in no filing, with no way to file them (rule 12). So a filing gets 409 while a later one of its district stands. To correct March once April is filed, withdraw April and then March, and file both again.
+None.
 
 ## Rules that must always hold
 A filing *stands* until it's withdrawn.
@@ -21,6 +21,7 @@ A filing *stands* until it's withdrawn.
 13. A filing's figures and lines never change, even once it's withdrawn, and its lines add up to what's payable.
 14. No shortfall is paid twice. A withdrawn filing's adjustments count as never paid.
 15. Withdrawing a filing changes no other filing, and no sale, return or total owed.
+16. Nothing that accountants ask for gets a valid order or return refused.
 
 ## Other rules
 - There's one seller and one currency. Any checkout client can see and return any order.
@@ -52,5 +53,4 @@ A filing *stands* until it's withdrawn.
 - A rate is 0 to 100 percent, with up to four places. An order has up to 500 items, of up to a million units at up to $100 million each, and comes to at most $1 billion. A request's body has up to 256 KiB.
 - An account is never removed. Once its token is ended it has none until it's given another, and the accounts that it added keep theirs. Account 1 always has a token. No list shows a token or its hash.
 - `/healthz` says only that the server is running. While the database is down it answers 200, and the other routes answer 503.
-- The reports are fast enough at two million sales. A page has 30 seconds, or 3 minutes on a district's list, since that may pass over every sale in its period.
-- A filing, a preview or a withdrawal has 30 minutes. Each copy of the server runs four at once, and the rest wait. A withdrawal also waits for any filing that its district is making, and gets 409 if that one then stands after it.
+- A withdrawal waits for any filing that its district is making, and gets 409 if that one then stands after it.

@@ -77,6 +77,17 @@ Send a bearer token. An `admin` may do all that an `accountant` may, who may do 
 
 A month of 20,000 sales that all missed a rate files in 3 to 5 seconds, while checkout carries on. A filing or a preview passes over every sale within reach, which takes about 9 seconds for 200,000, so let a proxy wait for it.
 
+### Waiting
+The accountants' requests wait their turn, so that checkout never waits for them. One that runs out of time, waiting or running, gets 503 or 504.
+
+| Requests | At once, on each copy | Time limit, with the wait |
+|-|-|-|
+| Filings, previews and withdrawals | 4 | 30 minutes |
+| Both lists of affected sales, and both reports | 3 | 3 minutes |
+| The other lists | 2 | 30 seconds |
+
+That takes up to 9 of a copy's 16 connections to the database, so don't lower `SQL_POOL`.
+
 NOTES.md has the finer rules.
 
 ## How sure it is

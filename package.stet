@@ -13,7 +13,7 @@ limits src/main.stet
   // other routes only read one order, or a page of accounts.
   only src/orders, src/returns may use verbs.Verbs.query
   only src/queues, src/orders, src/returns, deps/server may use db.snapshot
-  only src/accounts, deps/server may use db.page, db.all, db.one, db.find, db.each_batch, db.long_snapshot
+  only src/accounts may use db.page, db.all, db.one, db.find, db.each_batch, db.long_snapshot
 
   // Every other transaction is serializable.
   only src/filings may use db.read_committed

@@ -86,3 +86,31 @@ test "no crowd of lists, reports, previews, filings or withdrawals holds up an o
     })
   })
 }
+
+test "nor does a crowd that's larger than the server runs at once" {
+  set_time_limit(2m)
+  path = each("/districts", "/reports/owed?{in_march}")
+  with_server(() => {
+    while_stalled(700, expect_checkout_open, _ => { expect admin().get(path).status() == 200 })
+  })
+}
+
+test "a read that's waiting for its turn doesn't outlast its token" {
+  path = each("/districts", "/reports/owed?{in_march}", "/districts/D/filing-preview?{in_march}")
+  with_server(() => {
+    add_district("D")
+    eve = add_account("eve", "accountant")
+    while_stalled(
+      5,
+      () => { expect admin().delete("/accounts/2/token").status() == 204 },
+      i => {
+        if i < 4 {
+          expect admin().get(path).status() == 200
+        } else {
+          scenarios.wait(200ms)
+          expect eve.get(path).status() == 401
+        }
+      },
+    )
+  })
+}

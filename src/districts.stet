@@ -8,10 +8,11 @@ import server/owned
 import server/verbs { Verbs }
 import ./access { Accountant }
 import ./codes { DistrictCode }
+import ./queues { Queue }
 
 pub fn add_routes(edit router: http.Router<access.Identity>) {
   router.change("POST /districts", add_district)
-  router.read("GET /districts", list_districts)
+  router.with(Queue.pages.options(), group => group.read("GET /districts", list_districts))
 }
 
 type Kind = state | city | special
@@ -37,5 +38,8 @@ pub fn check_exists(accountant: Accountant, edit tx: Tx, code: DistrictCode) {
 }
 
 fn list_districts(accountant: Accountant, paging: owned.Wanted<100>) -> Page<District> {
-  db.page<District>(access.districts(accountant), "code", paging.page())
+  Queue.pages.read(
+    accountant,
+    tx => tx.page<District>(access.districts(accountant), "code", paging.page()),
+  )
 }

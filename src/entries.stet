@@ -12,28 +12,32 @@ import server/verbs { Verbs }
 import ./access { Accountant, Writable }
 import ./codes { DistrictCode }
 import ./districts
+import ./queues { Queue }
 import ./tax_table { Exemption, Holiday, Membership, Period, Rate }
 
 pub fn add_routes(edit router: http.Router<access.Identity>) {
   router.change("POST /districts/:district/rates", add_rate)
-  router.query("GET /districts/:district/rates", list_rates)
   router.change("PUT /rates/:id/period", move_rate)
   router.change("DELETE /rates/:id", delete_rate)
 
   router.change("POST /districts/:district/memberships", add_membership)
-  router.query("GET /districts/:district/memberships", list_memberships)
   router.change("PUT /memberships/:id/period", move_membership)
   router.change("DELETE /memberships/:id", delete_membership)
 
   router.change("POST /districts/:district/exemptions", add_exemption)
-  router.query("GET /districts/:district/exemptions", list_exemptions)
   router.change("PUT /exemptions/:id/period", move_exemption)
   router.change("DELETE /exemptions/:id", delete_exemption)
 
   router.change("POST /districts/:district/holidays", add_holiday)
-  router.query("GET /districts/:district/holidays", list_holidays)
   router.change("PUT /holidays/:id/period", move_holiday)
   router.change("DELETE /holidays/:id", delete_holiday)
+
+  router.with(Queue.pages.options(), group => {
+    group.read("GET /districts/:district/rates", list_rates)
+    group.read("GET /districts/:district/memberships", list_memberships)
+    group.read("GET /districts/:district/exemptions", list_exemptions)
+    group.read("GET /districts/:district/holidays", list_holidays)
+  })
 }
 
 // In JSON, the fields of `terms` stand beside the id.
@@ -67,14 +71,11 @@ fn add_rate(
   Created(added else fail error.conflict("The district has a rate that starts on that day."))
 }
 
-fn list_rates(
-  by: Accountant,
-  edit tx: Tx,
-  district: DistrictCode,
-  paging: Paging,
-) -> Page<Entry<Rate>> {
-  districts.check_exists(by, edit tx, district)
-  tx.page<Entry<Rate>>(access.rates().where("district = {district}"), "id", paging.page())
+fn list_rates(by: Accountant, district: DistrictCode, paging: Paging) -> Page<Entry<Rate>> {
+  Queue.pages.read(by, tx => {
+    districts.check_exists(by, edit tx, district)
+    tx.page<Entry<Rate>>(access.rates().where("district = {district}"), "id", paging.page())
+  })
 }
 
 fn move_rate(by: Accountant, edit tx: Tx, id: Int, period: Period) {
@@ -105,16 +106,17 @@ fn add_membership(
 
 fn list_memberships(
   by: Accountant,
-  edit tx: Tx,
   district: DistrictCode,
   paging: Paging,
 ) -> Page<Entry<Membership>> {
-  districts.check_exists(by, edit tx, district)
-  tx.page<Entry<Membership>>(
-    access.memberships().where("district = {district}"),
-    "id",
-    paging.page(),
-  )
+  Queue.pages.read(by, tx => {
+    districts.check_exists(by, edit tx, district)
+    tx.page<Entry<Membership>>(
+      access.memberships().where("district = {district}"),
+      "id",
+      paging.page(),
+    )
+  })
 }
 
 fn move_membership(by: Accountant, edit tx: Tx, id: Int, period: Period) {
@@ -145,12 +147,17 @@ fn add_exemption(
 
 fn list_exemptions(
   by: Accountant,
-  edit tx: Tx,
   district: DistrictCode,
   paging: Paging,
 ) -> Page<Entry<Exemption>> {
-  districts.check_exists(by, edit tx, district)
-  tx.page<Entry<Exemption>>(access.exemptions().where("district = {district}"), "id", paging.page())
+  Queue.pages.read(by, tx => {
+    districts.check_exists(by, edit tx, district)
+    tx.page<Entry<Exemption>>(
+      access.exemptions().where("district = {district}"),
+      "id",
+      paging.page(),
+    )
+  })
 }
 
 fn move_exemption(by: Accountant, edit tx: Tx, id: Int, period: Period) {
@@ -181,14 +188,11 @@ fn add_holiday(
   Created(added else fail error.conflict("The district already has that holiday."))
 }
 
-fn list_holidays(
-  by: Accountant,
-  edit tx: Tx,
-  district: DistrictCode,
-  paging: Paging,
-) -> Page<Entry<Holiday>> {
-  districts.check_exists(by, edit tx, district)
-  tx.page<Entry<Holiday>>(access.holidays().where("district = {district}"), "id", paging.page())
+fn list_holidays(by: Accountant, district: DistrictCode, paging: Paging) -> Page<Entry<Holiday>> {
+  Queue.pages.read(by, tx => {
+    districts.check_exists(by, edit tx, district)
+    tx.page<Entry<Holiday>>(access.holidays().where("district = {district}"), "id", paging.page())
+  })
 }
 
 fn move_holiday(by: Accountant, edit tx: Tx, id: Int, period: Period) {

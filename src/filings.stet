@@ -6,7 +6,6 @@ import sql { Row }
 import server/db { Page, Tx }
 import server/http { Created }
 import server/owned
-import server/slots
 import server/verbs { Verbs }
 import ./access { Accountant }
 import ./codes { DistrictCode }
@@ -15,22 +14,22 @@ import ./districts
 import ./figures { Figures }
 import ./filing_lines { Line }
 import ./filing_periods
+import ./queues { Queue }
 import ./tax_table { Day }
-
-// This is as long as a transaction may take.
-const time_limit = 30m
 
 pub fn add_routes(edit router: http.Router<access.Identity>) {
   // These pass over every sale within reach, so they take longer each year, or wait for one that
   // does.
-  router.with(http.Options { time_limit }, slow => {
+  router.with(Queue.filings.options(), slow => {
     slow.write("POST /districts/:district/filings", submit_filing)
     slow.read("GET /districts/:district/filing-preview", show_preview)
     slow.write("POST /filings/:id/withdrawal", submit_withdrawal)
   })
 
-  router.query("GET /districts/:district/filings", list_filings)
-  router.query("GET /filings/:id/lines", list_lines)
+  router.with(Queue.pages.options(), group => {
+    group.read("GET /districts/:district/filings", list_filings)
+    group.read("GET /filings/:id/lines", list_lines)
+  })
 }
 
 data NewFiling is Json { from: Day, through: Day }
@@ -50,7 +49,7 @@ data Filing is Json {
 fn submit_filing(by: Accountant, district: DistrictCode, new: NewFiling) -> Created<Filing> {
   period = Dates { from: new.from, through: new.through }
   check_dates(period)
-  Created(when_free(() => db.read_committed(tx => file(by, edit tx, district, period))))
+  Created(Queue.filings.run(() => db.read_committed(tx => file(by, edit tx, district, period))))
 }
 
 fn file(by: Accountant, edit tx: Tx, district: DistrictCode, period: Dates) -> Filing {
@@ -66,7 +65,7 @@ fn file(by: Accountant, edit tx: Tx, district: DistrictCode, period: Dates) -> F
 }
 
 fn submit_withdrawal(by: Accountant, id: Int) -> Filing {
-  when_free(() => db.read_committed(tx => withdraw(by, edit tx, id)))
+  Queue.filings.run(() => db.read_committed(tx => withdraw(by, edit tx, id)))
 }
 
 fn withdraw(by: Accountant, edit tx: Tx, id: Int) -> Filing {
@@ -101,11 +100,10 @@ fn take_turn(edit tx: Tx, district: DistrictCode) {
 
 fn show_preview(by: Accountant, district: DistrictCode, period: Dates) -> Filing {
   check_dates(period)
-  when_free(() => db.snapshot(tx => preview_of(by, edit tx, district, period)))
+  Queue.filings.read(by, tx => preview_of(by, edit tx, district, period))
 }
 
 fn preview_of(by: Accountant, edit tx: Tx, district: DistrictCode, period: Dates) -> Filing {
-  by.check_again(edit tx)
   districts.check_exists(by, edit tx, district)
   totals = match standing_of(by, edit tx, district, period) {
     :filed(first) => filing_lines.saved_totals(by, edit tx, first.id)
@@ -122,26 +120,20 @@ fn preview_of(by: Accountant, edit tx: Tx, district: DistrictCode, period: Dates
   }
 }
 
-fn list_filings(
-  by: Accountant,
-  edit tx: Tx,
-  district: DistrictCode,
-  paging: owned.Wanted<100>,
-) -> Page<Filing> {
-  districts.check_exists(by, edit tx, district)
-  page = tx.page<FilingRow>(access.filings(by).where("district = {district}"), "id", paging.page())
-  Page { items: page.items.map(filed => load(by, edit tx, filed)), next: page.next }
+fn list_filings(by: Accountant, district: DistrictCode, paging: owned.Wanted<100>) -> Page<Filing> {
+  Queue.pages.read(by, tx => {
+    districts.check_exists(by, edit tx, district)
+    rows = access.filings(by).where("district = {district}")
+    page = tx.page<FilingRow>(rows, "id", paging.page())
+    Page { items: page.items.map(filed => load(by, edit tx, filed)), next: page.next }
+  })
 }
 
-fn list_lines(by: Accountant, edit tx: Tx, id: Int, paging: owned.Wanted<100>) -> Page<Line> {
-  filed = error.found(tx.find<FilingRow>(access.filings(by), id))
-  filing_lines.page_of(by, edit tx, filed.id, paging.page())
-}
-
-// Lets only a few run at once, so that they leave most of the connections to checkout.
-fn when_free(work: fn() -> Filing fails error.Error) -> Filing {
-  slots.run_when_free("filings", () => 4, time_limit, work)
-    else fail error.new(503, "Other filings took too long.")
+fn list_lines(by: Accountant, id: Int, paging: owned.Wanted<100>) -> Page<Line> {
+  Queue.pages.read(by, tx => {
+    filed = error.found(tx.find<FilingRow>(access.filings(by), id))
+    filing_lines.page_of(by, edit tx, filed.id, paging.page())
+  })
 }
 
 fn check_dates(period: Dates) {

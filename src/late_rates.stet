@@ -6,7 +6,7 @@
 import error
 import json { Json }
 import sql { Row }
-import server/db { Page, Tx }
+import server/db { Page, PageRequest, Tx }
 import server/http
 import server/owned
 import server/verbs { Verbs }
@@ -17,17 +17,16 @@ import ./dates { Dates }
 import ./districts
 import ./lookup
 import ./money { Cents, Count, Percent }
+import ./queues { Queue }
 import ./refund
 import ./returns
 import ./sales { Sale, SaleRow }
 import ./tax_table { Day, Period, TaxTable }
 
 pub fn add_routes(edit router: http.Router<access.Identity>) {
-  router.query("GET /rates/:id/affected-sales", list_affected)
-
-  // One page passes over any number of unaffected sales, and a million can take over 20 s.
-  router.with(http.Options { time_limit: 3m }, slow => {
-    slow.query("GET /districts/:district/affected-sales", list_in_district)
+  router.with(Queue.reports.options(), group => {
+    group.read("GET /rates/:id/affected-sales", list_affected)
+    group.read("GET /districts/:district/affected-sales", list_in_district)
   })
 }
 
@@ -44,14 +43,13 @@ data AffectedSale is Json {
 
 data SavedRate is Row { id: Int, district: DistrictCode, percent: Percent, period: Period }
 
+fn list_affected(by: Accountant, id: Int, paging: owned.Wanted<100>) -> Page<AffectedSale> {
+  Queue.reports.read(by, tx => page_for_rate(edit tx, id, paging.page()))
+}
+
 // A sale whose tax comes out the same is dropped from its page, so a page may be short, or even
 // empty, and still have a `next`.
-fn list_affected(
-  _: Accountant,
-  edit tx: Tx,
-  id: Int,
-  paging: owned.Wanted<100>,
-) -> Page<AffectedSale> {
+fn page_for_rate(edit tx: Tx, id: Int, wanted: PageRequest) -> Page<AffectedSale> {
   // Only `compare` drops a sale from the page.
   claim if succeeds { compare.calls.size == sales.load.calls.size }
   claim if succeeds {
@@ -61,16 +59,26 @@ fn list_affected(
   }
 
   rate = error.found(tx.find<SavedRate>(access.rates(), id))
-  page = tx.page<SaleRow>(sales_that_missed(rate), "sold_on, id", paging.page())
+  page = tx.page<SaleRow>(sales_that_missed(rate), "sold_on, id", wanted)
   compare_page(edit tx, rate.district, page)
 }
 
 fn list_in_district(
   by: Accountant,
-  edit tx: Tx,
   district: DistrictCode,
   dates: Dates,
   paging: owned.Wanted<100>,
+) -> Page<AffectedSale> {
+  dates.check_order()
+  Queue.reports.read(by, tx => page_for_district(by, edit tx, district, dates, paging.page()))
+}
+
+fn page_for_district(
+  by: Accountant,
+  edit tx: Tx,
+  district: DistrictCode,
+  dates: Dates,
+  wanted: PageRequest,
 ) -> Page<AffectedSale> {
   // Only `compare` drops a sale from the page.
   claim if succeeds { compare.calls.size == sales.load.calls.size }
@@ -80,9 +88,8 @@ fn list_in_district(
     }
   }
 
-  dates.check_order()
   districts.check_exists(by, edit tx, district)
-  page = tx.page<SaleRow>(sales_that_differ(district, dates), "sold_on, id", paging.page())
+  page = tx.page<SaleRow>(sales_that_differ(district, dates), "sold_on, id", wanted)
   compare_page(edit tx, district, page)
 }
 

@@ -8,15 +8,18 @@ import server/verbs { Verbs }
 import ./access { Accountant }
 import ./codes { PostalCode }
 import ./dates { Dates }
+import ./queues { Queue }
 
 pub fn add_routes(edit router: http.Router<access.Identity>) {
-  router.read("GET /reports/no-district", list_untaxed)
+  router.with(Queue.reports.options(), group => {
+    group.read("GET /reports/no-district", list_untaxed)
+  })
 }
 
 data UntaxedArea is Json, Row { postal_code: PostalCode, sales: Int, sold_cents: Int }
 
 // It reads only the sales' own rows, so no later entry or return changes it.
-fn list_untaxed(_: Accountant, dates: Dates, paging: owned.Wanted<100>) -> Page<UntaxedArea> {
+fn list_untaxed(by: Accountant, dates: Dates, paging: owned.Wanted<100>) -> Page<UntaxedArea> {
   dates.check_order()
 
   rows: sql.Rows<UntaxedArea> = """
@@ -29,5 +32,5 @@ fn list_untaxed(_: Accountant, dates: Dates, paging: owned.Wanted<100>) -> Page<
     group by postal_code
     """
 
-  db.page<UntaxedArea>(rows, "postal_code", paging.page())
+  Queue.reports.read(by, tx => tx.page<UntaxedArea>(rows, "postal_code", paging.page()))
 }

@@ -8,9 +8,10 @@ import server/verbs { Verbs }
 import ./access { Accountant }
 import ./codes { DistrictCode }
 import ./dates { Dates }
+import ./queues { Queue }
 
 pub fn add_routes(edit router: http.Router<access.Identity>) {
-  router.read("GET /reports/owed", list_owed)
+  router.with(Queue.reports.options(), group => group.read("GET /reports/owed", list_owed))
 }
 
 data Owed is Json, Row {
@@ -44,5 +45,5 @@ fn list_owed(by: Accountant, dates: Dates, paging: owned.Wanted<100>) -> Page<Ow
         and returned_on between {dates.from} and {dates.through}) returned
     """
 
-  db.page<Owed>(rows, "district", paging.page())
+  Queue.reports.read(by, tx => tx.page<Owed>(rows, "district", paging.page()))
 }
