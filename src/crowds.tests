@@ -5,7 +5,7 @@ import server/db
 import server/scenarios
 import server/test_db
 import ./samples { toys }
-import ./scene { add_account, add_district, admin, give_back, sell, with_server }
+import ./scene { add_account, add_district, admin, expect_prompt, give_back, sell, with_server }
 
 with scenarios
 with Keys, keys.KeyChecks = scene.secrets()
@@ -37,12 +37,6 @@ fn while_stalled(size: Size, meanwhile: fn(), send: fn(Int)) {
       send(i - 2)
     }
   })
-}
-
-fn expect_prompt(work: fn()) {
-  began = Clock.monotonic()
-  work()
-  expect Clock.monotonic() - began < 500ms
 }
 
 fn expect_checkout_open() {

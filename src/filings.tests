@@ -749,3 +749,21 @@ fn hold_state(duration: Duration) {
     })
   }
 }
+
+test "four requests to file the state don't delay a city's withdrawal" {
+  with_server(() => {
+    add_state_and_city()
+    city = post("03-01", "03-31", "CITY")
+    _ = tasks.map_index(6, i => match i {
+      0 => hold_state(2s)
+      1 => {
+        scenarios.wait(1s)
+        scene.expect_prompt(() => expect_withdrawn(city))
+      }
+      else => {
+        scenarios.wait(500ms)
+        expect post("03-01", "03-31").int_at("id") == 2
+      }
+    })
+  })
+}

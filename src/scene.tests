@@ -76,6 +76,12 @@ pub fn refusal_of(statement: Sql) -> Text {
   "it wasn't refused"
 }
 
+pub fn expect_prompt(work: fn()) {
+  began = Clock.monotonic()
+  work()
+  expect Clock.monotonic() - began < 500ms
+}
+
 // Each piece is an item's position and a quantity.
 pub fn give_back(order: Str, reference: Str, day: Int, pieces: [(Int, Int)]) -> Reply {
   body = json.object()
