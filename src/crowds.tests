@@ -1,11 +1,11 @@
 // Many of the accountants' requests at once, beside checkout and beside each other.
 import keys
-import tasks
-import server/db
 import server/scenarios
-import server/test_db
 import ./samples { toys }
-import ./scene { add_account, add_district, admin, expect_prompt, give_back, sell, with_server }
+import ./scene {
+  add_account, add_district, admin, expect_prompt, give_back, sell, stall, while_stalled,
+  with_server,
+}
 
 with scenarios
 with Keys, keys.KeyChecks = scene.secrets()
@@ -13,31 +13,8 @@ with Keys, keys.KeyChecks = scene.secrets()
 const in_march: Str = "from=2027-03-01&through=2027-03-31"
 const all_of_march: Str = `{"from":"2027-03-01","through":"2027-03-31"}`
 
-// A statement takes none of a test's time, so this makes the accountants' ones slow, for 2 s. An
-// order that's in no district, and its return, don't need these tables.
-fn stall_accountants() {
-  with db.Pool = db.new_pool(), db.Db = test_db.of_scene() {
-    db.transaction_no_retry(tx => {
-      tx.execute("lock table district, filing")
-      scenarios.wait(2s)
-    })
-  }
-}
-
-// Sends a crowd of requests, and calls `meanwhile` while none of them can end.
-fn while_stalled(size: Size, meanwhile: fn(), send: fn(Int)) {
-  _ = tasks.map_index(size + 2, i => match i {
-    0 => stall_accountants()
-    1 => {
-      scenarios.wait(1s)
-      meanwhile()
-    }
-    else => {
-      scenarios.wait(500ms)
-      send(i - 2)
-    }
-  })
-}
+// An order that's in no district, and its return, don't need these tables.
+fn stall_accountants() { stall("lock table district, filing") }
 
 fn expect_checkout_open() {
   expect_prompt(() => {
@@ -49,7 +26,7 @@ fn expect_checkout_open() {
 test "fourteen cities' lists at once don't hold up an order or a return" {
   with_server(() => {
     for city in 0..14 { add_district("C{city}") }
-    while_stalled(14, expect_checkout_open, i => {
+    while_stalled(stall_accountants, 14, expect_checkout_open, i => {
       expect admin().get("/districts/C{i}/affected-sales?{in_march}").json_at("items") == "[]"
     })
   })
@@ -75,7 +52,7 @@ test "no crowd of lists, reports, previews, filings or withdrawals holds up an o
     for district in 0..20 { add_district("D{district}") }
     ann = add_account("ann", "accountant")
     body: Str = if status == 201 { all_of_march } else { "" }
-    while_stalled(40, expect_checkout_open, i => {
+    while_stalled(stall_accountants, 40, expect_checkout_open, i => {
       expect ann.call(method, path.replace("#", "{i % 20}"), body).status() == status
     })
   })
@@ -85,7 +62,9 @@ test "nor does a crowd that's larger than the server runs at once" {
   set_time_limit(2m)
   path = each("/districts", "/reports/owed?{in_march}")
   with_server(() => {
-    while_stalled(700, expect_checkout_open, _ => { expect admin().get(path).status() == 200 })
+    while_stalled(stall_accountants, 700, expect_checkout_open, _ => {
+      expect admin().get(path).status() == 200
+    })
   })
 }
 
@@ -95,6 +74,7 @@ test "a read that's waiting for its turn doesn't outlast its token" {
     add_district("D")
     eve = add_account("eve", "accountant")
     while_stalled(
+      stall_accountants,
       5,
       () => { expect admin().delete("/accounts/2/token").status() == 204 },
       i => {

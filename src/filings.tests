@@ -6,7 +6,10 @@ import server/test_db
 import ./assessment { Item }
 import ./refund { Piece }
 import ./samples { toys }
-import ./scene { add_account, add_district, admin, enter, refusal_of, with_server }
+import ./scene {
+  add_account, add_district, admin, enter, expect_prompt, refusal_of, stall, while_stalled,
+  with_server,
+}
 import ./tax_table { Exemption, Holiday, Membership, Period, Rate }
 
 with scenarios
@@ -651,7 +654,7 @@ test "filings that wait their turn don't hold up a sale, and don't outlast their
     add_state_and_city()
     eve = add_account("eve", "accountant")
     _ = tasks.map_index(23, i => match i {
-      0 => hold_state(2s)
+      0 => hold(["ST"])
       1 => {
         scenarios.wait(1s)
         sell("A", "03-10", [toys(1000)])
@@ -720,7 +723,7 @@ test "withdrawals wait their turn, don't hold up a sale, and don't outlast their
     march = post("03-01", "03-31")
     eve = add_account("eve", "accountant")
     _ = tasks.map_index(23, i => match i {
-      0 => hold_state(2s)
+      0 => hold(["ST"])
       1 => {
         scenarios.wait(1s)
         sell("A", "03-10", [toys(1000)])
@@ -740,12 +743,12 @@ test "withdrawals wait their turn, don't hold up a sale, and don't outlast their
   })
 }
 
-// Locks ST, as a slow filing on another copy of the server would.
-fn hold_state(duration: Duration) {
+// Locks these districts, as slow filings on another copy of the server would.
+fn hold(districts: [DistrictCode]) {
   with db.Pool = db.new_pool(), db.Db = test_db.of_scene() {
     db.transaction_no_retry(tx => {
-      take_turn(edit tx, "ST")
-      scenarios.wait(duration)
+      for district in districts { take_turn(edit tx, district) }
+      scenarios.wait(2s)
     })
   }
 }
@@ -754,16 +757,62 @@ test "four requests to file the state don't delay a city's withdrawal" {
   with_server(() => {
     add_state_and_city()
     city = post("03-01", "03-31", "CITY")
-    _ = tasks.map_index(6, i => match i {
-      0 => hold_state(2s)
-      1 => {
-        scenarios.wait(1s)
-        scene.expect_prompt(() => expect_withdrawn(city))
-      }
-      else => {
-        scenarios.wait(500ms)
-        expect post("03-01", "03-31").int_at("id") == 2
+    while_stalled(
+      () => hold(["ST"]),
+      4,
+      () => expect_prompt(() => expect_withdrawn(city)),
+      _ => { expect post("03-01", "03-31").int_at("id") == 2 },
+    )
+  })
+}
+
+fn expect_city_is_free() {
+  expect_prompt(() => {
+    expect preview("03-01", "03-31", "CITY").status() == 200
+    expect_withdrawn(expect_filed("03-01", "03-31", "CITY"))
+  })
+}
+
+test "no requests that are waiting for their own districts delay another district" {
+  count = each(1, 6)
+  is_withdrawal = each(true, false)
+  with_server(() => {
+    busy = List.filled_by(count, at => DistrictCode("D{at}"))
+    for code in busy + ["CITY"] { add_district(code) }
+    filed = busy.map(code => post("03-01", "03-31", code))
+    while_stalled(() => hold(busy), 24, expect_city_is_free, i => {
+      if is_withdrawal {
+        expect_withdrawn(filed[i % count])
+      } else {
+        _ = expect_filed("04-01", "04-30", busy[i % count])
       }
     })
+  })
+}
+
+test "one district's slow filings, previews and lists don't take every turn" {
+  with_server(() => {
+    add_state_and_city()
+    city = post("03-01", "03-31", "CITY")
+    march = "from=2026-03-01&through=2026-03-31"
+
+    // Unlike the state's requests, these don't look at any sale's items.
+    while_stalled(
+      () => stall("lock table sale_item"),
+      15,
+      () => expect_prompt(() => {
+        expect preview("03-01", "03-31", "CITY").status() == 200
+        expect post("03-01", "03-31", "CITY").body == city.body
+        expect admin().get("/reports/owed?{march}").status() == 200
+        expect_withdrawn(city)
+      }),
+      i => match i % 3 {
+        0 => { _ = expect_filed("03-01", "03-31") }
+        1 => { expect preview("03-01", "03-31").status() == 200 }
+        else => {
+          expect admin().get("/districts/ST/affected-sales?{march}").status() == 200
+        }
+      },
+    )
   })
 }

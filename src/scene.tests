@@ -1,8 +1,10 @@
 // Helpers for the tests that run the real server beside an empty database, on a simulated network
 // and clock.
+import error
 import json { Json }
 import keys { FakeKeys }
 import sql
+import tasks
 import server/db { Schema }
 import server/scenarios { Reply, TestClient, as_user }
 import server/test_db
@@ -74,6 +76,32 @@ pub fn refusal_of(statement: Sql) -> Text {
   }
 
   "it wasn't refused"
+}
+
+// A statement takes none of a test's time, so this makes some slow by holding a lock, for 2 s.
+pub fn stall(lock: Sql) {
+  with db.Pool = db.new_pool(), db.Db = test_db.of_scene() {
+    db.transaction_no_retry(tx => {
+      tx.execute(db.unchecked(lock))
+      scenarios.wait(2s)
+    })
+  }
+}
+
+// Sends a crowd of requests while `begin` holds a lock, and calls `meanwhile` when they've all
+// arrived.
+pub fn while_stalled(begin: fn() fails error.Error, size: Size, meanwhile: fn(), send: fn(Int)) {
+  _ = tasks.map_index(size + 2, i => match i {
+    0 => begin()
+    1 => {
+      scenarios.wait(1s)
+      meanwhile()
+    }
+    else => {
+      scenarios.wait(500ms)
+      send(i - 2)
+    }
+  })
 }
 
 pub fn expect_prompt(work: fn()) {
