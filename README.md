@@ -82,11 +82,13 @@ The accountants' requests wait their turn, so that checkout never waits for them
 
 | Requests | At once, on each copy | Time limit, with the wait |
 |-|-|-|
-| Filings, previews and withdrawals | 4 | 30 minutes |
+| Filings and previews | 4 | 30 minutes |
 | Both lists of affected sales, and both reports | 3 | 3 minutes |
-| The other lists | 2 | 30 seconds |
+| The other lists, and withdrawals | 2 | 30 seconds, or 30 minutes for a withdrawal |
 
 That takes up to 9 of a copy's 16 connections to the database, so don't lower `SQL_POOL`.
+
+A district has one filing or withdrawal at a time, and on each copy two previews and two of its lists of affected sales. Its other requests wait for those, and delay no other district's.
 
 NOTES.md has the finer rules.
 

@@ -68,8 +68,14 @@ test "nor does a crowd that's larger than the server runs at once" {
   })
 }
 
-test "a read that's waiting for its turn doesn't outlast its token" {
-  path = each("/districts", "/reports/owed?{in_march}", "/districts/D/filing-preview?{in_march}")
+test "a request that's waiting for its turn doesn't outlast its token" {
+  (method, path, status) = each(
+    ("GET", "/districts", 200),
+    ("GET", "/reports/owed?{in_march}", 200),
+    ("GET", "/districts/D/filing-preview?{in_march}", 200),
+    ("POST", "/filings/99999/withdrawal", 404),
+  )
+
   with_server(() => {
     add_district("D")
     eve = add_account("eve", "accountant")
@@ -79,10 +85,10 @@ test "a read that's waiting for its turn doesn't outlast its token" {
       () => { expect admin().delete("/accounts/2/token").status() == 204 },
       i => {
         if i < 4 {
-          expect admin().get(path).status() == 200
+          expect admin().call(method, path, "").status() == status
         } else {
           scenarios.wait(200ms)
-          expect eve.get(path).status() == 401
+          expect eve.call(method, path, "").status() == 401
         }
       },
     )

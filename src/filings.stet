@@ -3,8 +3,10 @@ import error
 import format { Flat }
 import json { Json }
 import sql { Row }
+import tasks
 import server/db { Page, Tx }
 import server/http { Created }
+import server/marks
 import server/owned
 import server/verbs { Verbs }
 import ./access { Accountant }
@@ -49,12 +51,10 @@ data Filing is Json {
 fn submit_filing(by: Accountant, district: DistrictCode, new: NewFiling) -> Created<Filing> {
   period = Dates { from: new.from, through: new.through }
   check_dates(period)
-  Created(Queue.filings.run(() => db.read_committed(tx => file(by, edit tx, district, period))))
+  Created(in_turn(by, :filings, district, tx => file(by, edit tx, district, period)))
 }
 
 fn file(by: Accountant, edit tx: Tx, district: DistrictCode, period: Dates) -> Filing {
-  take_turn(edit tx, district)
-  by.check_again(edit tx)
   districts.check_exists(by, edit tx, district)
   filed = match standing_of(by, edit tx, district, period) {
     :filed(first) => first  // A retry gets the first reply.
@@ -64,15 +64,14 @@ fn file(by: Accountant, edit tx: Tx, district: DistrictCode, period: Dates) -> F
   load(by, edit tx, filed)
 }
 
+// It's as quick as a page once its district's turn comes, so it doesn't wait for others' filings.
 fn submit_withdrawal(by: Accountant, id: Int) -> Filing {
-  Queue.filings.run(() => db.read_committed(tx => withdraw(by, edit tx, id)))
+  district = Queue.pages.read(by, tx => find(by, edit tx, id)).district
+  in_turn(by, :pages, district, tx => withdraw(by, edit tx, id))
 }
 
 fn withdraw(by: Accountant, edit tx: Tx, id: Int) -> Filing {
-  by.check_again(edit tx)
-  filed = error.found(tx.find<FilingRow>(access.filings(by), id))
-  take_turn(edit tx, filed.district)
-  by.check_again(edit tx)  // Its turn may have been long in coming.
+  filed = find(by, edit tx, id)
 
   // A retry doesn't find it among these, and so changes nothing.
   standing = filings_that_stand(by, edit tx, filed.district)
@@ -90,17 +89,40 @@ fn withdraw(by: Accountant, edit tx: Tx, id: Int) -> Filing {
   load(by, edit tx, FilingRow { ..filed, withdrawn: true })
 }
 
-// Waits for the district's other filings and withdrawals to end, on any copy of the server. A row's
-// lock would count as a write, which `save` puts off.
-fn take_turn(edit tx: Tx, district: DistrictCode) {
-  tx.execute("""
-    select pg_advisory_xact_lock(hashtextextended(current_schema() || ' filing ' || {district}, 0))
+// Runs `work` once the district's other filings and withdrawals have ended, on every copy of the
+// server. Until then it has no place in the queue, and no connection.
+fn in_turn(
+  by: Accountant,
+  queue: Queue,
+  district: DistrictCode,
+  work: marks.Change<Tx, Filing>,
+) -> Filing {
+  queues.when_free("turn of {district}", 1, () => {
+    loop {
+      done = queue.run(() => db.read_committed(tx => {
+        by.check_again(edit tx)
+        if take_turn(edit tx, district) { some(work(edit tx)) } else { none }
+      }))
+
+      if done is some(filing) { return filing }
+      if tasks.sleep(100ms) is not :woke { fail queues.out_of_time() }
+    }
+  })
+}
+
+// Returns false if another copy has the turn. A row's lock would count as a write, which `save`
+// puts off.
+fn take_turn(edit tx: Tx, district: DistrictCode) -> Bool {
+  tx.execute_one<Bool>("""
+    select pg_try_advisory_xact_lock(
+      hashtextextended(current_schema() || ' filing ' || {district}, 0))
     """)
+    == some(true)
 }
 
 fn show_preview(by: Accountant, district: DistrictCode, period: Dates) -> Filing {
   check_dates(period)
-  Queue.filings.read(by, tx => preview_of(by, edit tx, district, period))
+  Queue.filings.read_for(district, by, tx => preview_of(by, edit tx, district, period))
 }
 
 fn preview_of(by: Accountant, edit tx: Tx, district: DistrictCode, period: Dates) -> Filing {
@@ -131,7 +153,7 @@ fn list_filings(by: Accountant, district: DistrictCode, paging: owned.Wanted<100
 
 fn list_lines(by: Accountant, id: Int, paging: owned.Wanted<100>) -> Page<Line> {
   Queue.pages.read(by, tx => {
-    filed = error.found(tx.find<FilingRow>(access.filings(by), id))
+    filed = find(by, edit tx, id)
     filing_lines.page_of(by, edit tx, filed.id, paging.page())
   })
 }
@@ -167,6 +189,10 @@ data FilingRow is Row {
 }
 
 fn FilingRow.period(self) -> Dates { Dates { from: @starts_on, through: @ends_on } }
+
+fn find(by: Accountant, edit tx: Tx, id: Int) -> FilingRow {
+  error.found(tx.find<FilingRow>(access.filings(by), id))
+}
 
 fn filings_that_stand(by: Accountant, edit tx: Tx, district: DistrictCode) -> List<FilingRow> {
   tx.all<FilingRow>("""

@@ -663,7 +663,7 @@ test "filings that wait their turn don't hold up a sale, and don't outlast their
       2 => {
         scenarios.wait(700ms)
         expect eve.get("/districts/ST/filing-preview?from=2026-03-01&through=2026-03-31").status()
-          == 401
+          == 200
       }
       else => {
         scenarios.wait(500ms)
@@ -731,7 +731,7 @@ test "withdrawals wait their turn, don't hold up a sale, and don't outlast their
       }
       2 => {
         scenarios.wait(700ms)
-        expect eve.post("/filings/99999/withdrawal", "").status() == 401
+        expect eve.post("/filings/99999/withdrawal", "").status() == 404
       }
       else => {
         scenarios.wait(500ms)
@@ -747,7 +747,7 @@ test "withdrawals wait their turn, don't hold up a sale, and don't outlast their
 fn hold(districts: [DistrictCode]) {
   with db.Pool = db.new_pool(), db.Db = test_db.of_scene() {
     db.transaction_no_retry(tx => {
-      for district in districts { take_turn(edit tx, district) }
+      for district in districts { expect take_turn(edit tx, district) }
       scenarios.wait(2s)
     })
   }

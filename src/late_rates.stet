@@ -70,7 +70,9 @@ fn list_in_district(
   paging: owned.Wanted<100>,
 ) -> Page<AffectedSale> {
   dates.check_order()
-  Queue.reports.read(by, tx => page_for_district(by, edit tx, district, dates, paging.page()))
+  Queue.reports.read_for(district, by, tx => {
+    page_for_district(by, edit tx, district, dates, paging.page())
+  })
 }
 
 fn page_for_district(

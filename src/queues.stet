@@ -20,10 +20,14 @@ pub table Queue | size: Int | time_limit: Duration {
 // that the server runs at once, so those that wait don't keep checkout out.
 pub fn Queue.options(self) -> http.Options { http.Options { time_limit: @time_limit } }
 
-pub fn Queue.run<R>(self, work: fn() -> R fails error.Error) -> R {
-  slots.run_when_free(@name, () => @size, @time_limit, work)
-    else fail error.new(503, "Other {self} took too long.")
+// Waits until fewer than `size` calls with this name are running, or the request's time is up.
+pub fn when_free<R>(name: Str, size: Int, work: fn() -> R fails error.Error) -> R {
+  slots.run_when_free(name, () => size, forever, work) else fail out_of_time()
 }
+
+pub fn out_of_time() -> error.Error { error.new(503, "Its turn didn't come in time.") }
+
+pub fn Queue.run<R>(self, work: fn() -> R fails error.Error) -> R { when_free(@name, @size, work) }
 
 // Reads the database as it is when the request's turn comes.
 pub fn Queue.read<R>(self, by: Accountant, work: marks.Snapshot<Tx, R>) -> R {
@@ -31,4 +35,9 @@ pub fn Queue.read<R>(self, by: Accountant, work: marks.Snapshot<Tx, R>) -> R {
     by.check_again(edit tx)
     work(edit tx)
   }))
+}
+
+// Two of a district's reads join the queue at a time, so that it always has room for another's.
+pub fn Queue.read_for<R>(self, district: Str, by: Accountant, work: marks.Snapshot<Tx, R>) -> R {
+  when_free("{@name} of {district}", 2, () => @read(by, work))
 }
