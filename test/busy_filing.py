@@ -1,14 +1,14 @@
 #!/usr/bin/env python3
 # Files a month of 20,000 sales that all missed a rate, on two copies of the built server, while
 # checkout clients go on selling and returning. It does so twice, since the first filing is withdrawn.
-# Then it files the largest orders.
+# Then it files with a slow write, and files the largest orders.
 import itertools
 import sys
 import threading
 import time
 from concurrent.futures import ThreadPoolExecutor
 
-from service import DATABASE_URL, add_district, call, order, piece, run_sql, send, two_copies
+from service import DATABASE_URL, add_district, call, order, piece, run_sql, send, table_locked, two_copies
 
 SALES = int(sys.argv[1]) if len(sys.argv) > 1 else 20_000
 SHOPS = 8
@@ -39,11 +39,11 @@ def add_sales_that_missed_a_rate():
 
 
 # Sells two toys and takes one back, until it's stopped. Returns when each order was done.
-def keep_selling(shop, stop):
+def keep_selling(shop, stop, items=TWO_TOYS):
     done = {}
     for n in itertools.count():
         reference = f"shop-{shop}-{n}"
-        call("/orders", order(reference, "10001", TWO_TOYS), shop)
+        call("/orders", order(reference, "10001", items), shop)
         call(f"/orders/{reference}/returns", piece("R", [0], 1), shop)
         done[reference] = time.monotonic()
         if stop.is_set():
@@ -100,6 +100,23 @@ def busy_month(clients):
     assert sorted((line["order"], line["kind"], line["tax_cents"]) for line in lines) == sorted(expected)
 
 
+# Millions of lines take seconds to write. This filing is kept from its last write for as long.
+# The orders are many and large, so that checkout always has a transaction open.
+def slow_write(clients):
+    call("/orders", order("late", "10001", TWO_TOYS))
+    stop = threading.Event()
+    with table_locked("filing"):
+        may = clients.submit(file, "05-01", "05-31")
+        shops = [clients.submit(keep_selling, shop, stop, TWO_TOYS * 40) for shop in range(SHOPS, 3 * SHOPS)]
+        time.sleep(8)
+        stop.set()
+        sold = sum(len(shop.result()) for shop in shops)
+        assert not may.done()
+
+    print(f"{sold} orders beside a slow write")
+    assert may.result()["late_sales"]["count"] >= 1
+
+
 def largest_orders():
     add_district("BIG", "30003", 99.9999)
     items = [{"category": f"{n:064}", "price_cents": 200, "quantity": 10**6} for n in range(500)]
@@ -120,4 +137,5 @@ def largest_orders():
 
 with two_copies(DATABASE_URL), ThreadPoolExecutor(SHOPS + ACCOUNTANTS) as threads:
     busy_month(threads)
+    slow_write(threads)
     largest_orders()

@@ -36,6 +36,16 @@ def run_sql(statement):
     subprocess.run(["psql", "--quiet", f"--command={statement}", DATABASE_URL], check=True, capture_output=True)
 
 
+# Others can read the table meanwhile, but wait to write it.
+@contextmanager
+def table_locked(table):
+    command = ["psql", "--quiet", "--no-align", "--tuples-only", DATABASE_URL]
+    with subprocess.Popen(command, stdin=subprocess.PIPE, stdout=subprocess.PIPE, text=True) as psql:
+        print(f"begin; lock table {table} in share mode; select 'locked';", file=psql.stdin, flush=True)
+        assert psql.stdout.readline() == "locked\n"
+        yield
+
+
 def wait_until_up(copy):
     for _ in range(600):
         try:
