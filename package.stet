@@ -15,7 +15,9 @@ limits src/main.stet
   only src/queues, src/orders, src/returns, deps/server may use db.snapshot
   only src/accounts may use db.page, db.all, db.one, db.find, db.each_batch, db.long_snapshot
 
-  // Every other transaction is serializable.
+  // Postgres keeps a serializable transaction's predicate locks while any older write is open, as a
+  // large filing's is, and refuses more transactions once it has no room for them.
+  nobody may use db.all_serializable, db.serializable
   only src/filings may use db.read_committed
 
   // These callers would let a request act on a token that has been ended since it arrived.
