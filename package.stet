@@ -18,7 +18,6 @@ limits src/main.stet
   // Postgres keeps a serializable transaction's predicate locks while any older write is open, as a
   // large filing's is, and refuses more transactions once it has no room for them.
   nobody may use db.all_serializable, db.serializable
-  only src/filings may use db.read_committed
 
   // These callers would let a request act on a token that has been ended since it arrived.
   nobody may use http.SignedIn.admit, http.Staff.admit, http.MaybeStaff.admit, verbs.HasRole.admit

@@ -94,6 +94,9 @@ pub Admin is verbs.Caller<Identity> {
   }
 }
 
+// For a handler that has waited for a lock.
+pub fn Admin.check_again(self, edit tx: Tx) { check_token(edit tx, http.caller_of_staff(@staff)) }
+
 // ## Tables
 // There's one seller, so apart from an account, no row belongs to any one caller.
 

@@ -104,8 +104,7 @@ const price_by_treatment: Sql = """
 
 data Batch is Row { first_line: Int, total: Total, ids: List<Int>, line_tax_cents: List<Int> }
 
-// Up to 1,000 lines share a row. With a row each, a busy month took so long to write that checkout
-// was refused, for the reason that `filings.save` gives.
+// Up to 1,000 lines share a row, since a row each is slow to write.
 fn batches_of(lines: sql.Rows<LineRow>, period: Dates) -> sql.Rows<Batch> {
   """
     select min(line) as first_line, kind, is_late, count(*) as count, sum(gross_cents) as gross_cents,

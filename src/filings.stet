@@ -46,8 +46,6 @@ data Filing is Json {
   figures: Flat<Figures>,
 }
 
-// It isn't serializable, because it would then conflict with checkout until it failed or had the
-// other writes paused. A district's filings take turns instead.
 fn submit_filing(by: Accountant, district: DistrictCode, new: NewFiling) -> Created<Filing> {
   period = Dates { from: new.from, through: new.through }
   check_dates(period)
@@ -99,7 +97,7 @@ fn in_turn(
 ) -> Filing {
   queues.when_free("turn of {district}", 1, () => {
     loop {
-      done = queue.run(() => db.read_committed(tx => {
+      done = queue.run(() => db.transaction(tx => {
         by.check_again(edit tx)
         if take_turn(edit tx, district) { some(work(edit tx)) } else { none }
       }))
@@ -201,9 +199,8 @@ fn filings_that_stand(by: Accountant, edit tx: Tx, district: DistrictCode) -> Li
     """)
 }
 
-// From a transaction's first write to its end, Postgres keeps the predicate locks of checkout's
-// overlapping transactions, and refuses sales once it has no room for more. So nothing is written
-// until the lines have been found, which is the slow part, and they're then written as a few rows.
+// A long write can get other programs' serializable transactions refused, as package.stet says. So
+// nothing is written until the lines have been found, which is the slow part.
 fn save(
   by: Accountant,
   edit tx: Tx,

@@ -105,7 +105,7 @@ fn compare_page(edit tx: Tx, district: DistrictCode, page: Page<SaleRow>) -> Pag
   }
 
   missed = page.items.map(row => (row.id, sales.load(edit tx, row)))
-  tables = lookup.tables_of(edit tx, [district], missed.map(((_, sale)) => sale.order()))
+  table = lookup.table_of(edit tx, district, missed.map(((_, sale)) => sale.order()))
 
   items = missed.filter_map(((sale_id, sale)) => {
     returned = refund.count_returned(
@@ -115,7 +115,7 @@ fn compare_page(edit tx: Tx, district: DistrictCode, page: Page<SaleRow>) -> Pag
       panic("only what was bought has been returned")
     }
 
-    compare(sale, returned, tables[0])
+    compare(sale, returned, table)
   })
 
   Page { items, next: page.next }

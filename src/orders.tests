@@ -1,11 +1,13 @@
 import keys
+import sql
 import tasks
 import server/scenarios
 import server/test_db
 import ./assessment { Item }
 import ./samples { during, since, toys }
 import ./scene {
-  add_district, add_flat_district, admin, enter, order_body, refusal_of, sell, with_server,
+  add_district, add_flat_district, admin, enter, order_body, refusal_of, sell, stall, while_stalled,
+  with_server,
 }
 import ./tax_table { Exemption, Holiday, Membership, Rate }
 
@@ -78,6 +80,34 @@ test "a misspelled code or an impossible amount is refused" {
     expect sell("A", 10, []).status() == 400
     expect sell("A", 10, List.filled(501, toys(1))).status() == 400
     expect admin().post("/orders", good).status() == 201
+  })
+}
+
+test "an order that arrives as the tables change is taxed under those of one moment" {
+  with_server(() => {
+    _ = add_flat_district("FR", 5)
+    add_district("BUS")
+    _ = enter("BUS", "rates", Rate { percent: 1, period: since(1) })
+
+    // The order can read the other tables at once, but waits for the holidays.
+    change: Sql = """
+      do $$ begin
+        lock table holiday;
+        update rate set percent = 7 where district = 'FR';
+        insert into membership values (9, 'BUS', '10001', '2027-03-01');
+        insert into holiday values (9, 'FR', null, 500, '2027-03-01');
+      end $$
+      """
+
+    while_stalled(
+      () => stall(change),
+      1,
+      () => {},
+      _ => {
+        (before, after) = (75, 70 + 15)
+        expect [before, after].has(sell("A", 10, [toys(1000), toys(500)]).int_at("tax_cents"))
+      },
+    )
   })
 }
 

@@ -38,7 +38,6 @@ data Return is Json {
   districts: List<DistrictRefund>,
 }
 
-// Transactions are serializable, so each return is calculated from all of the ones before it.
 fn submit_return(_: Checkout, edit tx: Tx, order: Reference, new: NewReturn) -> Created<Return> {
   // What's saved was calculated from this order's sale and from its earlier returns.
   claim before save(_, saved_under, saved) {
@@ -53,7 +52,12 @@ fn submit_return(_: Checkout, edit tx: Tx, order: Reference, new: NewReturn) -> 
 
   claim save.calls.size <= 1
 
+  // An order's returns take turns, so each is calculated from all of the ones before it.
+  claim before returned_so_far(_, id) { sales.lock(_, id) called }
+  claim before find(_, id, _) { sales.lock(_, id) called }
+
   (sale_id, sale) = sales.find(edit tx, order)
+  sales.lock(edit tx, sale_id)
 
   // A retry gets the first reply.
   if find(edit tx, sale_id, new.reference) is some(first) {

@@ -97,6 +97,11 @@ pub fn find(edit tx: Tx, reference: Reference) -> (Int, Sale) {
   (row.id, load(edit tx, row))
 }
 
+// Waits for the sale's other returns to end, and keeps any more waiting until this transaction has.
+pub fn lock(edit tx: Tx, id: Int) {
+  _ = tx.one<Int>("select id from {access.sales()} where id = {id} for update")
+}
+
 pub fn load(edit tx: Tx, row: SaleRow) -> Sale {
   SaleRow { id, reference, postal_code, sold_on, tax_cents } = row
   items = tx.all<Item>("select * from {access.sale_items()} where sale_id = {id} order by item")
