@@ -10,6 +10,7 @@ from contextlib import contextmanager
 DATABASE_URL = os.environ["DATABASE_URL"]
 TOKEN = "the-admin-token-for-this-script"
 PORTS = [int(os.environ["PORT"]) + copy for copy in range(2)]
+PSQL = ["psql", "--quiet", "--no-align", "--tuples-only", f"--dbname={DATABASE_URL}"]
 OPENER = urllib.request.build_opener(urllib.request.ProxyHandler({}))
 
 
@@ -33,14 +34,13 @@ def call(path, body=None, copy=0):
 
 
 def run_sql(statement):
-    subprocess.run(["psql", "--quiet", f"--command={statement}", DATABASE_URL], check=True, capture_output=True)
+    return subprocess.run([*PSQL, f"--command={statement}"], check=True, capture_output=True, text=True).stdout
 
 
 # Others can read the table meanwhile, but wait to write it.
 @contextmanager
 def table_locked(table):
-    command = ["psql", "--quiet", "--no-align", "--tuples-only", DATABASE_URL]
-    with subprocess.Popen(command, stdin=subprocess.PIPE, stdout=subprocess.PIPE, text=True) as psql:
+    with subprocess.Popen(PSQL, stdin=subprocess.PIPE, stdout=subprocess.PIPE, text=True) as psql:
         print(f"begin; lock table {table} in share mode; select 'locked';", file=psql.stdin, flush=True)
         assert psql.stdout.readline() == "locked\n"
         yield

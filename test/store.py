@@ -1,0 +1,75 @@
+# A store of many sales, which would take too long to send.
+from service import call, run_sql
+
+CITIES = 40
+SINCE_2016 = {"starts_on": "2016-01-01"}
+TABLES = ("sale", "sale_item", "sale_district", "refund", "refund_item", "refund_district")
+
+
+def add_district(code, percent, postal_codes):
+    call("/districts", {"code": code, "name": code, "kind": "special"})
+    rate = call(f"/districts/{code}/rates", {"percent": percent, "period": SINCE_2016})
+    for postal_code in postal_codes:
+        call(f"/districts/{code}/memberships", {"postal_code": str(postal_code), "period": SINCE_2016})
+    return rate
+
+
+# The sales are spread evenly over 2025 and 2026. Each has three items at 1000, from 100 categories,
+# and is in S0 at 5%, in ALL at 0%, and in one of the cities at 1%. One in ten has an item returned.
+def load(sales):
+    postal_codes = range(10000, 10000 + CITIES)
+    add_district("S0", 5, postal_codes)
+    add_district("ALL", 0, postal_codes)
+    for city in range(CITIES):
+        add_district(f"C{city}", 1, [postal_codes[city]])
+
+    triggers = lambda verb: "".join(f"alter table {table} {verb} trigger user;" for table in TABLES)
+    run_sql(f"""
+        {triggers("disable")}
+        set enable_seqscan = off;
+        with sold as (
+            insert into sale (reference, postal_code, sold_on, tax_cents)
+            select 'old-' || n, 10000 + n % {CITIES}, date '2025-01-01' + (n * 730::bigint / {sales})::int, 180
+            from generate_series(0, {sales} - 1) n returning *),
+          items as (
+            insert into sale_item
+            select id, item, 'c' || (3 * id + item) % 100, 1000, 1 from sold, generate_series(0, 2) item),
+          charged as (
+            insert into sale_district
+            select id, sold_on, code, percent, 3000, 30 * percent, array_fill('taxed'::text, array[3]),
+              array_fill(10 * percent, array[3])
+            from sold, lateral (values ('ALL', 0), ('C' || postal_code::int - 10000, 1), ('S0', 5)) taxing (code, percent)
+            returning *),
+          returned as (
+            insert into refund (sale_id, reference, returned_on, tax_cents)
+            select id, 'R', sold_on, 60 from sold where id % 10 = 0 returning *),
+          pieces as (insert into refund_item select id, sale_id, 0, 1 from returned)
+        insert into refund_district
+        select id, sale_id, returned_on, district, 1000, 10 * percent from returned join charged using (sale_id);
+        {triggers("enable")}
+        """)
+
+
+def add_town(code, postal_code):
+    rate = add_district(code, 1, [postal_code])
+    sell_in_town(postal_code)
+    return rate
+
+
+def sell_in_town(postal_code):
+    toy = [{"category": "toys", "price_cents": 1000, "quantity": 1}]
+    for n in range(40):
+        order = {"reference": f"{postal_code}-{n}", "postal_code": postal_code, "sold_on": "2026-12-10", "items": toy}
+        call("/orders", order)
+
+
+def file(district, first, last):
+    return call(f"/districts/{district}/filings", {"from": first, "through": last})
+
+
+def preview(district, first, last):
+    return call(f"/districts/{district}/filing-preview?from={first}&through={last}")
+
+
+def affected(district, first, last):
+    return call(f"/districts/{district}/affected-sales?from={first}&through={last}")["items"]
