@@ -339,6 +339,94 @@ test "a shortfall is paid once, only within reach, and is taken back if its entr
   })
 }
 
+fn affected_in_march(district: Str) -> List<Text> {
+  page = admin().get("/districts/{district}/affected-sales?from=2026-03-01&through=2026-03-31")
+  json.parse(page.body).at("items").items().map(sale => {
+    "{sale.at("reference").text()} {sale.at("charged_cents").int()} {sale.at("due_cents").int()}"
+  })
+}
+
+test "a town lists and adjusts the sales of postal codes that it has lost, gained, or had for a time" {
+  with_server(() => {
+    add_district("TOWN")
+    _ = enter("TOWN", "rates", Rate { percent: 1, period: since("01-01") })
+    first =
+      enter("TOWN", "memberships", Membership { postal_code: "20001", period: since("01-01") })
+    sell("E", "03-10", [toys(10_000)], "20001")
+    sell("F", "03-11", [toys(20_000)], "20002")
+    expect post("03-01", "03-31", "TOWN").int_at("payable_cents") == 100
+
+    expect admin().delete(first).status() == 204
+    second =
+      enter("TOWN", "memberships", Membership { postal_code: "20002", period: since("01-01") })
+    expect affected_in_march("TOWN") == ["E 100 0", "F 0 200"]
+    expect figures_of(post("04-01", "04-30", "TOWN")) == ["adjustment 200", "payable 200"]
+
+    // Now nothing but its adjustment ties F to the town.
+    expect admin().delete(second).status() == 204
+    expect affected_in_march("TOWN") == ["E 100 0"]
+    may = post("05-01", "05-31", "TOWN")
+    expect figures_of(may) == ["adjustment -200", "payable -200"]
+    expect lines_of(may) == ["adjustment F F 03-11 -200"]
+  })
+}
+
+test "an adjustment that's taken back keeps its place among the others, by its sale's date" {
+  with_server(() => {
+    add_state_and_city()
+    for (day, postal_code) in [("03-03", "10003"), ("03-02", "10002"), ("03-01", "10003")] {
+      sell("S{day}", day, [toys(1000)], postal_code)
+    }
+
+    mistake =
+      enter("ST", "memberships", Membership { postal_code: "10002", period: since("01-01") })
+    _ = post("03-01", "03-31")
+    expect admin().delete(mistake).status() == 204
+    _ = enter("ST", "memberships", Membership { postal_code: "10003", period: since("01-01") })
+    expect lines_of(post("04-01", "04-30")) == [
+      "adjustment S03-01 S03-01 03-01 50",
+      "adjustment S03-02 S03-02 03-02 -50",
+      "adjustment S03-03 S03-03 03-03 50",
+    ]
+  })
+}
+
+test "a district's pages have each affected sale once, in order, however far apart they are" {
+  days: [Str] = [
+    "9999-12-31", "03-04", "03-01", "0001-01-01", "03-02", "03-02", "03-02", "03-03", "03-08",
+    "2027-03-09", "12-31", "0001-01-01", "9999-12-30", "03-07",
+  ]
+
+  with_server(() => {
+    add_district("ST")
+    _ = enter("ST", "rates", Rate { percent: 5, period: since("0001-01-01") })
+    for at, day in days {
+      sell("S{at}", day, [toys(1000)])
+      sell("elsewhere-{at}", day, [toys(1000)], "99999")
+    }
+
+    _ = enter("ST", "memberships", Membership { postal_code: "10001", period: since("0001-01-01") })
+    expected =
+      List.filled_by(days.size, at => at).sorted_by(at => dated(days[at])).map(at => "S{at}")
+    for limit in [1, 2, 3, 7, 14, 100] {
+      path = "/districts/ST/affected-sales?from=0001-01-01&through=9999-12-31&limit={limit}"
+      var pages = List<List<Text>>(), after = ""
+      loop {
+        page = json.parse(admin().get("{path}&after={after}").body)
+        pages.push(page.at("items").items().map(sale => sale.at("reference").text()))
+        after = page.at("next").opt_text() else break
+      }
+
+      expect pages == expected.chunks(limit).map(page => copy page)
+    }
+
+    expect admin()
+        .get("/districts/ST/affected-sales?from=2020-01-01&through=2020-01-01&after=x")
+        .status()
+      == 400
+  })
+}
+
 test "lines of one kind go by date, and then in the order that they were recorded" {
   with_server(() => {
     add_state_and_city()

@@ -4,8 +4,8 @@
 import time
 
 import store
-from service import DATABASE_URL, run_sql, two_copies
-from store import affected, file
+from service import DATABASE_URL, call, run_sql, two_copies
+from store import affected, file, preview
 
 SALES = 20_000
 BOTH_YEARS = ("2025-01-01", "2026-12-31")
@@ -32,17 +32,40 @@ def rows_read_by(work):
     return rows_so_far() - before
 
 
-def small_town():
-    assert file("TOWN", "2025-01-01", "2025-12-31")["payable_cents"] == 0
-    assert file("TOWN", "2026-01-01", "2026-11-30")["payable_cents"] == 0
-    assert file("TOWN", "2026-12-01", "2026-12-31")["payable_cents"] == 400
-    assert affected("TOWN", *BOTH_YEARS) == []
+# Each has 40 sales on one day. They concern it in different ways.
+def add_towns(name, first_postal_code):
+    charged, gained, lost = (str(first_postal_code + n) for n in range(3))
+    store.add_town(f"{name}-CHARGED", charged)
+
+    store.sell_in_town(gained)
+    store.add_district(f"{name}-GAINED", 1, [gained, *(f"{gained}X{n}" for n in range(20))])
+
+    store.add_town(f"{name}-LOST", lost)
+    [area] = call(f"/districts/{name}-LOST/memberships")["items"]
+    run_sql(f"update membership set postal_code = '10000', ends_on = '2024-12-31' where id = {area['id']}")
+    return [(f"{name}-CHARGED", 400, 0), (f"{name}-GAINED", 400, 40), (f"{name}-LOST", 400, 40)]
 
 
+def check_town(town, payable, listed):
+    def work():
+        assert file(town, "2025-01-01", "2025-12-31")["payable_cents"] == 0
+        assert file(town, "2026-01-01", "2026-11-30")["payable_cents"] == 0
+        assert preview(town, "2026-12-01", "2026-12-31")["payable_cents"] == payable
+        assert file(town, "2026-12-01", "2026-12-31")["payable_cents"] == payable
+        for period in (BOTH_YEARS, ("0001-01-01", "9999-12-31")):
+            assert len(affected(town, *period)) == listed
+
+    rows = rows_read_by(work)
+    print(f"{town}: {rows} rows")
+    assert rows < SALES / 4, f"{town} has 40 sales, but read {rows} rows"
+
+
+# Postgres's statistics know of some of the towns, and not of the others.
 with two_copies(DATABASE_URL):
     store.load(SALES)
+    towns = add_towns("OLD", 20001)
     run_sql("analyze")
-    store.add_town("TOWN", "20001")
+    towns += add_towns("NEW", 30001)
 
-rows = rows_read_by(small_town)
-assert rows < SALES / 4, f"a town with 40 sales read {rows} rows"
+for town in towns:
+    check_town(*town)
