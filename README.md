@@ -64,7 +64,7 @@ Send a bearer token. An `admin` may do all that an `accountant` may, who may do 
 - Each district's tax is rounded once, on the whole order, with half a cent going up.
 - An order or a return is safe to send again. The same `reference` gets the first reply, or 409 if the contents differ.
 - Dates in the future are accepted. To correct a mistyped sale, return all of it on its own sale date, and send it again under a new reference.
-- A list is `{"items": […], "next": "…"}`. Pass `next` as `?after=` until there's none. A page of a rate's affected sales can be short or empty and still have a `next`. A district's pages are full until the last, so one can be slow: passing over a million unaffected sales takes about half a minute.
+- A list is `{"items": […], "next": "…"}`. Pass `next` as `?after=` until there's none. A page of a rate's affected sales can be short or empty and still have a `next`. A district's pages are full until the last, so one can be slow: passing over a million of its unaffected sales takes about 15 seconds.
 
 ### Filings
 - A district's first filing starts on any day, and each later one the day after the last ended, or gets 409. A period has up to 366 days. Sending a filed period again gets its first reply.
@@ -75,7 +75,7 @@ Send a bearer token. An `admin` may do all that an `accountant` may, who may do 
 - Once a filing is withdrawn, the district files and previews as if it had never been made, so the rules above count only the filings that stand. It keeps its figures and lines, with `withdrawn` true. Withdrawing it again gets the same reply.
 - Filings are withdrawn newest first. One gets 409 while a later filing of its district stands.
 
-A month of 20,000 sales that all missed a rate files in 3 to 5 seconds, while checkout carries on. A filing or a preview passes over every sale within reach, which takes about 9 seconds for 200,000, so let a proxy wait for it.
+A month of 20,000 sales that all missed a rate files in 3 to 5 seconds, while checkout carries on. A filing or a preview passes over each of the district's own sales within reach, which takes about half a minute for a million, so let a proxy wait for it. Those are the sales that were recorded with it or that it now contains, so a small town's takes a moment however large the store is.
 
 ### Waiting
 The accountants' requests wait their turn, so that checkout never waits for them. One that runs out of time, waiting or running, gets 503 or 504.

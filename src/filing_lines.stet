@@ -28,10 +28,12 @@ data LineRow is Row {
 // The lines of the district's next filing. A sale or a return is taken because it has no line yet,
 // and never by its id or its time, so one that commits during a filing is left for the next.
 //
-// An adjustment brings what's been paid of a sale's shortfall to what that now is.
+// An adjustment brings what's been paid of a sale's shortfall to what that now is, even if the sale
+// no longer concerns the district.
 //
 // `except` is never planned as a nested loop, as `not exists` can be when Postgres's statistics are
-// out of date. Each `offset 0` is there for a like reason, as in `compared_sales`.
+// out of date. Each `offset 0` is there for a like reason, since it has a row looked up by
+// its id.
 fn unfiled(by: Accountant, district: DistrictCode, reach: Dates) -> sql.Rows<LineRow> {
   """
     select row_number() over (order by part, dated_on, id) as line, kind, id, dated_on,
@@ -71,7 +73,9 @@ fn unfiled(by: Accountant, district: DistrictCode, reach: Dates) -> sql.Rows<Lin
           from {access.refund_items()} join {access.sale_items()} using (sale_id, item)
           where refund_item.refund_id = refunded.refund_id) goods) price
       union all
-      select 3, 'adjustment', id, max(sold_on), 0, 0, 0, 0, sum(cents)::bigint
+      select 3, 'adjustment', id,
+        coalesce(max(sold_on), (select sold_on from {access.sales()} where sale.id = unpaid.id)),
+        0, 0, 0, 0, sum(cents)::bigint
       from (
         select id, sold_on, greatest(shortfall_after_returns_cents, 0) as cents
         from {late_rates.compared_sales(district, reach, returns_through: reach.through)} compared
@@ -124,6 +128,7 @@ pub fn unfiled_totals(
   period: Dates,
   reach: Dates,
 ) -> List<Total> {
+  late_rates.plan_by_index(edit tx)
   tx.all<Total>("select * from {batches_of(unfiled(by, district, reach), period)} batches")
 }
 
@@ -141,6 +146,7 @@ pub fn save(
   period: Dates,
   reach: Dates,
 ) -> Int {
+  late_rates.plan_by_index(edit tx)
   count = tx.execute_and_count("""
     insert into {access.filing_batches(by)} (filing_id, district, first_line, kind, is_late, count,
       gross_cents, exempt_cents, holiday_cents, taxable_cents, tax_cents, ids, line_tax_cents)

@@ -20,8 +20,8 @@ import ./queues { Queue }
 import ./tax_table { Day }
 
 pub fn add_routes(edit router: http.Router<access.Identity>) {
-  // These pass over every sale within reach, so they take longer each year, or wait for one that
-  // does.
+  // These pass over the district's sales within reach, so they take longer each year, or wait for
+  // one that does.
   router.with(Queue.filings.options(), slow => {
     slow.write("POST /districts/:district/filings", submit_filing)
     slow.read("GET /districts/:district/filing-preview", show_preview)

@@ -21,7 +21,7 @@ import ./queues { Queue }
 import ./refund
 import ./returns
 import ./sales { Sale, SaleRow }
-import ./tax_table { Day, Period, TaxTable }
+import ./tax_table { Day, Period, TaxTable, Treatment }
 
 pub fn add_routes(edit router: http.Router<access.Identity>) {
   router.with(Queue.reports.options(), group => {
@@ -91,7 +91,7 @@ fn page_for_district(
   }
 
   districts.check_exists(by, edit tx, district)
-  page = tx.page<SaleRow>(sales_that_differ(district, dates), "sold_on, id", wanted)
+  page = page_that_differs(edit tx, district, dates, wanted)
   compare_page(edit tx, district, page)
 }
 
@@ -142,34 +142,104 @@ fn sales_that_missed(rate: SavedRate) -> sql.Rows<access.Sales> {
     """)
 }
 
+// A search gathers all of its days' sales before it compares any. So this searches one day, and
+// then twice as many each time, up to a year, until it has more than a page.
+fn page_that_differs(
+  edit tx: Tx,
+  district: DistrictCode,
+  dates: Dates,
+  wanted: PageRequest,
+) -> Page<SaleRow> {
+  plan_by_index(edit tx)
+  var found = List<Int>(), length = 1, start = first_day_with_sales(edit tx, dates, wanted.after)
+  while found.size <= wanted.limit and start is some(from) {
+    through = min(from.plus_days(length - 1) else dates.through, dates.through)
+    rows = sales_that_differ(district, Dates { from, through })
+    more = PageRequest { after: wanted.after, limit: wanted.limit + 1 }
+    found.extend(tx.page<ComparedSale>(rows, "sold_on, id", more).items.map(sale => sale.id))
+
+    rest = Dates { from: through.plus_days(1) else break, through: dates.through }
+    start = first_day_with_sales(edit tx, rest, wanted.after)
+    length = min(2 * length, 366)
+  }
+
+  tx.page<SaleRow>(access.sales().where("id = any({found})"), "sold_on, id", wanted)
+}
+
+fn first_day_with_sales(edit tx: Tx, dates: Dates, after: Text?) -> Day? {
+  rows = access.sales().where("sold_on between {dates.from} and {dates.through}")
+  tx.page<SaleRow>(rows, "sold_on, id", PageRequest { after, limit: 1 }).items.first()?.sold_on
+}
+
 // Just the sales that `compare` would list, so that no other takes up room on a page.
-fn sales_that_differ(district: DistrictCode, dates: Dates) -> sql.Rows<SaleRow> {
+fn sales_that_differ(district: DistrictCode, dates: Dates) -> sql.Rows<ComparedSale> {
+  compared_sales(district, dates, returns_through: none)
+    .where("shortfall_after_returns_cents is not null")
+}
+
+// Call this before a statement that has `compared_sales`. Postgres can't tell how few sales a
+// postal code has. So for a small town it would read every sale, and spend seconds compiling the
+// statement.
+pub fn plan_by_index(edit tx: Tx) {
+  _ = tx.one<Text>(
+    "select set_config('enable_seqscan', 'off', true) || set_config('jit', 'off', true)"
+  )
+}
+
+// `is_inside` says whether the district now contains the postal code on the sale date. The other
+// terms are those that it charged, if it was on the sale.
+data ConcernedSale is Row {
+  id: Int,
+  sold_on: Day,
+  is_inside: Bool,
+  percent: Percent?,
+  item_treatments: List<Treatment>?,
+  item_tax_cents: List<Cents>?,
+}
+
+// The sales that were recorded with the district, and those that it now contains. Nothing was
+// charged or is due on any other.
+//
+// Only the index by postal code suits a comparison of pairs, so Postgres can't go through all of a
+// day's sales instead. Nor can it make a full join a nested loop, whatever its statistics say.
+fn concerned_sales(district: DistrictCode, dates: Dates) -> sql.Rows<ConcernedSale> {
   """
-    select id, reference, postal_code, sold_on, tax_cents
-    from {compared_sales(district, dates, returns_through: none)} compared
-    where shortfall_after_returns_cents is not null
+    select id, sold_on, inside.id is not null as is_inside, percent, item_treatments, item_tax_cents
+    from (
+      select sale_id as id, sold_on, percent, item_treatments, item_tax_cents
+      from {access.sale_districts()}
+      where sale_district.district = {district} and sold_on between {dates.from} and {dates.through}
+    ) charged
+    full join (
+      select sold.* from {access.memberships()}
+      cross join lateral (
+        select id, sold_on from {access.sales()}
+        where (sale.postal_code, sale.sold_on)
+          between (membership.postal_code, greatest(membership.starts_on, {dates.from}))
+          and (membership.postal_code, least(membership.ends_on, {dates.through}))
+        offset 0) sold
+      where membership.district = {district}
+    ) inside using (sold_on, id)
+    order by sold_on, id offset 0
     """
 }
 
 // The shortfall is none if `compare` wouldn't list the sale.
-pub data ComparedSale is Row { sale: SaleRow, shortfall_after_returns_cents: Int? }
+pub data ComparedSale is Row { id: Int, sold_on: Day, shortfall_after_returns_cents: Int? }
 
-// Does what `compare` does to every sale of these days, without loading any. That takes a second
-// copy of the calculations, and a test compares the two.
+// Does what `compare` does to each sale of these days that concerns the district, without loading
+// any. That takes a second copy of the calculations, and a test compares the two.
 //
 // Most sales are ruled out by their terms, which is quicker than by their amounts: either no rate
 // is involved, or the rate and the items that it taxes are the same.
-//
-// `offset 0` has each charge looked up by its sale. Without it, Postgres reads all of a district's
-// charges for each sale, if the district is newer than its statistics.
 pub fn compared_sales(
   district: DistrictCode,
   dates: Dates,
   returns_through: Day?,
 ) -> sql.Rows<ComparedSale> {
   """
-    select sale.id, sale.reference, sale.postal_code, sale.sold_on, sale.tax_cents,
-      case when coalesce(charged.percent, 0) = 0 and coalesce(due.percent, 0) = 0 then null
+    select sale.id, sale.sold_on,
+      case when coalesce(sale.percent, 0) = 0 and coalesce(due.percent, 0) = 0 then null
       else (
         with bought as not materialized (
           select item, price_cents, quantity,
@@ -191,7 +261,7 @@ pub fn compared_sales(
               + 50, 100) as due_so_far
           from bought),
         amounts as (
-          select quantity, coalesce(charged.item_tax_cents[item + 1], 0) as charged_cents,
+          select quantity, coalesce(sale.item_tax_cents[item + 1], 0) as charged_cents,
             due_so_far - coalesce(lag(due_so_far) over (order by item), 0) as due_cents,
             (select coalesce(sum(refund_item.quantity), 0) from {access.refund_items()}
               where refund_item.sale_id = sale.id and refund_item.item = running.item
@@ -200,8 +270,8 @@ pub fn compared_sales(
             ) as returned
           from running)
         select case
-          when charged.percent = due.percent and not exists (
-            select 1 from bought where is_taxed <> (charged.item_treatments[item + 1] = 'taxed'))
+          when sale.percent = due.percent and not exists (
+            select 1 from bought where is_taxed <> (sale.item_treatments[item + 1] = 'taxed'))
           then null
           else (
             select case when at_first <> 0 or on_returned <> 0 then at_first - on_returned end
@@ -210,20 +280,12 @@ pub fn compared_sales(
                 sum(div(2 * due_cents * returned + quantity, 2 * quantity))
                   - sum(div(2 * charged_cents * returned + quantity, 2 * quantity)) as on_returned
               from amounts) shortfall) end) end as shortfall_after_returns_cents
-    from {access.sales()}
-    left join lateral (
-      select * from {access.sale_districts()} where sale_district.sale_id = sale.id offset 0
-    ) charged on charged.district = {district}
+    from {concerned_sales(district, dates)} sale
     left join lateral (
       select percent from {access.rates()}
       where rate.district = {district}
         and sale.sold_on between rate.starts_on and coalesce(rate.ends_on, 'infinity')
-      order by rate.starts_on desc limit 1) due
-      on exists (
-        select 1 from {access.memberships()}
-        where membership.district = {district} and membership.postal_code = sale.postal_code
-          and sale.sold_on between membership.starts_on and coalesce(membership.ends_on, 'infinity'))
-    where sale.sold_on between {dates.from} and {dates.through}
+      order by rate.starts_on desc limit 1) due on sale.is_inside
     """
 }
 

@@ -321,36 +321,44 @@ fn enter_some(edit rng: random.Rng, district: Str) -> List<Text> {
   paths
 }
 
-fn shortfalls_by_sql(
-  district: DistrictCode,
-  dates: Dates,
-  returns_through: Day,
-) -> List<(Reference, Int)> {
-  db.all<ComparedSale>("""
-    select * from {compared_sales(district, dates, returns_through)} compared
-    where shortfall_after_returns_cents <> 0 order by id
-    """)
-    .filter_map(found => (found.sale.reference, try found.shortfall_after_returns_cents))
+data Shortfall is Row { reference: Reference, cents: Int? }
+
+fn shortfalls_by_sql(compared: sql.Rows<ComparedSale>) -> List<(Reference, Int?)> {
+  found = db.snapshot(tx => {
+    plan_by_index(edit tx)
+    tx.all<Shortfall>("""
+      select reference, shortfall_after_returns_cents as cents
+      from {compared} compared join {access.sales()} using (id) order by id
+      """)
+  })
+
+  found.map(sale => (sale.reference, sale.cents))
 }
 
 fn expect_sql_agrees_with_compare(district: DistrictCode) {
   with db.Pool = db.new_pool(), db.Db = test_db.of_scene() {
     dates = Dates { from: march(1), through: march(4) }
-    by_sql =
-      db.all<Text>("select reference from {sales_that_differ(district, dates)} found order by id")
     every_sale = db.page<SaleRow>(access.sales(), "id", db.PageRequest { limit: 100 })
     compared = db.snapshot(tx => compare_page(edit tx, district, every_sale))
-    expect by_sql == compared.items.map(sale => Text(sale.reference))
+    expect shortfalls_by_sql(sales_that_differ(district, dates)).map(((reference, _)) => reference)
+      == compared.items.map(sale => sale.reference)
 
     // The returns are all on the 20th.
-    expect shortfalls_by_sql(district, dates, march(20))
-      == compared.items
-        .map(sale => (sale.reference, sale.shortfall_after_returns_cents))
-        .filter(((_, cents)) => cents != 0)
-    expect shortfalls_by_sql(district, dates, march(19))
-      == compared.items
-        .map(sale => (sale.reference, sale.shortfall_cents))
-        .filter(((_, cents)) => cents != 0)
+    for day in [19, 20] {
+      short =
+        compared_sales(district, dates, march(day)).where("shortfall_after_returns_cents <> 0")
+      expect shortfalls_by_sql(short)
+        == compared.items
+          .map(
+            sale => (
+              sale.reference,
+              some(
+                if day == 20 { sale.shortfall_after_returns_cents } else { sale.shortfall_cents }
+              ),
+            )
+          )
+          .filter(((_, cents)) => cents != some(0))
+    }
   }
 }
 
