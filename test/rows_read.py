@@ -60,6 +60,19 @@ def check_town(town, payable, listed):
     assert rows < SALES / 4, f"{town} has 40 sales, but read {rows} rows"
 
 
+def list_and_preview_state():
+    assert affected("S0", "2026-01-01", "2026-12-31") == []
+    assert preview("S0", "2026-01-01", "2026-12-31")["payable_cents"] == 145 * SALES // 2
+
+
+def check_old_holidays():
+    usual = rows_read_by(list_and_preview_state)
+    with two_copies(DATABASE_URL):
+        store.add_old_holidays("S0")
+    rows = rows_read_by(list_and_preview_state)
+    assert rows < 2 * usual, f"old holidays took the rows read from {usual} to {rows}"
+
+
 # Postgres's statistics know of some of the towns, and not of the others.
 with two_copies(DATABASE_URL):
     store.load(SALES)
@@ -69,3 +82,4 @@ with two_copies(DATABASE_URL):
 
 for town in towns:
     check_town(*town)
+check_old_holidays()

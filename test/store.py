@@ -73,3 +73,12 @@ def preview(district, first, last):
 
 def affected(district, first, last):
     return call(f"/districts/{district}/affected-sales?from={first}&through={last}")["items"]
+
+
+# August 7 to 9 of each year from 2016 to 2025, for each of 60 categories.
+def add_old_holidays(district):
+    for year in range(2016, 2026):
+        period = {"starts_on": f"{year}-08-07", "ends_on": f"{year}-08-09"}
+        for n in range(60):
+            call(f"/districts/{district}/holidays", {"category": f"c{n}", "max_price_cents": 10000, "period": period})
+    run_sql("analyze holiday")
