@@ -7,13 +7,19 @@ import ./assessment { Item }
 import ./samples { toys }
 import ./scene { add_district, admin, enter, with_server }
 import ./tax_table { Day, Exemption, Holiday, Membership, Period, Rate }
+import ./money
+import ./codes
 
 with scenarios
 with Keys, keys.KeyChecks = scene.secrets()
 
 const all_year: Str = "from=2026-01-01&through=2026-12-31"
 
-fn day_of(month: Int, day: Int) -> Day { Date.of(2026, month, day) else panic("2026 has that day") }
+fn in_year(year: Int, month: Int, day: Int) -> Day {
+  Date.of(year, month, day) else panic("the year has that day")
+}
+
+fn day_of(month: Int, day: Int) -> Day { in_year(2026, month, day) }
 
 fn sell(reference: Str, postal_code: Str, sold_on: Day, items: [Item]) {
   body = json.object()
@@ -118,5 +124,51 @@ test "each late change shows on the districts' lists, and none alters what was r
     _ = enter("NEW", "memberships", Membership { postal_code: "100011234", period: new_year })
     expect affected("NEW") == [short, "C: 0, 480, 480, 480", "D: 0, 80, 80, 80"]
     expect no_district() == untaxed
+  })
+}
+
+test "of many years' holidays, each spares just the sales of its own days" {
+  with_server(() => {
+    since_2016 = Period { starts_on: in_year(2016, 1, 1) }
+    add_district("ST")
+    _ = enter("ST", "rates", Rate { percent: 5, period: since_2016 })
+    _ = enter("ST", "memberships", Membership { postal_code: "10001", period: since_2016 })
+    for (reference, day) in [("A", 6), ("B", 7), ("C", 9), ("D", 10)] {
+      sell(reference, "10001", day_of(8, day), [
+        Item { category: "coats", price_cents: 10_000, quantity: 1 },
+      ])
+    }
+
+    for year in 2016..=2026 {
+      period = Period { starts_on: in_year(year, 8, 7), ends_on: in_year(year, 8, 9) }
+      _ = enter("ST", "holidays", Holiday { category: "coats", max_price_cents: 10_000, period })
+    }
+
+    spared = ["A", "B", "C", "D"].map(reference => "{reference}: 500, 0, -500, -500")
+    expect affected("ST", "from=2026-08-06&through=2026-08-07") == [spared[1]]
+    expect affected("ST", "from=2026-08-09&through=2026-08-10") == [spared[2]]
+
+    _ = enter("ST", "holidays", Holiday { period: Period { starts_on: in_year(2020, 1, 1) } })
+    expect affected("ST") == spared
+  })
+}
+
+test "where holidays overlap, the highest limit counts, and no limit is higher than any" {
+  limits: [money.Price?] = each([1000, 3000, 2000], [3000, none, 1000], [none, 1000, 2000])
+  category: codes.Category? = each(some("toys"), none)
+  with_server(() => {
+    new_year = Period { starts_on: day_of(1, 1) }
+    add_district("ST")
+    _ = enter("ST", "rates", Rate { percent: 5, period: new_year })
+    _ = enter("ST", "memberships", Membership { postal_code: "10001", period: new_year })
+    for price in [3000, 3001, 10_000_000_000] {
+      sell("P{price}", "10001", day_of(3, 10), [toys(price)])
+    }
+
+    for max_price_cents in limits {
+      _ = enter("ST", "holidays", Holiday { category, max_price_cents, period: new_year })
+    }
+
+    expect affected("ST").size == if limits.has(none) { 3 } else { 1 }
   })
 }

@@ -65,12 +65,40 @@ def list_and_preview_state():
     assert preview("S0", "2026-01-01", "2026-12-31")["payable_cents"] == 145 * SALES // 2
 
 
-def check_old_holidays():
+# Each of these is 200 entries that bear on no sale, numbered by `n`.
+LONG_AGO, FAR_OFF = (f"date '{year}-01-02' + 9 * n, date '{year}-01-04' + 9 * n" for year in (2016, 2030))
+IDLE_ENTRIES = [
+    (table, f"{terms}, {days}")
+    for days in (LONG_AGO, FAR_OFF)
+    for table, terms in (
+        ("holiday", "'c' || n % 100, 10000"),
+        ("holiday", "null, null"),
+        ("exemption", "'c' || n % 100"),
+        ("rate", "9"),
+        ("membership", "'X' || n"),
+    )
+] + [
+    ("holiday", "'unsold-' || n, 10000, date '2026-01-01' + n, date '2026-01-03' + n"),
+    ("exemption", "'unsold-' || n, date '2016-01-01', null"),
+]
+
+
+def check_idle_entries():
     usual = rows_read_by(list_and_preview_state)
+    too_many = []
+    for table, columns in IDLE_ENTRIES:
+        run_sql(f"insert into {table} select -n, 'S0', {columns} from generate_series(1, 200) n; analyze {table}")
+        rows = rows_read_by(list_and_preview_state)
+        run_sql(f"delete from {table} where id < 0")
+        run_sql(f"vacuum analyze {table}")
+        if rows > 1.2 * usual:
+            too_many.append(f"{table} ({columns}): {rows}")
+    assert not too_many, "\n".join([f"with no such entries, {usual} rows are read", *too_many])
+
     with two_copies(DATABASE_URL):
         store.add_old_holidays("S0")
     rows = rows_read_by(list_and_preview_state)
-    assert rows < 2 * usual, f"old holidays took the rows read from {usual} to {rows}"
+    assert rows < 1.2 * usual, f"old holidays took the rows read from {usual} to {rows}"
 
 
 # Postgres's statistics know of some of the towns, and not of the others.
@@ -82,4 +110,4 @@ with two_copies(DATABASE_URL):
 
 for town in towns:
     check_town(*town)
-check_old_holidays()
+check_idle_entries()
