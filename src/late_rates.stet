@@ -239,24 +239,20 @@ pub fn compared_sales(
 ) -> sql.Rows<ComparedSale> {
   """
     select sale.id, sale.sold_on,
-      case when coalesce(sale.percent, 0) = 0 and coalesce(due.percent, 0) = 0 then null
+      case when coalesce(sale.percent, 0) = 0 and coalesce(sale.due_percent, 0) = 0 then null
       else (
         with bought as not materialized (
           select item, price_cents, quantity,
-            not exists (
-              select 1 from {access.exemptions()}
-              where exemption.district = {district} and exemption.category = sale_item.category
-                and sale.sold_on between exemption.starts_on and coalesce(exemption.ends_on, 'infinity'))
-            and not exists (
-              select 1 from {access.holidays()}
-              where holiday.district = {district}
-                and sale.sold_on between holiday.starts_on and coalesce(holiday.ends_on, 'infinity')
-                and (holiday.category is null or holiday.category = sale_item.category)
-                and (max_price_cents is null or sale_item.price_cents <= max_price_cents)) as is_taxed
+            (((select map from {exempt_days(district, dates)} exempt) ->> category)::datemultirange
+                @> sale.sold_on
+              or price_cents <= ((select map from {holiday_limits(district, dates)} limits)
+                -> (sale.sold_on || ' ' || category))::bigint
+              or price_cents <= ((select map from {holiday_limits(district, dates)} limits)
+                -> (sale.sold_on || ' '))::bigint) is not true as is_taxed
           from {access.sale_items()} where sale_item.sale_id = sale.id),
         running as (
           select item, quantity,
-            div(coalesce(due.percent, 0)
+            div(coalesce(sale.due_percent, 0)
               * sum(case when is_taxed then price_cents * quantity else 0 end) over (order by item)
               + 50, 100) as due_so_far
           from bought),
@@ -270,7 +266,7 @@ pub fn compared_sales(
             ) as returned
           from running)
         select case
-          when sale.percent = due.percent and not exists (
+          when sale.percent = sale.due_percent and not exists (
             select 1 from bought where is_taxed <> (sale.item_treatments[item + 1] = 'taxed'))
           then null
           else (
@@ -280,12 +276,56 @@ pub fn compared_sales(
                 sum(div(2 * due_cents * returned + quantity, 2 * quantity))
                   - sum(div(2 * charged_cents * returned + quantity, 2 * quantity)) as on_returned
               from amounts) shortfall) end) end as shortfall_after_returns_cents
-    from {concerned_sales(district, dates)} sale
-    left join lateral (
-      select percent from {access.rates()}
-      where rate.district = {district}
-        and sale.sold_on between rate.starts_on and coalesce(rate.ends_on, 'infinity')
-      order by rate.starts_on desc limit 1) due on sale.is_inside
+    from (
+      select *, case when is_inside
+        then ((select map from {rates_by_day(district, dates)} rates) -> sold_on::text)::numeric
+        end as due_percent
+      from {concerned_sales(district, dates)} concerned offset 0) sale
+    """
+}
+
+// A jsonb object, or none if it's empty. A statement builds it once, and each sale then finds its
+// own terms by their key, however many other entries the district has.
+data Lookup is Row { map: Text? }
+
+// Its keys are days, and its values are the percents that apply.
+fn rates_by_day(district: DistrictCode, dates: Dates) -> sql.Rows<Lookup> {
+  """
+    select jsonb_object_agg(day::date::text, percent) as map from (
+      select distinct on (day) day, percent from {access.rates()} cross join generate_series({days_covered(dates)}) day
+      where rate.district = {district} order by day, starts_on desc) applied
+    """
+}
+
+// Each key is a day, a space, and a category if the holiday has one. Its value is the highest price
+// that's spared.
+fn holiday_limits(district: DistrictCode, dates: Dates) -> sql.Rows<Lookup> {
+  """
+    select jsonb_object_agg(day::date || ' ' || coalesce(category, ''), cents) as map from (
+      select day, category, max(coalesce(max_price_cents, {money.max_cents})) as cents
+      from {access.holidays()} cross join generate_series({days_covered(dates)}) day
+      where holiday.district = {district} group by day, category) spared
+    """
+}
+
+// Its keys are categories, and its values are the days when they're exempt. Those go by ranges,
+// since a district may have thousands of exemptions on every day.
+fn exempt_days(district: DistrictCode, dates: Dates) -> sql.Rows<Lookup> {
+  """
+    select jsonb_object_agg(category, days) as map from (
+      select category, range_agg(daterange(starts_on, ends_on, '[]')) as days
+      from {access.exemptions()}
+      where exemption.district = {district}
+        and starts_on <= {dates.through} and {dates.from} <= coalesce(ends_on, 'infinity')
+      group by category) exempt
+    """
+}
+
+// The bounds and the step for a series of those of these days that an entry's period covers.
+fn days_covered(dates: Dates) -> sql.Fragment<Lookup> {
+  """
+    greatest(starts_on, {dates.from}::date)::timestamp,
+    least(ends_on, {dates.through}::date)::timestamp, interval '1 day'
     """
 }
 
