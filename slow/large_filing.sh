@@ -1,6 +1,6 @@
 #!/bin/sh
-# Runs test/busy_filing.py with ten times the sales. A filing that's slow to write gets checkout
-# refused at that size even on a fast machine. Run it from the project's top, after `stet build`.
+# Runs test/busy_filing.py with ten times the sales. Run it from the project's top, after
+# `stet build`.
 set -e
 data=$(mktemp -d)
 trap 'rm -rf "$data"' EXIT

@@ -9,6 +9,7 @@ from contextlib import contextmanager
 
 DATABASE_URL = os.environ["DATABASE_URL"]
 TOKEN = "the-admin-token-for-this-script"
+TIMEOUT = 60  # seconds
 PORTS = [int(os.environ["PORT"]) + copy for copy in range(2)]
 PSQL = ["psql", "--quiet", "--no-align", "--tuples-only", f"--dbname={DATABASE_URL}"]
 OPENER = urllib.request.build_opener(urllib.request.ProxyHandler({}))
@@ -21,7 +22,7 @@ def send(path, body=None, copy=0):
         headers={"authorization": f"Bearer {TOKEN}", "content-type": "application/json"},
     )
     try:
-        with OPENER.open(request, timeout=60) as reply:
+        with OPENER.open(request, timeout=TIMEOUT) as reply:
             return reply.status, json.load(reply)
     except urllib.error.HTTPError as refusal:
         return refusal.code, json.load(refusal)

@@ -1,0 +1,114 @@
+# The accountants' heaviest work on a store of two million sales, beside checkout, all on one server.
+import itertools
+import threading
+import time
+from concurrent.futures import ThreadPoolExecutor
+from contextlib import contextmanager
+
+import service
+import store
+from service import DATABASE_URL, call, order, piece, run_sql, send, two_copies
+from store import affected, file, preview
+
+service.TIMEOUT = 30 * 60
+YEAR_2025, YEAR_2026 = ("2025-01-01", "2025-12-31"), ("2026-01-01", "2026-12-31")
+BOTH_YEARS = ("2025-01-01", "2026-12-31")
+TWO_ITEMS = [{"category": f"c{n}", "price_cents": 1000, "quantity": 1} for n in range(2)]
+ORDER_NUMBERS = itertools.count()
+CLIENTS = ThreadPoolExecutor(40)
+
+
+def timed(work, *arguments):
+    began = time.monotonic()
+    return work(*arguments), time.monotonic() - began
+
+
+def promptly(work, *arguments):
+    result, seconds = timed(work, *arguments)
+    assert seconds < 2, (work.__name__, arguments, seconds)
+    return result
+
+
+def withdraw(filing):
+    assert send(f"/filings/{filing['id']}/withdrawal", {})[0] == 200
+
+
+# Meanwhile, each of these clients sends an order and a return, and each has to get 201 promptly.
+@contextmanager
+def checkout(clients, pause):
+    def keep_selling():
+        waits = []
+        while not stop.wait(pause):
+            n = next(ORDER_NUMBERS)
+            waits.append(timed(call, "/orders", order(f"new-{n}", str(10000 + n % store.CITIES), TWO_ITEMS))[1])
+            waits.append(timed(call, f"/orders/new-{n}/returns", piece("R", [0], 1))[1])
+        return waits
+
+    stop = threading.Event()
+    shops = [CLIENTS.submit(keep_selling) for _ in range(clients)]
+    try:
+        yield
+    finally:
+        stop.set()
+    waits = [wait for shop in shops for wait in shop.result()]
+    print(f"  the slowest of checkout's {len(waits)} requests took {max(waits):.2f} s")
+    assert max(waits) < 2
+
+
+def small_town():
+    store.add_town("SMALL", "20009")
+    for period, payable in ((YEAR_2025, 0), (("2026-01-01", "2026-11-30"), 0), (("2026-12-01", "2026-12-31"), 400)):
+        assert promptly(file, "SMALL", *period)["payable_cents"] == payable
+    assert promptly(affected, "SMALL", *BOTH_YEARS) == []
+
+
+def retried_filing():
+    city = file("C0", "2024-01-01", "2024-01-01")
+    assert city["payable_cents"] == 0
+    tries = [CLIENTS.submit(file, "S0", *YEAR_2025) for _ in range(4)]
+    time.sleep(1)
+    promptly(withdraw, city)
+    filings = [one.result() for one in tries]
+    assert filings == [filings[0]] * 4 and filings[0]["payable_cents"] == 145_000_000
+    withdraw(filings[0])
+
+
+def many_lists():
+    with checkout(clients=4, pause=0.2):
+        assert list(CLIENTS.map(lambda city: affected(f"C{city}", *BOTH_YEARS), range(14))) == [[]] * 14
+        path = "/districts/S0/affected-sales?from=2025-01-01&through=2026-12-31"
+        replies = list(CLIENTS.map(send, [path] * 20))
+    print(f"  the state's lists got {sorted(status for status, _ in replies)}")
+    assert (200, {"items": []}) in replies
+    assert all(reply == (200, {"items": []}) or reply[0] in (503, 504) for reply in replies)
+
+
+def old_holidays():
+    def seconds():
+        listed, to_list = timed(affected, "S0", *YEAR_2026)
+        previewed, to_preview = timed(preview, "S0", *YEAR_2026)
+        assert listed == [] and previewed["payable_cents"] == 145_000_000
+        print(f"  the list took {to_list:.1f} s, and the preview {to_preview:.1f} s")
+        return to_list, to_preview
+
+    usual = seconds()
+    store.add_old_holidays("S0")
+    assert all(now < 2 * before for before, now in zip(usual, seconds()))
+
+
+def very_large_filing():
+    assert file("ALL", *YEAR_2025)["payable_cents"] == 0
+    call("/districts/ALL/rates", {"percent": 1, "period": {"starts_on": "2025-01-01"}})
+    with checkout(clients=8, pause=0):
+        for _ in range(3):
+            filing = file("ALL", *YEAR_2026)
+            assert (filing["adjustment_cents"], filing["payable_cents"]) == (58_000_000, 58_000_000)
+            withdraw(filing)
+
+
+with two_copies(DATABASE_URL):
+    store.load(2_000_000)
+    run_sql("analyze")
+    for part in (small_town, retried_filing, many_lists, old_holidays, very_large_filing):
+        print(part.__name__, flush=True)
+        print(f"  done in {timed(part)[1]:.0f} s", flush=True)
