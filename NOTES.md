@@ -53,4 +53,5 @@ A filing *stands* until it's withdrawn.
 - A rate is 0 to 100 percent, with up to four places. An order has up to 500 items, of up to a million units at up to $100 million each, and comes to at most $1 billion. A request's body has up to 256 KiB.
 - An account is never removed. Once its token is ended it has none until it's given another, and the accounts that it added keep theirs. Account 1 always has a token. No list shows a token or its hash.
 - `/healthz` says only that the server is running. While the database is down it answers 200, and the other routes answer 503.
+- The reports are fast enough at two million sales. An entry hardly slows a district's filing, preview or list unless it bears on the sales, so old ones can stay in the tables.
 - A withdrawal waits for any filing that its district is making, and gets 409 if that one then stands after it.

@@ -64,7 +64,7 @@ Send a bearer token. An `admin` may do all that an `accountant` may, who may do 
 - Each district's tax is rounded once, on the whole order, with half a cent going up.
 - An order or a return is safe to send again. The same `reference` gets the first reply, or 409 if the contents differ.
 - Dates in the future are accepted. To correct a mistyped sale, return all of it on its own sale date, and send it again under a new reference.
-- A list is `{"items": […], "next": "…"}`. Pass `next` as `?after=` until there's none. A page of a rate's affected sales can be short or empty and still have a `next`. A district's pages are full until the last, so one can be slow: passing over a million of its unaffected sales takes about 15 seconds.
+- A list is `{"items": […], "next": "…"}`. Pass `next` as `?after=` until there's none. A page of a rate's affected sales can be short or empty and still have a `next`. A district's pages are full until the last, so one can be slow: passing over a million of its unaffected sales takes 10 to 15 seconds.
 
 ### Filings
 - A district's first filing starts on any day, and each later one the day after the last ended, or gets 409. A period has up to 366 days. Sending a filed period again gets its first reply.
@@ -88,7 +88,7 @@ The accountants' requests wait their turn, so that checkout never waits for them
 
 That takes up to 9 of a copy's 16 connections to the database, so don't lower `SQL_POOL`.
 
-A district has one filing or withdrawal at a time, and on each copy two previews and two of its lists of affected sales. Its other requests wait for those, and delay no other district's.
+A district has one filing or withdrawal at a time, and on each copy two previews and two requests for its own list of affected sales. The rest of those wait without delaying any other district.
 
 NOTES.md has the finer rules.
 
@@ -106,7 +106,7 @@ The numbers are those of the rules in NOTES.md.
 - **Which filing may be withdrawn (11).** Of a district's filings that stand, the newest may be withdrawn, and no other.
 - **What's payable (13).** It's the tax of the sales and late sales, less that of the returns and late returns, plus the adjustment. Given the right totals of a filing's lines, it equals their sum. Finding and totaling the lines is only tested, and so is every other figure, including the adjustment and what counts as late.
 
-**Proved,** of the handlers for orders and returns: what's passed on to be saved is what was sent, with the amounts that the calculations gave for it. No other handler calls the two functions that save. That an accepted order or return is saved at all is only tested.
+**Proved,** of the handlers for orders and returns: what's passed on to be saved is what was sent, with the amounts that the calculations gave for it. A return asks for its sale's lock before it reads the earlier returns. No other handler calls the two functions that save. That an accepted order or return is saved at all is only tested.
 
 Nothing is proved of the handlers that file, preview and withdraw. That they follow the last three rules above is tested, and the database checks some of it.
 
@@ -131,7 +131,10 @@ Before it calculates a refund or a shortfall, the server also checks that each o
 - That a withdrawn filing's sales, returns and adjustments are free again, and that withdrawing it changes nothing else (12, 14, 15). That's compared with the model, and tried with races, crashes and an older release's filing. Both of those scripts withdraw their month and file it again.
 - The no-district report (10), which is counted in SQL, against the model.
 - The list of accounts, and that either route ends a token (8), even for a request that's held open.
+- That accountants don't get checkout refused (16), and that one district doesn't hold up another. Crowds of stalled requests are sent beside orders and returns, and a script keeps a filing's write open while 16 clients sell. A read of the accountants' that doesn't wait in a queue doesn't compile, and nor does a serializable transaction, which a long write could get refused.
+- That a district's filings, previews and list don't slow with other districts' sales, or with entries that bear on none of its own. A script counts the rows that Postgres reads. slow/two_million.sh, which the gate doesn't run, times these and checkout on two million sales.
+- That an order is taxed under the tables of one moment, and that an order's returns take turns.
 - Roles, retries, races and crashes. A script races two real servers, and checks that a long history doesn't slow a sale or a return. It needs `psql`.
 
 ## The code
-In src/, money, tax_table, assessment, refund, filing_periods and figures are the calculations, and use no database. districts, entries, orders, returns, owed, no_district, late_rates (both lists of affected sales), filings and accounts have the routes. lookup, sales and filing_lines load and save, access says who may reach which table, and database has the schema. Claims stand at the top of their functions, and src/proofs/ has the lemmas.
+In src/, money, tax_table, assessment, refund, filing_periods and figures are the calculations, and use no database. districts, entries, orders, returns, owed, no_district, late_rates (both lists of affected sales), filings and accounts have the routes. lookup, sales and filing_lines load and save, access says who may reach which table, queues has the accountants' requests wait their turn, and database has the schema. Claims stand at the top of their functions, and src/proofs/ has the lemmas.

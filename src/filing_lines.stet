@@ -32,8 +32,7 @@ data LineRow is Row {
 // no longer concerns the district.
 //
 // `except` is never planned as a nested loop, as `not exists` can be when Postgres's statistics are
-// out of date. Each `offset 0` is there for a like reason, since it has a row looked up by
-// its id.
+// out of date. Each `offset 0` is there for a like reason, and has a row looked up by its id.
 fn unfiled(by: Accountant, district: DistrictCode, reach: Dates) -> sql.Rows<LineRow> {
   """
     select row_number() over (order by part, dated_on, id) as line, kind, id, dated_on,

@@ -292,7 +292,8 @@ data Lookup is Row { map: Text? }
 fn rates_by_day(district: DistrictCode, dates: Dates) -> sql.Rows<Lookup> {
   """
     select jsonb_object_agg(day::date::text, percent) as map from (
-      select distinct on (day) day, percent from {access.rates()} cross join generate_series({days_covered(dates)}) day
+      select distinct on (day) day, percent
+      from {access.rates()} cross join generate_series({days_covered(dates)}) day
       where rate.district = {district} order by day, starts_on desc) applied
     """
 }
