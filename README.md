@@ -50,20 +50,20 @@ Send a bearer token. An `admin` may do all that an `accountant` may, who may do 
 | | `GET /rates/:id/affected-sales` | The sales that missed this rate, with what was charged and due, and the shortfall before and after returns |
 | | `GET /districts/:code/affected-sales?from=…&through=…` | The same, for the sales of those days whose tax differs from what the district's entries now give, whichever of them changed |
 | | `POST`, `GET /districts/:code/filings` | `from` and `through`. It records a filing, as below. The list is in the order that they were made, withdrawn or not |
-| | `GET /districts/:code/filing-preview?from=…&through=…` | The figures or the refusal that posting would give, with no `id` or `withdrawn`. It records nothing |
+| | `GET /districts/:code/filing-preview?from=…&through=…` | The figures or the refusal that posting would give, with no `id` or `withdrawn`. It records nothing, and for a period whose filing stands it gives that filing's figures |
 | | `POST /filings/:id/withdrawal` | No body. It withdraws the filing, as below, and answers 200 with it |
 | | `GET /filings/:id/lines` | Its sales, then returns, then adjustments, each with `kind`, `order`, `reference`, `date` and `tax_cents`, which is negative for a refund |
 | admin | `POST /accounts` | `name` and `role` |
 | | `GET /accounts` | Each account's `id`, `name`, `role` and `has_token`, in order of id |
 | | `POST /accounts/:id/token` | A new token, which ends the account's last one. Account 1 gets 409, since its token is `ADMIN_TOKEN` |
 | | `DELETE /accounts/:id/token` | Ends the account's token, if it has one, and issues none. Account 1 gets 409 here too |
-| anyone | `GET /healthz` | Says only that the server is running. It answers 200 even while the database is down |
+| anyone | `GET /healthz` | Says only that the server is running. While the database is down it answers 200, and the other routes answer 503 |
 
 - A `period` has `starts_on` and optionally `ends_on`, and includes both days.
-- Of the rates that cover a day, the one that started last applies. So a new rate takes over by itself, and the old one comes back after a temporary one.
-- Each district's tax is rounded once, on the whole order, with half a cent going up.
+- Of the rates that cover a day, the one that started last applies. So a new rate takes over by itself, and the old one comes back when the newer one ends. To stop a tax, enter a rate of 0.
+- Each district's tax is rounded once, on the whole order, with half a cent going up. So one district's rate never moves another's amount, and the total can differ from the combined rate's by up to half a cent for each district.
 - An order or a return is safe to send again. The same `reference` gets the first reply, or 409 if the contents differ.
-- Dates in the future are accepted. To correct a mistyped sale, return all of it on its own sale date, and send it again under a new reference.
+- The client states the day of each sale and return, since only it knows the time zone. Dates in the future are accepted, for a filing too. To correct a mistyped sale, return all of it on its own sale date, and send it again under a new reference.
 - A list is `{"items": […], "next": "…"}`. Pass `next` as `?after=` until there's none. A page of a rate's affected sales can be short or empty and still have a `next`. A district's pages are full until the last, so one can be slow: passing over a million of its unaffected sales takes 10 to 15 seconds.
 
 ### Filings
@@ -73,9 +73,11 @@ Send a bearer token. An `admin` may do all that an `accountant` may, who may do 
 - `adjustment_cents` is the tax that the seller failed to charge on the sales within reach, after the returns dated up to `through`, less what earlier filings paid of it. An overcharge counts as 0.
 - `payable_cents` is the sales' tax, less the returns', plus the adjustment. It can be negative.
 - Once a filing is withdrawn, the district files and previews as if it had never been made, so the rules above count only the filings that stand. It keeps its figures and lines, with `withdrawn` true. Withdrawing it again gets the same reply.
-- Filings are withdrawn newest first. One gets 409 while a later filing of its district stands.
+- Filings are withdrawn newest first. One gets 409 while a later filing of its district stands, including one that it had to wait for.
 
 A month of 20,000 sales that all missed a rate files in 3 to 5 seconds, while checkout carries on. A filing or a preview passes over each of the district's own sales within reach, which takes about half a minute for a million, so let a proxy wait for it. Those are the sales that were recorded with it or that it now contains, so a small town's takes a moment however large the store is.
+
+The reports are fast enough at two million sales. Entries that ended before the days in question hardly slow a district's filing, preview or list, so old ones can stay in the tables. But a holiday costs time for each of those days that it covers, even if it's for goods that were never sold. A town with 11 sales, and 11 years within reach, previews in 0.02 seconds. With 100 holidays that have no end, that takes 2 seconds, and with 600 it takes 14.
 
 ### Waiting
 The accountants' requests wait their turn, so that checkout never waits for them. One that runs out of time, waiting or running, gets 503 or 504.
@@ -101,10 +103,10 @@ The numbers are those of the rules in NOTES.md.
 - **Which returns are allowed (5).** The calculation accepts a return exactly when it isn't dated before its sale, names the order's items, and with the earlier returns comes to no more than was bought.
 - **Refunds (3).** Each of the sale's districts gets a refund, and no other does. After k of an item's n units are back, it has refunded k/n of that item's tax, to the nearest cent. The return's taxable amount is the price of the returned units that it taxed. In all, it has refunded the sale's rate on those, to within a cent and a half for each of the order's items.
 - **Piece by piece (3).** However an order is split into returns, a district's refunds never pass what it collected, and equal that once everything is back.
-- **Late changes (7, 9).** A sale that's compared with a district's table is listed exactly when its tax differs, at first or after its returns, and with those differences. Nothing is due if the table doesn't contain the postal code on the sale date, or has no rate then. Finding the sales, and giving each comparison the right table and returns, is only tested.
-- **Periods (11).** A period counts as filed exactly when a filing that stands has those same days. Any other is allowed exactly when no filing stands, or it starts the day after the last one ends, so no day is filed twice. It reaches back to the first one's start. Refusing backward dates, or over 366 days, is only tested.
-- **Which filing may be withdrawn (11).** Of a district's filings that stand, the newest may be withdrawn, and no other.
-- **What's payable (13).** It's the tax of the sales and late sales, less that of the returns and late returns, plus the adjustment. Given the right totals of a filing's lines, it equals their sum. Finding and totaling the lines is only tested, and so is every other figure, including the adjustment and what counts as late.
+- **Late changes (7).** A sale that's compared with a district's table is listed exactly when its tax differs, at first or after its returns, and with those differences. Nothing is due if the table doesn't contain the postal code on the sale date, or has no rate then. Finding the sales, and giving each comparison the right table and returns, is only tested.
+- **Periods (10).** A period counts as filed exactly when a filing that stands has those same days. Any other is allowed exactly when no filing stands, or it starts the day after the last one ends, so no day is filed twice. It reaches back to the first one's start. Refusing backward dates, or over 366 days, is only tested.
+- **Which filing may be withdrawn (10).** Of a district's filings that stand, the newest may be withdrawn, and no other.
+- **What's payable (12).** It's the tax of the sales and late sales, less that of the returns and late returns, plus the adjustment. Given the right totals of a filing's lines, it equals their sum. Finding and totaling the lines is only tested, and so is every other figure, including the adjustment and what counts as late.
 
 **Proved,** of the handlers for orders and returns: what's passed on to be saved is what was sent, with the amounts that the calculations gave for it. A return asks for its sale's lock before it reads the earlier returns. No other handler calls the two functions that save. That an accepted order or return is saved at all is only tested.
 
@@ -115,9 +117,9 @@ Nothing is proved of the handlers that file, preview and withdraw. That they fol
 - No refund is negative, no more is returned or refunded than was bought or collected, and the return that completes an order leaves none of its tax unrefunded (3, 5).
 - The rows of a sale or a refund are never updated or deleted, and no item or district is added to one later (4).
 - No reference is used twice (5).
-- A filing starts the day after the district's last one that stands, if it has one, and isn't withdrawn while a later one stands (11).
-- No sale or return is taken twice by one district's filings that stand (12).
-- A filing's rows never change, except once to mark it withdrawn. None is deleted, none is added to it later, and its lines' tax adds up to the sums that are saved with them (13).
+- A filing starts the day after the district's last one that stands, if it has one, and isn't withdrawn while a later one stands (10).
+- No sale or return is taken twice by one district's filings that stand (11).
+- A filing's rows never change, except once to mark it withdrawn. None is deleted, none is added to it later, and its lines' tax adds up to the sums that are saved with them (12).
 - Account 1 has no stored token, so `ADMIN_TOKEN` is its only one.
 
 Before it calculates a refund or a shortfall, the server also checks that each of the sale's districts has an amount for each item. It checks a stored token again as each request begins to read or write (8), and a route that takes one of the library's own signed-in callers, which don't, doesn't compile.
@@ -126,12 +128,12 @@ Before it calculates a refund or a shortfall, the server also checks that each o
 - Loading the tables, and saving and loading sales and returns. Generated histories are compared with a plain model, down to each amount in each sale, return and report.
 - The totals owed (6), which are summed in SQL, against that model.
 - The SQL that finds a late rate's sales (7). It's compared with the proved calculations on the ways that three rates and a boundary can overlap in five days, and with the model.
-- The SQL that finds a district's affected sales (9) and a filing's shortfalls (14), which repeats the calculations so that it can pass over the others. It's compared with the proved ones on generated tables, sales and returns of a few cents, and with the model. A script runs it on a month of 20,000 sales.
-- What a filing takes, its figures, and that no shortfall is paid twice (12 to 14), which are all found in SQL. They're compared with the model, and tried with races and crashes. A script has 40 clients file a month of 20,000 sales on two real servers, while eight more sell and return. slow/large_filing.sh, which the gate doesn't run, does that with 200,000.
-- That a withdrawn filing's sales, returns and adjustments are free again, and that withdrawing it changes nothing else (12, 14, 15). That's compared with the model, and tried with races, crashes and an older release's filing. Both of those scripts withdraw their month and file it again.
-- The no-district report (10), which is counted in SQL, against the model.
+- The SQL that finds a district's affected sales (7) and a filing's shortfalls (13), which repeats the calculations so that it can pass over the others. It's compared with the proved ones on generated tables, sales and returns of a few cents, and with the model. A script runs it on a month of 20,000 sales.
+- What a filing takes, its figures, and that no shortfall is paid twice (11 to 13), which are all found in SQL. They're compared with the model, and tried with races and crashes. A script has 40 clients file a month of 20,000 sales on two real servers, while eight more sell and return. slow/large_filing.sh, which the gate doesn't run, does that with 200,000.
+- That a withdrawn filing's sales, returns and adjustments are free again, and that withdrawing it changes nothing else (11 to 13). That's compared with the model, and tried with races, crashes and an older release's filing. Both of those scripts withdraw their month and file it again.
+- The no-district report (9), which is counted in SQL, against the model.
 - The list of accounts, and that either route ends a token (8), even for a request that's held open.
-- That accountants don't get checkout refused (16), and that one district doesn't hold up another. Crowds of stalled requests are sent beside orders and returns, and a script keeps a filing's write open while 16 clients sell. A read of the accountants' that doesn't wait in a queue doesn't compile, and nor does a serializable transaction, which a long write could get refused.
+- That accountants don't get checkout refused (14), and that one district doesn't hold up another. Crowds of stalled requests are sent beside orders and returns, and a script keeps a filing's write open while 16 clients sell. A read of the accountants' that doesn't wait in a queue doesn't compile, and nor does a serializable transaction, which a long write could get refused.
 - That a district's filings, previews and list don't slow with other districts' sales, or with entries that bear on none of its own. A script counts the rows that Postgres reads. slow/two_million.sh, which the gate doesn't run, times these and checkout on two million sales.
 - That an order is taxed under the tables of one moment, and that an order's returns take turns.
 - Roles, retries, races and crashes. A script races two real servers, and checks that a long history doesn't slow a sale or a return. It needs `psql`.
