@@ -9,7 +9,7 @@ import ./access { Accountant }
 import ./codes { DistrictCode, Reference }
 import ./dates { Dates }
 import ./figures { Kind, Total }
-import ./late_rates
+import ./shortfalls { IndexPlan }
 import ./tax_table { Day }
 
 // `line` is its position in the filing, from 1. `id` is a refund's own, and else the sale's.
@@ -33,7 +33,12 @@ data LineRow is Row {
 //
 // `except` is never planned as a nested loop, as `not exists` can be when Postgres's statistics are
 // out of date. Each `offset 0` is there for a like reason, and has a row looked up by its id.
-fn unfiled(by: Accountant, district: DistrictCode, reach: Dates) -> sql.Rows<LineRow> {
+fn unfiled(
+  by: Accountant,
+  plan: IndexPlan,
+  district: DistrictCode,
+  reach: Dates,
+) -> sql.Rows<LineRow> {
   """
     select row_number() over (order by part, dated_on, id) as line, kind, id, dated_on,
       gross_cents, exempt_cents, holiday_cents, taxable_cents, tax_cents
@@ -77,7 +82,7 @@ fn unfiled(by: Accountant, district: DistrictCode, reach: Dates) -> sql.Rows<Lin
         0, 0, 0, 0, sum(cents)::bigint
       from (
         select id, sold_on, greatest(shortfall_after_returns_cents, 0) as cents
-        from {late_rates.compared_sales(district, reach, returns_through: reach.through)} compared
+        from {shortfalls.compared_sales(plan, district, reach, returns_through: reach.through)} compared
         union all
         select id, null, -tax_cents from {filed(by, district, :adjustment)} filed) unpaid
       group by id having sum(cents) <> 0
@@ -127,8 +132,8 @@ pub fn unfiled_totals(
   period: Dates,
   reach: Dates,
 ) -> List<Total> {
-  late_rates.plan_by_index(edit tx)
-  tx.all<Total>("select * from {batches_of(unfiled(by, district, reach), period)} batches")
+  plan = shortfalls.plan_by_index(edit tx)
+  tx.all<Total>("select * from {batches_of(unfiled(by, plan, district, reach), period)} batches")
 }
 
 pub fn saved_totals(by: Accountant, edit tx: Tx, filing_id: Int) -> List<Total> {
@@ -145,14 +150,14 @@ pub fn save(
   period: Dates,
   reach: Dates,
 ) -> Int {
-  late_rates.plan_by_index(edit tx)
+  plan = shortfalls.plan_by_index(edit tx)
   count = tx.execute_and_count("""
     insert into {access.filing_batches(by)} (filing_id, district, first_line, kind, is_late, count,
       gross_cents, exempt_cents, holiday_cents, taxable_cents, tax_cents, ids, line_tax_cents)
     select (select nextval('filing_id_seq')), {district}, first_line, kind, is_late, count,
       gross_cents, exempt_cents, holiday_cents, taxable_cents, tax_cents, ids, line_tax_cents
     from (
-      select * from {batches_of(unfiled(by, district, reach), period)} batches
+      select * from {batches_of(unfiled(by, plan, district, reach), period)} batches
       order by first_line) sorted
     """)
 

@@ -17,7 +17,7 @@ fn affected_by(rate: Str) -> List<AffectedSale> {
   json.decode<List<AffectedSale>>(admin().get("{rate}/affected-sales").json_at("items"))
 }
 
-fn shortfalls(rate: Str) -> List<Text> {
+fn shortfalls_for(rate: Str) -> List<Text> {
   affected_by(rate).map(sale => "{sale.reference} {sale.shortfall_cents}")
 }
 
@@ -33,7 +33,7 @@ test "a late rate lists just the sales whose tax it would have changed" {
 
     late = enter("FR", "rates", Rate { percent: 6, period: since(10) })
     _ = sell("afterward", 12, [toys(1000)])
-    expect shortfalls(late) == ["A-10 40", "A-19 40"] and shortfalls(first).is_empty()
+    expect shortfalls_for(late) == ["A-10 40", "A-19 40"] and shortfalls_for(first).is_empty()
     expect affected_by(late)[0] == AffectedSale {
       reference: "A-10",
       postal_code: "10001",
@@ -70,7 +70,7 @@ test "a sale whose tax is the same at first is listed once a return makes it dif
 test "a sale is listed even if its district wasn't in the tables yet" {
   with_server(() => {
     _ = sell("A", 10, [toys(1000)])
-    expect shortfalls(add_flat_district("CITY", 2)) == ["A 20"]
+    expect shortfalls_for(add_flat_district("CITY", 2)) == ["A 20"]
   })
 }
 
@@ -80,7 +80,7 @@ test "once a mistaken rate is deleted, the right one lists the overcharges" {
     wrong = enter("FR", "rates", Rate { percent: 50, period: during(5, 15) })
     _ = sell("A", 10, [toys(1000)])
     _ = admin().delete(wrong)
-    expect shortfalls(right) == ["A -450"]
+    expect shortfalls_for(right) == ["A -450"]
   })
 }
 
@@ -117,7 +117,7 @@ test "a sale that races with a rate is either taxed at it or listed" {
       admin().post("/districts/FR/rates", json.encode(Rate { percent: 6, period: since(5) }))
     })
 
-    listed = shortfalls("/rates/{replies[2].int_at("id")}")
+    listed = shortfalls_for("/rates/{replies[2].int_at("id")}")
     for i in [0, 1, 3, 4] {
       expect replies[i].int_at("tax_cents") == if listed.has("A-{i} 10") { 50 } else { 60 }
     }
@@ -323,9 +323,11 @@ fn enter_some(edit rng: random.Rng, district: Str) -> List<Text> {
 
 data Shortfall is Row { reference: Reference, cents: Int? }
 
-fn shortfalls_by_sql(compared: sql.Rows<ComparedSale>) -> List<(Reference, Int?)> {
+fn shortfalls_by_sql(
+  find: fn(shortfalls.IndexPlan) -> sql.Rows<ComparedSale>,
+) -> List<(Reference, Int?)> {
   found = db.snapshot(tx => {
-    plan_by_index(edit tx)
+    compared = find(shortfalls.plan_by_index(edit tx))
     tx.all<Shortfall>("""
       select reference, shortfall_after_returns_cents as cents
       from {compared} compared join {access.sales()} using (id) order by id
@@ -340,14 +342,18 @@ fn expect_sql_agrees_with_compare(district: DistrictCode) {
     dates = Dates { from: march(1), through: march(4) }
     every_sale = db.page<SaleRow>(access.sales(), "id", db.PageRequest { limit: 100 })
     compared = db.snapshot(tx => compare_page(edit tx, district, every_sale))
-    expect shortfalls_by_sql(sales_that_differ(district, dates)).map(((reference, _)) => reference)
+    expect shortfalls_by_sql(plan => shortfalls.sales_that_differ(plan, district, dates))
+        .map(((reference, _)) => reference)
       == compared.items.map(sale => sale.reference)
 
     // The returns are all on the 20th.
     for day in [19, 20] {
-      short =
-        compared_sales(district, dates, march(day)).where("shortfall_after_returns_cents <> 0")
-      expect shortfalls_by_sql(short)
+      short = shortfalls_by_sql(plan => {
+        shortfalls.compared_sales(plan, district, dates, march(day))
+          .where("shortfall_after_returns_cents <> 0")
+      })
+
+      expect short
         == compared.items
           .map(
             sale => (
