@@ -139,4 +139,4 @@ Before it calculates a refund or a shortfall, the server also checks that each o
 - Roles, retries, races and crashes. A script races two real servers, and checks that a long history doesn't slow a sale or a return. It needs `psql`.
 
 ## The code
-In src/, money, tax_table, assessment, refund, filing_periods and figures are the calculations, and use no database. districts, entries, orders, returns, owed, no_district, late_rates (both lists of affected sales), filings and accounts have the routes. lookup, sales and filing_lines load and save, access says who may reach which table, queues has the accountants' requests wait their turn, and database has the schema. Claims stand at the top of their functions, and src/proofs/ has the lemmas.
+In src/, money, tax_table, assessment, refund, filing_periods and figures are the calculations, and use no database. districts, entries, orders, returns, owed, no_district, affected_sales, filings and accounts have the routes. lookup, sales and filing_lines load and save, access says who may reach which table, queues has the accountants' requests wait their turn, and database has the schema. Claims stand at the top of their functions, and src/proofs/ has the lemmas.

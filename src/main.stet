@@ -10,11 +10,11 @@ import server/db { Db, Tx }
 import server/http
 import ./access { Role }
 import ./accounts
+import ./affected_sales
 import ./database
 import ./districts
 import ./entries
 import ./filings
-import ./late_rates
 import ./no_district
 import ./orders
 import ./owed
@@ -37,7 +37,7 @@ fn add_routes(edit router: http.Router<access.Identity>) {
   returns.add_routes(edit router)
   owed.add_routes(edit router)
   no_district.add_routes(edit router)
-  late_rates.add_routes(edit router)
+  affected_sales.add_routes(edit router)
   filings.add_routes(edit router)
   router.health("/healthz", () => true)
 }

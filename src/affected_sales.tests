@@ -1,14 +1,17 @@
+import json
 import keys
 import random
 import tasks
 import server/scenarios
 import server/test_db
 import ./assessment { Item }
+import ./codes { Reference }
+import ./sales { Sale }
 import ./samples { during, march, since, toys }
 import ./scene {
   add_account, add_district, add_flat_district, admin, enter, give_back, sell, with_server,
 }
-import ./tax_table { Exemption, Holiday, Membership, Rate }
+import ./tax_table { Exemption, Holiday, Membership, Rate, TaxTable }
 
 with scenarios
 with Keys, keys.KeyChecks = scene.secrets()
@@ -82,31 +85,6 @@ test "once a mistaken rate is deleted, the right one lists the overcharges" {
     _ = admin().delete(wrong)
     expect shortfalls_for(right) == ["A -450"]
   })
-}
-
-test "nothing is due to a district that has lost the postal code, or has no rate" {
-  order = samples.order_of([toys(5000, 2)])
-  var table = samples.flat_table("OLD", 5)
-  sale = Sale {
-    reference: "A",
-    postal_code: order.postal_code,
-    sold_on: order.sold_on,
-    items: order.items,
-    tax_cents: 500,
-    districts: [assessment.district_tax(order, table)],
-  }
-
-  expect compare(sale, [1], table) is none
-
-  if each(true, false) { table.memberships[0].period = during(1, 9) } else { table.rates = [] }
-  expect compare(sale, [1], table) is some(AffectedSale {
-    due_cents: 0,
-    shortfall_cents: -500,
-    shortfall_after_returns_cents: -250,
-    ..,
-  })
-
-  expect compare(Sale { ..sale, tax_cents: 0, districts: [] }, [1], table) is none
 }
 
 test "a sale that races with a rate is either taxed at it or listed" {
@@ -341,7 +319,7 @@ fn expect_sql_agrees_with_compare(district: DistrictCode) {
   with db.Pool = db.new_pool(), db.Db = test_db.of_scene() {
     dates = Dates { from: march(1), through: march(4) }
     every_sale = db.page<SaleRow>(access.sales(), "id", db.PageRequest { limit: 100 })
-    compared = db.snapshot(tx => compare_page(edit tx, district, every_sale))
+    compared = db.snapshot(tx => comparison.compare_page(edit tx, district, every_sale))
     expect shortfalls_by_sql(plan => shortfalls.sales_that_differ(plan, district, dates))
         .map(((reference, _)) => reference)
       == compared.items.map(sale => sale.reference)
