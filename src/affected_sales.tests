@@ -7,7 +7,7 @@ import server/test_db
 import ./assessment { Item }
 import ./codes { Reference }
 import ./sales { Sale }
-import ./samples { during, march, since, toys }
+import ./samples { day_of, during, in_march, march, since, toys }
 import ./scene {
   add_account, add_district, add_flat_district, admin, enter, give_back, sell, with_server,
 }
@@ -27,20 +27,20 @@ fn shortfalls_for(rate: Str) -> List<Text> {
 test "a late rate lists just the sales whose tax it would have changed" {
   with_server(() => {
     first = add_flat_district("FR", 5)
-    _ = enter("FR", "rates", Rate { percent: 8, period: since(20) })
-    _ = enter("FR", "exemptions", Exemption { category: "food", period: since(1) })
-    for day in [9, 10, 19, 20] { _ = sell("A-{day}", day, [toys(1000, 4)]) }
-    _ = sell("elsewhere", 12, [toys(1000)], "99999")
-    _ = sell("exempt", 12, [Item { category: "food", price_cents: 1000, quantity: 1 }])
-    _ = give_back("A-10", "R", 11, [(0, 1)])
+    _ = enter("FR", "rates", Rate { percent: 8, period: since("03-20") })
+    _ = enter("FR", "exemptions", Exemption { category: "food", period: since("03-01") })
+    for day in [9, 10, 19, 20] { _ = sell("A-{day}", march(day), [toys(1000, 4)]) }
+    _ = sell("elsewhere", "03-12", [toys(1000)], "99999")
+    _ = sell("exempt", "03-12", [Item { category: "food", price_cents: 1000, quantity: 1 }])
+    _ = give_back("A-10", "R", "03-11", [(0, 1)])
 
-    late = enter("FR", "rates", Rate { percent: 6, period: since(10) })
-    _ = sell("afterward", 12, [toys(1000)])
+    late = enter("FR", "rates", Rate { percent: 6, period: since("03-10") })
+    _ = sell("afterward", "03-12", [toys(1000)])
     expect shortfalls_for(late) == ["A-10 40", "A-19 40"] and shortfalls_for(first).is_empty()
     expect affected_by(late)[0] == AffectedSale {
       reference: "A-10",
       postal_code: "10001",
-      sold_on: march(10),
+      sold_on: day_of("03-10"),
       charged_cents: 200,
       due_cents: 240,
       shortfall_cents: 40,
@@ -55,24 +55,24 @@ test "a late rate lists just the sales whose tax it would have changed" {
 test "a sale whose tax is the same at first is listed once a return makes it differ" {
   with_server(() => {
     _ = add_flat_district("FR", 5)
-    _ = sell("A", 10, [toys(9), toys(11)])
+    _ = sell("A", "03-10", [toys(9), toys(11)])
 
     // The tax is a cent at either rate, but the late one moves it to the first item.
-    late = enter("FR", "rates", Rate { percent: 6, period: since(5) })
+    late = enter("FR", "rates", Rate { percent: 6, period: since("03-05") })
     expect affected_by(late).is_empty()
 
-    _ = give_back("A", "R1", 11, [(1, 1)])
+    _ = give_back("A", "R1", "03-11", [(1, 1)])
     expect affected_by(late).map(sale => (sale.shortfall_cents, sale.shortfall_after_returns_cents))
       == [(0, 1)]
 
-    _ = give_back("A", "R2", 11, [(0, 1)])
+    _ = give_back("A", "R2", "03-11", [(0, 1)])
     expect affected_by(late).is_empty()
   })
 }
 
 test "a sale is listed even if its district wasn't in the tables yet" {
   with_server(() => {
-    _ = sell("A", 10, [toys(1000)])
+    _ = sell("A", "03-10", [toys(1000)])
     expect shortfalls_for(add_flat_district("CITY", 2)) == ["A 20"]
   })
 }
@@ -80,8 +80,8 @@ test "a sale is listed even if its district wasn't in the tables yet" {
 test "once a mistaken rate is deleted, the right one lists the overcharges" {
   with_server(() => {
     right = add_flat_district("FR", 5)
-    wrong = enter("FR", "rates", Rate { percent: 50, period: during(5, 15) })
-    _ = sell("A", 10, [toys(1000)])
+    wrong = enter("FR", "rates", Rate { percent: 50, period: during("03-05", "03-15") })
+    _ = sell("A", "03-10", [toys(1000)])
     _ = admin().delete(wrong)
     expect shortfalls_for(right) == ["A -450"]
   })
@@ -91,8 +91,8 @@ test "a sale that races with a rate is either taxed at it or listed" {
   with_server(() => {
     _ = add_flat_district("FR", 5)
     replies = tasks.map_index(5, i => {
-      if i != 2 { return sell("A-{i}", 10, [toys(1000)]) }
-      admin().post("/districts/FR/rates", json.encode(Rate { percent: 6, period: since(5) }))
+      if i != 2 { return sell("A-{i}", "03-10", [toys(1000)]) }
+      admin().post("/districts/FR/rates", json.encode(Rate { percent: 6, period: since("03-05") }))
     })
 
     listed = shortfalls_for("/rates/{replies[2].int_at("id")}")
@@ -104,13 +104,17 @@ test "a sale that races with a rate is either taxed at it or listed" {
 
 // Every period that starts on this day, and ends by the 4th or never.
 fn periods_from(first: Int) -> List<Period> {
-  List.filled_by(5 - first, length => during(first, first + length)) + [since(first)]
+  List.filled_by(5 - first, length => during(march(first), march(first + length)))
+    + [since(march(first))]
 }
 
 // Each postal code has a period of its own, apart from one that leaves and rejoins.
 fn every_membership() -> List<Membership> {
-  var memberships =
-    [during(2, 2), since(4)].map(period => Membership { postal_code: "BACK", period })
+  var memberships = [during("03-02", "03-02"), since("03-04")].map(period => Membership {
+    postal_code: "BACK",
+    period,
+  })
+
   for at, period in [2, 3, 4].flat_map(periods_from) {
     memberships.push(Membership { postal_code: "{at}", period })
   }
@@ -123,7 +127,9 @@ fn sell_everywhere(batch: Str, postal_codes: [Text]) -> List<Sale> {
   for postal_code in postal_codes {
     for day in 1..=5 {
       sold.push(
-        json.decode<Sale>(sell("{batch}-{postal_code}-{day}", day, [toys(100)], postal_code).body)
+        json.decode<Sale>(
+          sell("{batch}-{postal_code}-{day}", march(day), [toys(100)], postal_code).body
+        )
       )
     }
   }
@@ -162,24 +168,24 @@ test "the SQL finds the sales that a tax table does, however three rates and a b
     // Another district's areas, rates and charges must make no difference.
     for code in ["FR", "BUS"] { add_district(code) }
     for postal_code in postal_codes {
-      _ = enter("BUS", "memberships", Membership { postal_code, period: since(1) })
+      _ = enter("BUS", "memberships", Membership { postal_code, period: since("03-01") })
     }
 
     for first in [1, 5] {
-      _ = enter("BUS", "rates", Rate { percent: 3, period: since(first) })
+      _ = enter("BUS", "rates", Rate { percent: 3, period: since(march(first)) })
     }
 
     // One batch is sold before FR has any areas, and one at the percent of one of its rates.
     var sold = sell_everywhere("A", postal_codes)
     for area in table.memberships { _ = enter("FR", "memberships", area) }
-    mistake = enter("FR", "rates", Rate { percent: 2, period: since(1) })
+    mistake = enter("FR", "rates", Rate { percent: 2, period: since("03-01") })
     sold.append(sell_everywhere("B", postal_codes))
     _ = admin().delete(mistake)
 
     table.rates = [
-      Rate { percent: 2, period: since(2) },
-      Rate { percent: 3, period: since(3) },
-      Rate { percent: 4, period: since(4) },
+      Rate { percent: 2, period: since("03-02") },
+      Rate { percent: 3, period: since("03-03") },
+      Rate { percent: 4, period: since("03-04") },
     ]
     paths = table.rates.map(rate => enter("FR", "rates", rate))
     for first in periods_from(2) {
@@ -201,9 +207,7 @@ test "the SQL finds the sales that a tax table does, however three rates and a b
 
 // ## A district's list
 
-fn list_of(district: Str) -> Text {
-  "/districts/{district}/affected-sales?from={march(1)}&through={march(31)}"
-}
+fn list_of(district: Str) -> Text { "/districts/{district}/affected-sales?{in_march}" }
 
 test "a district's list is for accountants, and refuses dates as the totals owed do" {
   with_server(() => {
@@ -226,14 +230,14 @@ fn food(price_cents: money.Price) -> Item { Item { category: "food", price_cents
 test "where a late exemption cancels a late rate, the sale is listed only while a return shows it" {
   with_server(() => {
     _ = add_flat_district("FR", 5)
-    _ = sell("A", 10, [food(1000), toys(1000)])
-    _ = enter("FR", "rates", Rate { percent: 10, period: since(5) })
-    _ = enter("FR", "exemptions", Exemption { category: "food", period: since(5) })
+    _ = sell("A", "03-10", [food(1000), toys(1000)])
+    _ = enter("FR", "rates", Rate { percent: 10, period: since("03-05") })
+    _ = enter("FR", "exemptions", Exemption { category: "food", period: since("03-05") })
     expect shortfalls_in("FR").is_empty()
 
-    _ = give_back("A", "R1", 11, [(0, 1)])
+    _ = give_back("A", "R1", "03-11", [(0, 1)])
     expect shortfalls_in("FR") == ["A 0 50"]
-    _ = give_back("A", "R2", 11, [(1, 1)])
+    _ = give_back("A", "R2", "03-11", [(1, 1)])
     expect shortfalls_in("FR").is_empty()
   })
 }
@@ -241,19 +245,19 @@ test "where a late exemption cancels a late rate, the sale is listed only while 
 test "sales whose terms have changed, but not their tax, take up no room on a page" {
   with_server(() => {
     _ = add_flat_district("FR", 5)
-    _ = enter("FR", "exemptions", Exemption { category: "food", period: since(1) })
+    _ = enter("FR", "exemptions", Exemption { category: "food", period: since("03-01") })
     for day in 10..=12 {
-      _ = sell("exempt-{day}", day, [food(1000)])
-      _ = sell("rounds-alike-{day}", day, [toys(9), toys(11)])
-      _ = sell("half-back-{day}", day, [toys(10, 2)])
-      _ = give_back("half-back-{day}", "R", day, [(0, 1)])  // half a cent at either rate
-      _ = sell("free-{day}", day, [toys(0)], "20002")
-      _ = sell("elsewhere-{day}", day, [toys(1000)], "99999")
+      _ = sell("exempt-{day}", march(day), [food(1000)])
+      _ = sell("rounds-alike-{day}", march(day), [toys(9), toys(11)])
+      _ = sell("half-back-{day}", march(day), [toys(10, 2)])
+      _ = give_back("half-back-{day}", "R", march(day), [(0, 1)])  // half a cent at either rate
+      _ = sell("free-{day}", march(day), [toys(0)], "20002")
+      _ = sell("elsewhere-{day}", march(day), [toys(1000)], "99999")
     }
 
-    _ = sell("A", 13, [toys(1000)])
-    _ = enter("FR", "rates", Rate { percent: 6, period: since(5) })
-    _ = enter("FR", "memberships", Membership { postal_code: "20002", period: since(1) })
+    _ = sell("A", "03-13", [toys(1000)])
+    _ = enter("FR", "rates", Rate { percent: 6, period: since("03-05") })
+    _ = enter("FR", "memberships", Membership { postal_code: "20002", period: since("03-01") })
 
     page = admin().get("{list_of("FR")}&limit=1")
     expect page.text_at("items.0.reference") == "A" and not page.contains(`"next"`)
@@ -268,10 +272,10 @@ fn sell_and_return_some(edit rng: random.Rng, reference: Str) {
     items.push(Item { category, price_cents: 5 * rng.below(5), quantity: 1 + rng.below(4) })
   }
 
-  expect sell(reference, 1 + rng.below(4), items, "1000{1 + rng.below(2)}").status() == 201
+  expect sell(reference, march(1 + rng.below(4)), items, "1000{1 + rng.below(2)}").status() == 201
   for at, item in items {
     for unit in 0..rng.below(item.quantity + 1) {
-      expect give_back(reference, "R{at}-{unit}", 20, [(at, 1)]).status() == 201
+      expect give_back(reference, "R{at}-{unit}", "03-20", [(at, 1)]).status() == 201
     }
   }
 }
@@ -286,10 +290,16 @@ fn enter_some(edit rng: random.Rng, district: Str) -> List<Text> {
     period = periods[rng.below(periods.size)]
     percent = percents[rng.below(percents.size)]
     paths.push(match kind {
-      0 => enter(district, "memberships", Membership { postal_code: "10001", period: since(1) })
+      0 => enter(district, "memberships", Membership {
+        postal_code: "10001",
+        period: since("03-01"),
+      })
       1 => enter(district, "memberships", Membership { postal_code: "10002", period })
-      2 => enter(district, "rates", Rate { percent, period: since(1) })
-      3 => enter(district, "rates", Rate { percent, period: during(2, 2 + rng.below(2)) })
+      2 => enter(district, "rates", Rate { percent, period: since("03-01") })
+      3 => enter(district, "rates", Rate {
+        percent,
+        period: during("03-02", march(2 + rng.below(2))),
+      })
       4 => enter(district, "exemptions", Exemption { category: "food", period })
       5 => enter(district, "holidays", Holiday { max_price_cents: 5 * rng.below(4), period })
       else => enter(district, "holidays", Holiday { category: "toys", period })
@@ -317,7 +327,7 @@ fn shortfalls_by_sql(
 
 fn expect_sql_agrees_with_compare(district: DistrictCode) {
   with db.Pool = db.new_pool(), db.Db = test_db.of_scene() {
-    dates = Dates { from: march(1), through: march(4) }
+    dates = Dates { from: day_of("03-01"), through: day_of("03-04") }
     every_sale = db.page<SaleRow>(access.sales(), "id", db.PageRequest { limit: 100 })
     compared = db.snapshot(tx => comparison.compare_page(edit tx, district, every_sale))
     expect shortfalls_by_sql(plan => shortfalls.sales_that_differ(plan, district, dates))
@@ -325,9 +335,9 @@ fn expect_sql_agrees_with_compare(district: DistrictCode) {
       == compared.items.map(sale => sale.reference)
 
     // The returns are all on the 20th.
-    for day in [19, 20] {
+    for day in ["03-19", "03-20"] {
       short = shortfalls_by_sql(plan => {
-        shortfalls.compared_sales(plan, district, dates, march(day))
+        shortfalls.compared_sales(plan, district, dates, day_of(day))
           .where("shortfall_after_returns_cents <> 0")
       })
 
@@ -337,7 +347,11 @@ fn expect_sql_agrees_with_compare(district: DistrictCode) {
             sale => (
               sale.reference,
               some(
-                if day == 20 { sale.shortfall_after_returns_cents } else { sale.shortfall_cents }
+                if day == "03-20" {
+                  sale.shortfall_after_returns_cents
+                } else {
+                  sale.shortfall_cents
+                }
               ),
             )
           )

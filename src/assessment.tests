@@ -3,8 +3,8 @@ import ./tax_table { Exemption }
 
 test "overlapping districts each apply their own rate and exemptions" {
   var state = flat_table("FR", 6.25), former = flat_table("OLD", 3)
-  state.exemptions.push(Exemption { category: "food", period: since(1) })
-  former.memberships[0].period = during(1, 9)
+  state.exemptions.push(Exemption { category: "food", period: since("03-01") })
+  former.memberships[0].period = during("03-01", "03-09")
 
   order = order_of([toys(1999, 3), Item { category: "food", price_cents: 450, quantity: 2 }])
   assessed = assess(order, [state, former, flat_table("BUS", 0.375)])
@@ -25,7 +25,7 @@ test "many small items don't each round their tax away" {
 
 test "an exempt item bears none of the cents that rounding moves between items" {
   var state = flat_table("FR", 5)
-  state.exemptions.push(Exemption { category: "food", period: since(1) })
+  state.exemptions.push(Exemption { category: "food", period: since("03-01") })
   order = order_of([toys(8), Item { category: "food", price_cents: 8, quantity: 1 }, toys(8)])
   expect district_tax(order, state).items.map(item => (item.treatment, item.tax_cents))
     == [(:taxed, 0), (:exempt, 0), (:taxed, 1)]

@@ -14,7 +14,12 @@ test "nothing is due to a district that has lost the postal code, or has no rate
 
   expect compare(sale, [1], table) is none
 
-  if each(true, false) { table.memberships[0].period = during(1, 9) } else { table.rates = [] }
+  if each(true, false) {
+    table.memberships[0].period = during("03-01", "03-09")
+  } else {
+    table.rates = []
+  }
+
   expect compare(sale, [1], table) is some(AffectedSale {
     due_cents: 0,
     shortfall_cents: -500,

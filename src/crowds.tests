@@ -1,7 +1,7 @@
 // Many of the accountants' requests at once, beside checkout and beside each other.
 import keys
 import server/scenarios
-import ./samples { toys }
+import ./samples { all_of_march, in_march, toys }
 import ./scene {
   add_account, add_district, admin, expect_prompt, give_back, sell, stall, while_stalled,
   with_server,
@@ -10,16 +10,13 @@ import ./scene {
 with scenarios
 with Keys, keys.KeyChecks = scene.secrets()
 
-const in_march: Str = "from=2027-03-01&through=2027-03-31"
-const all_of_march: Str = `{"from":"2027-03-01","through":"2027-03-31"}`
-
 // An order that's in no district, and its return, don't need these tables.
 fn stall_accountants() { stall("lock table district, filing") }
 
 fn expect_checkout_open() {
   expect_prompt(() => {
-    expect sell("A", 10, [toys(1000)], "99999").status() == 201
-    expect give_back("A", "R", 11, [(0, 1)]).status() == 201
+    expect sell("A", "03-10", [toys(1000)], "99999").status() == 201
+    expect give_back("A", "R", "03-11", [(0, 1)]).status() == 201
   })
 }
 

@@ -3,7 +3,7 @@ import sql
 import server/scenarios
 import server/test_db
 import ./main
-import ./samples { toys }
+import ./samples { all_of_march, toys }
 import ./scene { add_district, add_flat_district, admin, give_back, refusal_of, sell, with_server }
 
 with scenarios
@@ -14,7 +14,7 @@ fn expect_nothing_can_be_added() {
   expect refusal_of("insert into sale_item values (1, 2, 'toys', 100, 1)")
     .contains("sale_is_closed")
   expect refusal_of(
-    "insert into sale_district values (1, '2027-03-10', 'NEW', 0, 0, 0, '\{taxed,taxed}', '\{0,0}')"
+    "insert into sale_district values (1, '2026-03-10', 'NEW', 0, 0, 0, '\{taxed,taxed}', '\{0,0}')"
   ).contains("sale_is_closed")
   expect refusal_of("insert into refund_item values (1, 1, 1, 1)").contains("refund_is_closed")
 }
@@ -23,8 +23,8 @@ test "nothing is added to a sale or a refund once it's recorded" {
   with_server(() => {
     _ = add_flat_district("FR", 10)
     add_district("NEW")
-    _ = sell("A", 10, [toys(100), toys(200)])
-    _ = give_back("A", "R", 11, [(0, 1)])
+    _ = sell("A", "03-10", [toys(100), toys(200)])
+    _ = give_back("A", "R", "03-11", [(0, 1)])
     expect_nothing_can_be_added()
   })
 }
@@ -35,14 +35,14 @@ const first_steps = 26
 test "an older release's sale is closed too, and can still be returned and filed" {
   rows: Sql = """
     with districts as (insert into district select code, code, 'city' from unnest(array['FR', 'BUS', 'NEW']) code),
-      sold as (insert into sale values (default, 'A', '10001', '2027-03-10', 30)),
+      sold as (insert into sale values (default, 'A', '10001', '2026-03-10', 30)),
       items as (insert into sale_item values (1, 0, 'toys', 100, 1), (1, 1, 'toys', 200, 1)),
       charged as (insert into sale_district values
-        (1, '2027-03-10', 'FR', 10, 300, 30, array['taxed', 'taxed'], array[10, 20]),
-        (1, '2027-03-10', 'BUS', 0, 0, 0, array['exempt', 'exempt'], array[0, 0])),
-      returned as (insert into refund values (default, 1, 'R', '2027-03-11', 10)),
+        (1, '2026-03-10', 'FR', 10, 300, 30, array['taxed', 'taxed'], array[10, 20]),
+        (1, '2026-03-10', 'BUS', 0, 0, 0, array['exempt', 'exempt'], array[0, 0])),
+      returned as (insert into refund values (default, 1, 'R', '2026-03-11', 10)),
       pieces as (insert into refund_item values (1, 1, 0, 1))
-    insert into refund_district values (1, 1, '2027-03-11', 'FR', 100, 10)
+    insert into refund_district values (1, 1, '2026-03-11', 'FR', 100, 10)
     """
 
   test_db.run(main.main, Migrations.steps[..first_steps], inserts: [rows], () => {
@@ -50,12 +50,12 @@ test "an older release's sale is closed too, and can still be returned and filed
     expect_nothing_can_be_added()
 
     // The server refunds every district of a sale, so only rows like these leave room for another.
-    expect refusal_of("insert into refund_district values (1, 1, '2027-03-11', 'BUS', 0, 0)")
+    expect refusal_of("insert into refund_district values (1, 1, '2026-03-11', 'BUS', 0, 0)")
       .contains("refund_is_closed")
 
-    expect give_back("A", "R2", 12, [(1, 1)]).int_at("tax_cents") == 20
+    expect give_back("A", "R2", "03-12", [(1, 1)]).int_at("tax_cents") == 20
 
-    filing = admin().post("/districts/FR/filings", `{"from":"2027-03-01","through":"2027-03-11"}`)
+    filing = admin().post("/districts/FR/filings", `{"from":"2026-03-01","through":"2026-03-11"}`)
     expect ["sales.gross_cents", "returns.gross_cents", "payable_cents"].map(
       name => filing.int_at(name)
     ) == [300, 100, 20]
@@ -65,8 +65,8 @@ test "an older release's sale is closed too, and can still be returned and filed
 test "no row of a sale or a refund is updated, and no district is taken off one" {
   with_server(() => {
     _ = add_flat_district("FR", 0)
-    for reference in ["A", "B"] { _ = sell(reference, 10, [toys(100)]) }
-    _ = give_back("A", "R", 11, [(0, 1)])
+    for reference in ["A", "B"] { _ = sell(reference, "03-10", [toys(100)]) }
+    _ = give_back("A", "R", "03-11", [(0, 1)])
 
     names: [Literal] = [
       "sale", "sale_item", "sale_district", "refund", "refund_item", "refund_district",
@@ -103,20 +103,19 @@ const steps_before_withdrawals = 44
 test "an older release's filing stands, and can be withdrawn and filed again" {
   rows: Sql = """
     with districts as (insert into district values ('FR', 'FR', 'state')),
-      sold as (insert into sale values (default, 'A', '10001', '2027-03-10', 10)),
+      sold as (insert into sale values (default, 'A', '10001', '2026-03-10', 10)),
       items as (insert into sale_item values (1, 0, 'toys', 100, 1)),
       charged as (insert into sale_district
-        values (1, '2027-03-10', 'FR', 10, 100, 10, array['taxed'], array[10])),
-      filed as (insert into filing values (default, 'FR', '2027-03-01', '2027-03-31'))
+        values (1, '2026-03-10', 'FR', 10, 100, 10, array['taxed'], array[10])),
+      filed as (insert into filing values (default, 'FR', '2026-03-01', '2026-03-31'))
     insert into filing_batch values (1, 'FR', 1, 'sale', false, 1, 100, 0, 0, 100, 10, array[1], array[10])
     """
 
   test_db.run(main.main, Migrations.steps[..steps_before_withdrawals], inserts: [rows], () => {
-    march = `{"from":"2027-03-01","through":"2027-03-31"}`
     replies = [
-      admin().post("/districts/FR/filings", march),
+      admin().post("/districts/FR/filings", all_of_march),
       admin().post("/filings/1/withdrawal", ""),
-      admin().post("/districts/FR/filings", march),
+      admin().post("/districts/FR/filings", all_of_march),
     ]
 
     expect replies.map(reply => (reply.int_at("id"), reply.json_at("withdrawn")))

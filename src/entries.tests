@@ -1,7 +1,7 @@
 import keys
 import tasks
 import server/scenarios
-import ./samples { during, since }
+import ./samples { during, march, since }
 import ./scene { add_account, add_district, admin, enter, with_server }
 
 with scenarios
@@ -18,7 +18,7 @@ test "each kind of entry is added, listed, given new dates and deleted, by accou
   with_server(() => {
     (ann, shop) = (add_account("ann", "accountant"), add_account("shop", "checkout"))
     for code in ["FR", "CITY"] { add_district(code) }
-    (open, ended) = (json.encode(since(1)), json.encode(during(2, 9)))
+    (open, ended) = (json.encode(since("03-01")), json.encode(during("03-02", "03-09")))
     (list, body) = ("/districts/FR/{kind}", "\{{terms},\"period\":{open}}")
 
     expect shop.post(list, body).status() == 403 and shop.get(list).status() == 403
@@ -42,9 +42,13 @@ test "each kind of entry is added, listed, given new dates and deleted, by accou
 test "a postal area can leave a district and rejoin it, but its periods can't overlap" {
   with_server(() => {
     add_district("CITY")
-    first = enter("CITY", "memberships", Membership { postal_code: "10001", period: during(1, 9) })
-    _ = enter("CITY", "memberships", Membership { postal_code: "10001", period: since(10) })
-    expect admin().put("{first}/period", json.encode(during(1, 10))).status() == 409
+    first = enter("CITY", "memberships", Membership {
+      postal_code: "10001",
+      period: during("03-01", "03-09"),
+    })
+
+    _ = enter("CITY", "memberships", Membership { postal_code: "10001", period: since("03-10") })
+    expect admin().put("{first}/period", json.encode(during("03-01", "03-10"))).status() == 409
   })
 }
 
@@ -52,7 +56,7 @@ test "of two overlapping exemptions that are entered at once, one is refused" {
   with_server(() => {
     add_district("FR")
     statuses = tasks.map_index(2, i => {
-      body = json.encode(Exemption { category: "food", period: since(1 + i) })
+      body = json.encode(Exemption { category: "food", period: since(march(1 + i)) })
       admin().post("/districts/FR/exemptions", body).status()
     })
 
@@ -63,14 +67,14 @@ test "of two overlapping exemptions that are entered at once, one is refused" {
 test "a rate that's out of range, too precise or badly dated is refused" {
   with_server(() => {
     add_district("FR")
-    good = json.encode(Rate { percent: 5, period: during(2, 3) })
+    good = json.encode(Rate { percent: 5, period: during("03-02", "03-03") })
     for (part, bad) in [
       ("5.0000", "-1"),
       ("5.0000", "100.0001"),
       ("5.0000", "5.00001"),
       ("03-03", "03-01"),
       ("03-02", "02-30"),
-      ("2027-03-02", "0000-03-02"),
+      ("2026-03-02", "0000-03-02"),
     ] {
       expect admin().post("/districts/FR/rates", good.replace(part, bad)).status() == 400
     }

@@ -1,11 +1,10 @@
 import keys
 import tasks
-import time { Date }
 import server/scenarios { Reply, anonymous }
 import server/test_db
 import ./assessment { Item }
 import ./refund { Piece }
-import ./samples { toys }
+import ./samples { all_of_march, day_of, during, in_march, period_body, period_query, since, toys }
 import ./scene {
   add_account, add_district, admin, enter, expect_prompt, refusal_of, stall, while_stalled,
   with_server,
@@ -15,21 +14,12 @@ import ./tax_table { Exemption, Holiday, Membership, Period, Rate }
 with scenarios
 with Keys, keys.KeyChecks = scene.secrets()
 
-// A date is in 2026, unless it has a year.
-fn dated(day: Str) -> Text {
-  if day.size == 5 { "2026-{day}" } else { day }
-}
-
-fn period_body(from: Str, through: Str) -> Text {
-  json.object().put("from", dated(from)).put("through", dated(through)).finish()
-}
-
 fn post(from: Str, through: Str, district: Str = "ST") -> Reply {
   admin().post("/districts/{district}/filings", period_body(from, through))
 }
 
 fn preview(from: Str, through: Str, district: Str = "ST") -> Reply {
-  admin().get("/districts/{district}/filing-preview?from={dated(from)}&through={dated(through)}")
+  admin().get("/districts/{district}/filing-preview?{period_query(from, through)}")
 }
 
 fn filings_of(district: Str) -> Text {
@@ -89,11 +79,12 @@ test "filings are for accountants, and for districts that exist" {
   with_server(() => {
     add_district("ST")
     client = add_account("ann", role)
-    expect client.post("/districts/ST/filings", period_body("03-01", "03-31")).status()
+    expect client.post("/districts/ST/filings", all_of_march).status()
       == if is_allowed { 201 } else { 403 }
 
-    paths: [Str] = [
-      "/districts/ST/filings", "/districts/ST/filing-preview?from=2026-03-01&through=2026-03-31",
+    paths: [Text] = [
+      "/districts/ST/filings",
+      "/districts/ST/filing-preview?{in_march}",
       "/filings/1/lines",
     ]
     for path in paths {
@@ -145,17 +136,11 @@ test "the database lets the newest filing that stands be withdrawn, for good and
 
 // ## What a filing takes
 
-fn day_of(day: Str) -> Day { Date.parse(dated(day)) else panic("it's a date") }
-
-fn since(first: Str) -> Period { Period { starts_on: day_of(first) } }
-
-fn during(first: Str, last: Str) -> Period { Period { ..since(first), ends_on: day_of(last) } }
-
 fn sell(reference: Str, day: Str, items: [Item], postal_code: Str = "10001") {
   body = json.object()
     .put("reference", reference)
     .put("postal_code", postal_code)
-    .put("sold_on", dated(day))
+    .put("sold_on", day_of(day))
     .put("items", items)
     .finish()
 
@@ -166,7 +151,7 @@ fn return_one(order: Str, reference: Str, day: Str, item: Int = 0) {
   pieces: List<Piece> = [Piece { item, quantity: 1 }]
   body = json.object()
     .put("reference", reference)
-    .put("returned_on", dated(day))
+    .put("returned_on", day_of(day))
     .put("items", pieces)
     .finish()
 
@@ -205,9 +190,7 @@ fn figures_of(filing: Reply) -> List<Text> {
 }
 
 fn owed_to_state(from: Str, through: Str) -> Int {
-  admin()
-    .get("/reports/owed?from={dated(from)}&through={dated(through)}")
-    .int_at("items.1.owed_cents")
+  admin().get("/reports/owed?{period_query(from, through)}").int_at("items.1.owed_cents")
 }
 
 fn add_state_and_city() {
@@ -340,7 +323,7 @@ test "a shortfall is paid once, only within reach, and is taken back if its entr
 }
 
 fn affected_in_march(district: Str) -> List<Text> {
-  page = admin().get("/districts/{district}/affected-sales?from=2026-03-01&through=2026-03-31")
+  page = admin().get("/districts/{district}/affected-sales?{in_march}")
   json.parse(page.body).at("items").items().map(sale => {
     "{sale.at("reference").text()} {sale.at("charged_cents").int()} {sale.at("due_cents").int()}"
   })
@@ -407,7 +390,7 @@ test "a district's pages have each affected sale once, in order, however far apa
 
     _ = enter("ST", "memberships", Membership { postal_code: "10001", period: since("0001-01-01") })
     expected =
-      List.filled_by(days.size, at => at).sorted_by(at => dated(days[at])).map(at => "S{at}")
+      List.filled_by(days.size, at => at).sorted_by(at => day_of(days[at])).map(at => "S{at}")
     for limit in [1, 2, 3, 7, 14, 100] {
       path = "/districts/ST/affected-sales?from=0001-01-01&through=9999-12-31&limit={limit}"
       var pages = List<List<Text>>(), after = ""
@@ -750,12 +733,11 @@ test "filings that wait their turn don't hold up a sale, and don't outlast their
       }
       2 => {
         scenarios.wait(700ms)
-        expect eve.get("/districts/ST/filing-preview?from=2026-03-01&through=2026-03-31").status()
-          == 200
+        expect eve.get("/districts/ST/filing-preview?{in_march}").status() == 200
       }
       else => {
         scenarios.wait(500ms)
-        expect eve.post("/districts/ST/filings", period_body("03-01", "03-31")).status() == 401
+        expect eve.post("/districts/ST/filings", all_of_march).status() == 401
       }
     })
 
@@ -882,7 +864,6 @@ test "one district's slow filings, previews and lists don't take every turn" {
   with_server(() => {
     add_state_and_city()
     city = post("03-01", "03-31", "CITY")
-    march = "from=2026-03-01&through=2026-03-31"
 
     // Unlike the state's requests, these don't look at any sale's items.
     while_stalled(
@@ -891,14 +872,14 @@ test "one district's slow filings, previews and lists don't take every turn" {
       () => expect_prompt(() => {
         expect preview("03-01", "03-31", "CITY").status() == 200
         expect post("03-01", "03-31", "CITY").body == city.body
-        expect admin().get("/reports/owed?{march}").status() == 200
+        expect admin().get("/reports/owed?{in_march}").status() == 200
         expect_withdrawn(city)
       }),
       i => match i % 3 {
         0 => { _ = expect_filed("03-01", "03-31") }
         1 => { expect preview("03-01", "03-31").status() == 200 }
         else => {
-          expect admin().get("/districts/ST/affected-sales?{march}").status() == 200
+          expect admin().get("/districts/ST/affected-sales?{in_march}").status() == 200
         }
       },
     )

@@ -1,12 +1,11 @@
 // An accountant's year of late changes, through both lists of sales and the totals owed.
 import json
 import keys
-import time { Date }
 import server/scenarios
 import ./assessment { Item }
-import ./samples { toys }
+import ./samples { day_of, during, since, toys }
 import ./scene { add_district, admin, enter, with_server }
-import ./tax_table { Day, Exemption, Holiday, Membership, Period, Rate }
+import ./tax_table { Day, Exemption, Holiday, Membership, Rate }
 import ./money
 import ./codes
 
@@ -14,12 +13,6 @@ with scenarios
 with Keys, keys.KeyChecks = scene.secrets()
 
 const all_year: Str = "from=2026-01-01&through=2026-12-31"
-
-fn in_year(year: Int, month: Int, day: Int) -> Day {
-  Date.of(year, month, day) else panic("the year has that day")
-}
-
-fn day_of(month: Int, day: Int) -> Day { in_year(2026, month, day) }
 
 fn sell(reference: Str, postal_code: Str, sold_on: Day, items: [Item]) {
   body = json.object()
@@ -63,14 +56,14 @@ fn owed() -> List<Text> {
 
 test "each late change shows on the districts' lists, and none alters what was recorded" {
   with_server(() => {
-    new_year = Period { starts_on: day_of(1, 1) }
+    new_year = since("01-01")
     for code in ["OLD", "NEW"] { add_district(code) }
     old_rate = enter("OLD", "rates", Rate { percent: 5, period: new_year })
     old_area = enter("OLD", "memberships", Membership { postal_code: "10001", period: new_year })
     _ = enter("NEW", "rates", Rate { percent: 8, period: new_year })
-    sell("A", "10001", day_of(3, 10), [toys(5000, 2)])
-    return_one("A", day_of(4, 2))
-    sell("B", "10001", day_of(2, 10), [
+    sell("A", "10001", day_of("03-10"), [toys(5000, 2)])
+    return_one("A", day_of("04-02"))
+    sell("B", "10001", day_of("02-10"), [
       Item { category: "food", price_cents: 2000, quantity: 1 },
       toys(1000),
     ])
@@ -79,22 +72,16 @@ test "each late change shows on the districts' lists, and none alters what was r
     expect owed() == totals
 
     // The postal code moves.
-    ended = Period { ..new_year, ends_on: day_of(2, 28) }
+    ended = during("01-01", "02-28")
     expect admin().put("{old_area}/period", json.encode(ended)).status() == 204
-    _ = enter("NEW", "memberships", Membership {
-      postal_code: "10001",
-      period: Period { starts_on: day_of(3, 1) },
-    })
+    _ = enter("NEW", "memberships", Membership { postal_code: "10001", period: since("03-01") })
 
     (overcharged, short) = ("A: 500, 0, -500, -250", "A: 0, 800, 800, 400")
     expect affected("OLD") == [overcharged] and affected("NEW") == [short]
     expect affected("OLD", "from=2026-03-10&through=2026-03-10") == [overcharged]
 
     // An exemption comes and goes.
-    exemption = enter("OLD", "exemptions", Exemption {
-      category: "food",
-      period: Period { starts_on: day_of(2, 1) },
-    })
+    exemption = enter("OLD", "exemptions", Exemption { category: "food", period: since("02-01") })
 
     expect affected("OLD") == ["B: 150, 50, -100, -100", overcharged]
     expect affected("OLD", "from=2026-02-11&through=2026-12-31") == [overcharged]
@@ -102,7 +89,7 @@ test "each late change shows on the districts' lists, and none alters what was r
     expect affected("OLD") == [overcharged]
 
     // A holiday is added, and the rate is deleted.
-    one_day = Period { starts_on: day_of(2, 10), ends_on: day_of(2, 10) }
+    one_day = during("02-10", "02-10")
     _ = enter("OLD", "holidays", Holiday { max_price_cents: 1000, period: one_day })
     expect affected("OLD") == ["B: 150, 100, -50, -50", overcharged]
     expect admin().delete(old_rate).status() == 204
@@ -110,11 +97,11 @@ test "each late change shows on the districts' lists, and none alters what was r
     expect owed() == totals
 
     // Three sales have no district, and one has a district that charges nothing.
-    sell("C", "100011234", day_of(3, 10), [toys(1999, 3)])
-    sell("D", "100011234", day_of(3, 31), [toys(1000)])
-    sell("E", "7870", day_of(3, 15), [toys(500)])
-    return_one("E", day_of(3, 15))
-    sell("F", "10001", day_of(2, 20), [toys(700)])
+    sell("C", "100011234", day_of("03-10"), [toys(1999, 3)])
+    sell("D", "100011234", day_of("03-31"), [toys(1000)])
+    sell("E", "7870", day_of("03-15"), [toys(500)])
+    return_one("E", day_of("03-15"))
+    sell("F", "10001", day_of("02-20"), [toys(700)])
     untaxed: List<Text> = ["100011234: 2, 6997", "7870: 1, 500"]
     expect no_district() == untaxed
     expect no_district("from=2026-01-01&through=2026-03-30")
@@ -129,18 +116,18 @@ test "each late change shows on the districts' lists, and none alters what was r
 
 test "of many years' holidays, each spares just the sales of its own days" {
   with_server(() => {
-    since_2016 = Period { starts_on: in_year(2016, 1, 1) }
+    since_2016 = since("2016-01-01")
     add_district("ST")
     _ = enter("ST", "rates", Rate { percent: 5, period: since_2016 })
     _ = enter("ST", "memberships", Membership { postal_code: "10001", period: since_2016 })
-    for (reference, day) in [("A", 6), ("B", 7), ("C", 9), ("D", 10)] {
-      sell(reference, "10001", day_of(8, day), [
+    for (reference, day) in [("A", "08-06"), ("B", "08-07"), ("C", "08-09"), ("D", "08-10")] {
+      sell(reference, "10001", day_of(day), [
         Item { category: "coats", price_cents: 10_000, quantity: 1 },
       ])
     }
 
     for year in 2016..=2026 {
-      period = Period { starts_on: in_year(year, 8, 7), ends_on: in_year(year, 8, 9) }
+      period = during("{year}-08-07", "{year}-08-09")
       _ = enter("ST", "holidays", Holiday { category: "coats", max_price_cents: 10_000, period })
     }
 
@@ -148,7 +135,7 @@ test "of many years' holidays, each spares just the sales of its own days" {
     expect affected("ST", "from=2026-08-06&through=2026-08-07") == [spared[1]]
     expect affected("ST", "from=2026-08-09&through=2026-08-10") == [spared[2]]
 
-    _ = enter("ST", "holidays", Holiday { period: Period { starts_on: in_year(2020, 1, 1) } })
+    _ = enter("ST", "holidays", Holiday { period: since("2020-01-01") })
     expect affected("ST") == spared
   })
 }
@@ -157,12 +144,12 @@ test "where holidays overlap, the highest limit counts, and no limit is higher t
   limits: [money.Price?] = each([1000, 3000, 2000], [3000, none, 1000], [none, 1000, 2000])
   category: codes.Category? = each(some("toys"), none)
   with_server(() => {
-    new_year = Period { starts_on: day_of(1, 1) }
+    new_year = since("01-01")
     add_district("ST")
     _ = enter("ST", "rates", Rate { percent: 5, period: new_year })
     _ = enter("ST", "memberships", Membership { postal_code: "10001", period: new_year })
     for price in [3000, 3001, 10_000_000_000] {
-      sell("P{price}", "10001", day_of(3, 10), [toys(price)])
+      sell("P{price}", "10001", day_of("03-10"), [toys(price)])
     }
 
     for max_price_cents in limits {

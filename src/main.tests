@@ -3,15 +3,12 @@ import tasks
 import server/access_test { Customer }
 import server/request_search
 import server/scenarios { anonymous }
-import ./samples { during, since, toys }
+import ./samples { all_of_march, during, in_march, since, toys }
 import ./scene { add_account, add_flat_district, admin, enter, give_back, sell, with_server }
 import ./tax_table { Exemption, Holiday }
 
 with scenarios
 with Keys, KeyChecks = scene.secrets()
-
-const in_march: Str = "from=2027-03-01&through=2027-03-31"
-const all_of_march: Str = `{"from":"2027-03-01","through":"2027-03-31"}`
 
 test "only an admin hands out tokens, and a new token ends the last one" {
   with_server(() => {
@@ -64,7 +61,7 @@ test "an admin who renews their token just as it's ended is left with none that 
 test "no kind of caller reads or writes once their token is ended, however early they began" {
   district = `{"code":"NEW","name":"New","kind":"city"}`
   (role, method, path, body, usual_status) = each(
-    ("checkout", "POST", "/orders", scene.order_body("A", 10, [toys(100)]), 201),
+    ("checkout", "POST", "/orders", scene.order_body("A", "03-10", [toys(100)]), 201),
     ("accountant", "POST", "/districts", Text(district), 201),
     ("accountant", "DELETE", "/rates/1", Text("        "), 204),
     ("accountant", "GET", "/districts", Text("        "), 200),
@@ -72,7 +69,7 @@ test "no kind of caller reads or writes once their token is ended, however early
     ("accountant", "GET", "/reports/no-district?{in_march}", Text("        "), 200),
     ("accountant", "GET", "/districts/FR/affected-sales?{in_march}", Text("        "), 200),
     ("accountant", "GET", "/districts/FR/filing-preview?{in_march}", Text("        "), 200),
-    ("accountant", "POST", "/districts/FR/filings", Text(all_of_march), 201),
+    ("accountant", "POST", "/districts/FR/filings", all_of_march, 201),
     ("admin", "POST", "/accounts", Text(`{"name":"spare","role":"admin"}`), 201),
     ("admin", "GET", "/accounts", Text("        "), 200),
     ("admin", "DELETE", "/accounts/3/token", Text("        "), 204),
@@ -101,9 +98,9 @@ test "a checkout client sells and returns, and a stranger can't" {
   is_allowed = each(true, false)
   with_server(() => {
     client = if is_allowed { add_account("shop", "checkout") } else { anonymous() }
-    piece = `{"reference":"R","returned_on":"2027-03-11","items":[{"item":0,"quantity":1}]}`
+    piece = `{"reference":"R","returned_on":"2026-03-11","items":[{"item":0,"quantity":1}]}`
     statuses = [
-      client.post("/orders", scene.order_body("A", 10, [toys(100)])).status(),
+      client.post("/orders", scene.order_body("A", "03-10", [toys(100)])).status(),
       client.get("/orders/A").status(),
       client.post("/orders/A/returns", piece).status(),
       client.get("/orders/A/returns").status(),
@@ -116,12 +113,16 @@ test "a checkout client sells and returns, and a stranger can't" {
 fn set_up_examples(name: Str) -> Customer {
   district = name.upper_ascii()
   rate = add_flat_district(district, 5)
-  _ = enter(district, "exemptions", Exemption { category: "food", period: since(1) })
-  _ = enter(district, "holidays", Holiday { max_price_cents: 100, period: during(9, 11) })
-  _ = admin().put("{rate}/period", json.encode(since(11)))
-  _ = sell(name, 10, [toys(333, 3), toys(50)])
-  _ = give_back(name, "R", 11, [(0, 1)])
-  _ = admin().put("{rate}/period", json.encode(since(1)))
+  _ = enter(district, "exemptions", Exemption { category: "food", period: since("03-01") })
+  _ = enter(district, "holidays", Holiday {
+    max_price_cents: 100,
+    period: during("03-09", "03-11"),
+  })
+
+  _ = admin().put("{rate}/period", json.encode(since("03-11")))
+  _ = sell(name, "03-10", [toys(333, 3), toys(50)])
+  _ = give_back(name, "R", "03-11", [(0, 1)])
+  _ = admin().put("{rate}/period", json.encode(since("03-01")))
   _ = admin().get("{rate}/affected-sales")
   _ = admin().get("/districts/{district}/affected-sales?{in_march}")
   _ = admin().get("/reports/owed?{in_march}")

@@ -151,7 +151,7 @@ fn draw_days(edit rng: random.Rng) -> (Int, Int) {
 }
 
 fn Entry.period(self) -> Period {
-  if @last == no_end { since(@first) } else { during(@first, @last) }
+  if @last == no_end { since(march(@first)) } else { during(march(@first), march(@last)) }
 }
 
 fn Entry.body(self) -> Text {
@@ -232,7 +232,7 @@ fn Model.add_sale(edit self, edit rng: random.Rng) {
     sale.charges[district] = charge
   }
 
-  reply = sell("{@sales.size}", day, items, postal_code)
+  reply = sell("{@sales.size}", march(day), items, postal_code)
   expect district_amounts(reply) == collected
   for charged in json.parse(reply.body).at("districts").items() {
     charge = sale.charges[charged.at("district").text()]
@@ -283,7 +283,7 @@ fn Model.return_pieces(edit self, edit rng: random.Rng, at: Int) {
   is_too_many = pieces.any(((item, _)) => back[item] > sale.items[item].quantity)
 
   (reference, day) = ("R{sale.return_replies.size}", sale.day + rng.below(3))
-  reply = give_back("{at}", reference, day, pieces)
+  reply = give_back("{at}", reference, march(day), pieces)
   expect reply.status() == if is_too_many { 409 } else { 201 }
   if is_too_many { return }
 
@@ -298,7 +298,7 @@ fn Model.return_pieces(edit self, edit rng: random.Rng, at: Int) {
 
   expect district_amounts(reply) == refunded
   if rng.below(4) == 0 {
-    expect give_back("{at}", reference, day, pieces).body == reply.body
+    expect give_back("{at}", reference, march(day), pieces).body == reply.body
   }
 
   units = List.filled_by(back.size, item => back[item] - sale.back[item])

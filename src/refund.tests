@@ -18,8 +18,8 @@ test "three units share a tax that doesn't divide by three" {
 
 test "only the items that a district taxed count as taxable when they come back" {
   var state = flat_table("FR", 10)
-  state.exemptions.push(Exemption { category: "food", period: since(1) })
-  state.holidays.push(Holiday { max_price_cents: 100, period: since(1) })
+  state.exemptions.push(Exemption { category: "food", period: since("03-01") })
+  state.holidays.push(Holiday { max_price_cents: 100, period: since("03-01") })
   order =
     order_of([toys(500, 4), toys(100), Item { category: "food", price_cents: 700, quantity: 1 }])
   expect district_refund(order.items, assessment.district_tax(order, state), [1, 0, 0], [3, 1, 1])

@@ -13,7 +13,7 @@ import ./database
 import ./main
 import ./money { Percent }
 import ./refund { Piece }
-import ./samples { march, since }
+import ./samples { day_of, since }
 import ./tax_table { Membership, Rate }
 
 const admin_token: Str = "the admin's token for tests"
@@ -49,23 +49,23 @@ pub fn enter<T: Json>(district: Str, kind: Str, entry: T) -> Text {
   "/{kind}/{reply.int_at("id")}"
 }
 
-// Adds a district that has contained 10001, at one rate, since the 1st. Returns the rate's path.
+// Adds a district that has contained 10001, at one rate, since March 1. Returns the rate's path.
 pub fn add_flat_district(code: Str, percent: Percent) -> Text {
   add_district(code)
-  _ = enter(code, "memberships", Membership { postal_code: "10001", period: since(1) })
-  enter(code, "rates", Rate { percent, period: since(1) })
+  _ = enter(code, "memberships", Membership { postal_code: "10001", period: since("03-01") })
+  enter(code, "rates", Rate { percent, period: since("03-01") })
 }
 
-pub fn order_body(reference: Str, day: Int, items: [Item], postal_code: Str = "10001") -> Text {
+pub fn order_body(reference: Str, day: Str, items: [Item], postal_code: Str = "10001") -> Text {
   json.object()
     .put("reference", reference)
     .put("postal_code", postal_code)
-    .put("sold_on", march(day))
+    .put("sold_on", day_of(day))
     .put("items", items)
     .finish()
 }
 
-pub fn sell(reference: Str, day: Int, items: [Item], postal_code: Str = "10001") -> Reply {
+pub fn sell(reference: Str, day: Str, items: [Item], postal_code: Str = "10001") -> Reply {
   admin().post("/orders", order_body(reference, day, items, postal_code))
 }
 
@@ -111,10 +111,10 @@ pub fn expect_prompt(work: fn()) {
 }
 
 // Each piece is an item's position and a quantity.
-pub fn give_back(order: Str, reference: Str, day: Int, pieces: [(Int, Int)]) -> Reply {
+pub fn give_back(order: Str, reference: Str, day: Str, pieces: [(Int, Int)]) -> Reply {
   body = json.object()
     .put("reference", reference)
-    .put("returned_on", march(day))
+    .put("returned_on", day_of(day))
     .put("items", pieces.map(((item, quantity)) => Piece { item, quantity }))
     .finish()
 
