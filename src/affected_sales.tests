@@ -9,7 +9,8 @@ import ./codes { Reference }
 import ./sales { Sale }
 import ./samples { day_of, during, in_march, march, since, toys }
 import ./scene {
-  add_account, add_district, add_flat_district, admin, enter, give_back, sell, with_server,
+  add_account, add_district, add_flat_district, admin, enter, post_order, return_one, sell,
+  with_server,
 }
 import ./tax_table { Exemption, Holiday, Membership, Rate, TaxTable }
 
@@ -29,13 +30,13 @@ test "a late rate lists just the sales whose tax it would have changed" {
     first = add_flat_district("FR", 5)
     _ = enter("FR", "rates", Rate { percent: 8, period: since("03-20") })
     _ = enter("FR", "exemptions", Exemption { category: "food", period: since("03-01") })
-    for day in [9, 10, 19, 20] { _ = sell("A-{day}", march(day), [toys(1000, 4)]) }
-    _ = sell("elsewhere", "03-12", [toys(1000)], "99999")
-    _ = sell("exempt", "03-12", [Item { category: "food", price_cents: 1000, quantity: 1 }])
-    _ = give_back("A-10", "R", "03-11", [(0, 1)])
+    for day in [9, 10, 19, 20] { sell("A-{day}", march(day), [toys(1000, 4)]) }
+    sell("elsewhere", "03-12", [toys(1000)], "99999")
+    sell("exempt", "03-12", [Item { category: "food", price_cents: 1000, quantity: 1 }])
+    return_one("A-10", "R", "03-11")
 
     late = enter("FR", "rates", Rate { percent: 6, period: since("03-10") })
-    _ = sell("afterward", "03-12", [toys(1000)])
+    sell("afterward", "03-12", [toys(1000)])
     expect shortfalls_for(late) == ["A-10 40", "A-19 40"] and shortfalls_for(first).is_empty()
     expect affected_by(late)[0] == AffectedSale {
       reference: "A-10",
@@ -55,24 +56,24 @@ test "a late rate lists just the sales whose tax it would have changed" {
 test "a sale whose tax is the same at first is listed once a return makes it differ" {
   with_server(() => {
     _ = add_flat_district("FR", 5)
-    _ = sell("A", "03-10", [toys(9), toys(11)])
+    sell("A", "03-10", [toys(9), toys(11)])
 
     // The tax is a cent at either rate, but the late one moves it to the first item.
     late = enter("FR", "rates", Rate { percent: 6, period: since("03-05") })
     expect affected_by(late).is_empty()
 
-    _ = give_back("A", "R1", "03-11", [(1, 1)])
+    return_one("A", "R1", "03-11", item: 1)
     expect affected_by(late).map(sale => (sale.shortfall_cents, sale.shortfall_after_returns_cents))
       == [(0, 1)]
 
-    _ = give_back("A", "R2", "03-11", [(0, 1)])
+    return_one("A", "R2", "03-11")
     expect affected_by(late).is_empty()
   })
 }
 
 test "a sale is listed even if its district wasn't in the tables yet" {
   with_server(() => {
-    _ = sell("A", "03-10", [toys(1000)])
+    sell("A", "03-10", [toys(1000)])
     expect shortfalls_for(add_flat_district("CITY", 2)) == ["A 20"]
   })
 }
@@ -81,7 +82,7 @@ test "once a mistaken rate is deleted, the right one lists the overcharges" {
   with_server(() => {
     right = add_flat_district("FR", 5)
     wrong = enter("FR", "rates", Rate { percent: 50, period: during("03-05", "03-15") })
-    _ = sell("A", "03-10", [toys(1000)])
+    sell("A", "03-10", [toys(1000)])
     _ = admin().delete(wrong)
     expect shortfalls_for(right) == ["A -450"]
   })
@@ -91,7 +92,7 @@ test "a sale that races with a rate is either taxed at it or listed" {
   with_server(() => {
     _ = add_flat_district("FR", 5)
     replies = tasks.map_index(5, i => {
-      if i != 2 { return sell("A-{i}", "03-10", [toys(1000)]) }
+      if i != 2 { return post_order("A-{i}", "03-10", [toys(1000)]) }
       admin().post("/districts/FR/rates", json.encode(Rate { percent: 6, period: since("03-05") }))
     })
 
@@ -128,7 +129,7 @@ fn sell_everywhere(batch: Str, postal_codes: [Text]) -> List<Sale> {
     for day in 1..=5 {
       sold.push(
         json.decode<Sale>(
-          sell("{batch}-{postal_code}-{day}", march(day), [toys(100)], postal_code).body
+          post_order("{batch}-{postal_code}-{day}", march(day), [toys(100)], postal_code).body
         )
       )
     }
@@ -230,14 +231,14 @@ fn food(price_cents: money.Price) -> Item { Item { category: "food", price_cents
 test "where a late exemption cancels a late rate, the sale is listed only while a return shows it" {
   with_server(() => {
     _ = add_flat_district("FR", 5)
-    _ = sell("A", "03-10", [food(1000), toys(1000)])
+    sell("A", "03-10", [food(1000), toys(1000)])
     _ = enter("FR", "rates", Rate { percent: 10, period: since("03-05") })
     _ = enter("FR", "exemptions", Exemption { category: "food", period: since("03-05") })
     expect shortfalls_in("FR").is_empty()
 
-    _ = give_back("A", "R1", "03-11", [(0, 1)])
+    return_one("A", "R1", "03-11")
     expect shortfalls_in("FR") == ["A 0 50"]
-    _ = give_back("A", "R2", "03-11", [(1, 1)])
+    return_one("A", "R2", "03-11", item: 1)
     expect shortfalls_in("FR").is_empty()
   })
 }
@@ -247,15 +248,15 @@ test "sales whose terms have changed, but not their tax, take up no room on a pa
     _ = add_flat_district("FR", 5)
     _ = enter("FR", "exemptions", Exemption { category: "food", period: since("03-01") })
     for day in 10..=12 {
-      _ = sell("exempt-{day}", march(day), [food(1000)])
-      _ = sell("rounds-alike-{day}", march(day), [toys(9), toys(11)])
-      _ = sell("half-back-{day}", march(day), [toys(10, 2)])
-      _ = give_back("half-back-{day}", "R", march(day), [(0, 1)])  // half a cent at either rate
-      _ = sell("free-{day}", march(day), [toys(0)], "20002")
-      _ = sell("elsewhere-{day}", march(day), [toys(1000)], "99999")
+      sell("exempt-{day}", march(day), [food(1000)])
+      sell("rounds-alike-{day}", march(day), [toys(9), toys(11)])
+      sell("half-back-{day}", march(day), [toys(10, 2)])
+      return_one("half-back-{day}", "R", march(day))  // half a cent at either rate
+      sell("free-{day}", march(day), [toys(0)], "20002")
+      sell("elsewhere-{day}", march(day), [toys(1000)], "99999")
     }
 
-    _ = sell("A", "03-13", [toys(1000)])
+    sell("A", "03-13", [toys(1000)])
     _ = enter("FR", "rates", Rate { percent: 6, period: since("03-05") })
     _ = enter("FR", "memberships", Membership { postal_code: "20002", period: since("03-01") })
 
@@ -272,10 +273,10 @@ fn sell_and_return_some(edit rng: random.Rng, reference: Str) {
     items.push(Item { category, price_cents: 5 * rng.below(5), quantity: 1 + rng.below(4) })
   }
 
-  expect sell(reference, march(1 + rng.below(4)), items, "1000{1 + rng.below(2)}").status() == 201
+  sell(reference, march(1 + rng.below(4)), items, "1000{1 + rng.below(2)}")
   for at, item in items {
     for unit in 0..rng.below(item.quantity + 1) {
-      expect give_back(reference, "R{at}-{unit}", "03-20", [(at, 1)]).status() == 201
+      return_one(reference, "R{at}-{unit}", "03-20", item: at)
     }
   }
 }

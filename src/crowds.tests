@@ -3,7 +3,7 @@ import keys
 import server/scenarios
 import ./samples { all_of_march, in_march, toys }
 import ./scene {
-  add_account, add_district, admin, expect_prompt, give_back, sell, stall, while_stalled,
+  add_account, add_district, admin, expect_prompt, return_one, sell, stall, while_stalled,
   with_server,
 }
 
@@ -15,8 +15,8 @@ fn stall_accountants() { stall("lock table district, filing") }
 
 fn expect_checkout_open() {
   expect_prompt(() => {
-    expect sell("A", "03-10", [toys(1000)], "99999").status() == 201
-    expect give_back("A", "R", "03-11", [(0, 1)]).status() == 201
+    sell("A", "03-10", [toys(1000)], "99999")
+    return_one("A", "R", "03-11")
   })
 }
 

@@ -4,7 +4,9 @@ import server/scenarios
 import server/test_db
 import ./main
 import ./samples { all_of_march, toys }
-import ./scene { add_district, add_flat_district, admin, give_back, refusal_of, sell, with_server }
+import ./scene {
+  add_district, add_flat_district, admin, post_return, refusal_of, return_one, sell, with_server,
+}
 
 with scenarios
 with Keys, keys.KeyChecks = scene.secrets()
@@ -23,8 +25,8 @@ test "nothing is added to a sale or a refund once it's recorded" {
   with_server(() => {
     _ = add_flat_district("FR", 10)
     add_district("NEW")
-    _ = sell("A", "03-10", [toys(100), toys(200)])
-    _ = give_back("A", "R", "03-11", [(0, 1)])
+    sell("A", "03-10", [toys(100), toys(200)])
+    return_one("A", "R", "03-11")
     expect_nothing_can_be_added()
   })
 }
@@ -53,7 +55,7 @@ test "an older release's sale is closed too, and can still be returned and filed
     expect refusal_of("insert into refund_district values (1, 1, '2026-03-11', 'BUS', 0, 0)")
       .contains("refund_is_closed")
 
-    expect give_back("A", "R2", "03-12", [(1, 1)]).int_at("tax_cents") == 20
+    expect post_return("A", "R2", "03-12", [(1, 1)]).int_at("tax_cents") == 20
 
     filing = admin().post("/districts/FR/filings", `{"from":"2026-03-01","through":"2026-03-11"}`)
     expect ["sales.gross_cents", "returns.gross_cents", "payable_cents"].map(
@@ -65,8 +67,8 @@ test "an older release's sale is closed too, and can still be returned and filed
 test "no row of a sale or a refund is updated, and no district is taken off one" {
   with_server(() => {
     _ = add_flat_district("FR", 0)
-    for reference in ["A", "B"] { _ = sell(reference, "03-10", [toys(100)]) }
-    _ = give_back("A", "R", "03-11", [(0, 1)])
+    for reference in ["A", "B"] { sell(reference, "03-10", [toys(100)]) }
+    return_one("A", "R", "03-11")
 
     names: [Literal] = [
       "sale", "sale_item", "sale_district", "refund", "refund_item", "refund_district",

@@ -3,11 +3,10 @@ import tasks
 import server/scenarios { Reply, anonymous }
 import server/test_db
 import ./assessment { Item }
-import ./refund { Piece }
 import ./samples { all_of_march, day_of, during, in_march, period_body, period_query, since, toys }
 import ./scene {
-  add_account, add_district, admin, enter, expect_prompt, refusal_of, stall, while_stalled,
-  with_server,
+  add_account, add_district, admin, enter, expect_prompt, items_of, pages_of, refusal_of,
+  return_one, sell, stall, while_stalled, with_server,
 }
 import ./tax_table { Exemption, Holiday, Membership, Period, Rate }
 
@@ -136,42 +135,12 @@ test "the database lets the newest filing that stands be withdrawn, for good and
 
 // ## What a filing takes
 
-fn sell(reference: Str, day: Str, items: [Item], postal_code: Str = "10001") {
-  body = json.object()
-    .put("reference", reference)
-    .put("postal_code", postal_code)
-    .put("sold_on", day_of(day))
-    .put("items", items)
-    .finish()
-
-  expect admin().post("/orders", body).status() == 201
-}
-
-fn return_one(order: Str, reference: Str, day: Str, item: Int = 0) {
-  pieces: List<Piece> = [Piece { item, quantity: 1 }]
-  body = json.object()
-    .put("reference", reference)
-    .put("returned_on", day_of(day))
-    .put("items", pieces)
-    .finish()
-
-  expect admin().post("/orders/{order}/returns", body).status() == 201
-}
-
-fn lines_of(filing: Reply) -> List<Text> { lines_by_pages_of(3, filing) }
-
-fn lines_by_pages_of(limit: Int, filing: Reply) -> List<Text> {
-  path = "/filings/{filing.int_at("id")}/lines?limit={limit}"
-  var lines = List<Text>(), after = ""
-  loop {
-    page = json.parse(admin().get("{path}&after={after}").body)
-    for line in page.at("items").items() {
-      words = ["kind", "order", "reference", "date"].map(name => line.at(name).text())
-      lines.push("{words.join(" ").replace("2026-", "")} {line.at("tax_cents").int()}")
-    }
-
-    after = page.at("next").opt_text() else return lines
-  }
+fn lines_of(filing: Reply, limit: Int = 3) -> List<Text> {
+  items_of("/filings/{filing.int_at("id")}/lines", limit).map(item => {
+    line = json.parse(item)
+    words = ["kind", "order", "reference", "date"].map(name => line.at(name).text())
+    "{words.join(" ").replace("2026-", "")} {line.at("tax_cents").int()}"
+  })
 }
 
 // It leaves out a group or an adjustment that's all 0.
@@ -392,15 +361,9 @@ test "a district's pages have each affected sale once, in order, however far apa
     expected =
       List.filled_by(days.size, at => at).sorted_by(at => day_of(days[at])).map(at => "S{at}")
     for limit in [1, 2, 3, 7, 14, 100] {
-      path = "/districts/ST/affected-sales?from=0001-01-01&through=9999-12-31&limit={limit}"
-      var pages = List<List<Text>>(), after = ""
-      loop {
-        page = json.parse(admin().get("{path}&after={after}").body)
-        pages.push(page.at("items").items().map(sale => sale.at("reference").text()))
-        after = page.at("next").opt_text() else break
-      }
-
-      expect pages == expected.chunks(limit).map(page => copy page)
+      pages = pages_of("/districts/ST/affected-sales?from=0001-01-01&through=9999-12-31", limit)
+      expect pages.map(page => page.map(sale => json.parse(sale).at("reference").text()))
+        == expected.chunks(limit).map(page => copy page)
     }
 
     expect admin()
@@ -451,7 +414,7 @@ test "a long filing's pages have each line once, in order" {
     numbers = List.filled_by(1050, at => at + 1)
     expected = numbers.map(n => "sale S{n} S{n} 03-10 {5 * n}")
       + numbers.map(n => "adjustment S{n} S{n} 03-10 {2 * n}")
-    for limit in [100, 91, 37] { expect lines_by_pages_of(limit, march) == expected }
+    for limit in [100, 91, 37] { expect lines_of(march, limit) == expected }
     expect march.int_at("payable_cents") == numbers.sum(n => 7 * n)
     expect figures_of(post("04-01", "04-30")) == ["payable 0"]
 

@@ -3,33 +3,16 @@ import json
 import keys
 import server/scenarios
 import ./assessment { Item }
-import ./samples { day_of, during, since, toys }
-import ./scene { add_district, admin, enter, with_server }
-import ./tax_table { Day, Exemption, Holiday, Membership, Rate }
-import ./money
 import ./codes
+import ./money
+import ./samples { during, since, toys }
+import ./scene { add_district, admin, enter, return_one, sell, with_server }
+import ./tax_table { Exemption, Holiday, Membership, Rate }
 
 with scenarios
 with Keys, keys.KeyChecks = scene.secrets()
 
 const all_year: Str = "from=2026-01-01&through=2026-12-31"
-
-fn sell(reference: Str, postal_code: Str, sold_on: Day, items: [Item]) {
-  body = json.object()
-    .put("reference", reference)
-    .put("postal_code", postal_code)
-    .put("sold_on", sold_on)
-    .put("items", items)
-    .finish()
-
-  expect admin().post("/orders", body).status() == 201
-}
-
-fn return_one(order: Str, returned_on: Day) {
-  body = `{"reference":"R","returned_on":"DAY","items":[{"item":0,"quantity":1}]}`
-  expect admin().post("/orders/{order}/returns", body.replace("DAY", "{returned_on}")).status()
-    == 201
-}
 
 // Each row of a list is its name, and then these amounts.
 fn rows(path: Str, name: Str, amounts: [Str]) -> List<Text> {
@@ -61,12 +44,9 @@ test "each late change shows on the districts' lists, and none alters what was r
     old_rate = enter("OLD", "rates", Rate { percent: 5, period: new_year })
     old_area = enter("OLD", "memberships", Membership { postal_code: "10001", period: new_year })
     _ = enter("NEW", "rates", Rate { percent: 8, period: new_year })
-    sell("A", "10001", day_of("03-10"), [toys(5000, 2)])
-    return_one("A", day_of("04-02"))
-    sell("B", "10001", day_of("02-10"), [
-      Item { category: "food", price_cents: 2000, quantity: 1 },
-      toys(1000),
-    ])
+    sell("A", "03-10", [toys(5000, 2)])
+    return_one("A", "R", "04-02")
+    sell("B", "02-10", [Item { category: "food", price_cents: 2000, quantity: 1 }, toys(1000)])
     expect affected("OLD").is_empty() and affected("NEW").is_empty()
     totals: List<Text> = ["NEW: 0, 0, 0", "OLD: 650, 250, 400"]
     expect owed() == totals
@@ -97,11 +77,11 @@ test "each late change shows on the districts' lists, and none alters what was r
     expect owed() == totals
 
     // Three sales have no district, and one has a district that charges nothing.
-    sell("C", "100011234", day_of("03-10"), [toys(1999, 3)])
-    sell("D", "100011234", day_of("03-31"), [toys(1000)])
-    sell("E", "7870", day_of("03-15"), [toys(500)])
-    return_one("E", day_of("03-15"))
-    sell("F", "10001", day_of("02-20"), [toys(700)])
+    sell("C", "03-10", [toys(1999, 3)], "100011234")
+    sell("D", "03-31", [toys(1000)], "100011234")
+    sell("E", "03-15", [toys(500)], "7870")
+    return_one("E", "R", "03-15")
+    sell("F", "02-20", [toys(700)])
     untaxed: List<Text> = ["100011234: 2, 6997", "7870: 1, 500"]
     expect no_district() == untaxed
     expect no_district("from=2026-01-01&through=2026-03-30")
@@ -121,9 +101,7 @@ test "of many years' holidays, each spares just the sales of its own days" {
     _ = enter("ST", "rates", Rate { percent: 5, period: since_2016 })
     _ = enter("ST", "memberships", Membership { postal_code: "10001", period: since_2016 })
     for (reference, day) in [("A", "08-06"), ("B", "08-07"), ("C", "08-09"), ("D", "08-10")] {
-      sell(reference, "10001", day_of(day), [
-        Item { category: "coats", price_cents: 10_000, quantity: 1 },
-      ])
+      sell(reference, day, [Item { category: "coats", price_cents: 10_000, quantity: 1 }])
     }
 
     for year in 2016..=2026 {
@@ -148,9 +126,7 @@ test "where holidays overlap, the highest limit counts, and no limit is higher t
     add_district("ST")
     _ = enter("ST", "rates", Rate { percent: 5, period: new_year })
     _ = enter("ST", "memberships", Membership { postal_code: "10001", period: new_year })
-    for price in [3000, 3001, 10_000_000_000] {
-      sell("P{price}", "10001", day_of("03-10"), [toys(price)])
-    }
+    for price in [3000, 3001, 10_000_000_000] { sell("P{price}", "03-10", [toys(price)]) }
 
     for max_price_cents in limits {
       _ = enter("ST", "holidays", Holiday { category, max_price_cents, period: new_year })

@@ -4,7 +4,7 @@ import server/access_test { Customer }
 import server/request_search
 import server/scenarios { anonymous }
 import ./samples { all_of_march, during, in_march, since, toys }
-import ./scene { add_account, add_flat_district, admin, enter, give_back, sell, with_server }
+import ./scene { add_account, add_flat_district, admin, enter, return_one, sell, with_server }
 import ./tax_table { Exemption, Holiday }
 
 with scenarios
@@ -120,8 +120,8 @@ fn set_up_examples(name: Str) -> Customer {
   })
 
   _ = admin().put("{rate}/period", json.encode(since("03-11")))
-  _ = sell(name, "03-10", [toys(333, 3), toys(50)])
-  _ = give_back(name, "R", "03-11", [(0, 1)])
+  sell(name, "03-10", [toys(333, 3), toys(50)])
+  return_one(name, "R", "03-11")
   _ = admin().put("{rate}/period", json.encode(since("03-01")))
   _ = admin().get("{rate}/affected-sales")
   _ = admin().get("/districts/{district}/affected-sales?{in_march}")

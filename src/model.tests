@@ -8,7 +8,7 @@ import server/scenarios
 import ./assessment { Item }
 import ./money { FourPlaces }
 import ./samples { during, march, since }
-import ./scene { add_district, admin, give_back, sell, with_server }
+import ./scene { add_district, admin, items_of, pages_of, post_order, post_return, with_server }
 import ./tax_table { Period }
 
 with scenarios
@@ -232,7 +232,7 @@ fn Model.add_sale(edit self, edit rng: random.Rng) {
     sale.charges[district] = charge
   }
 
-  reply = sell("{@sales.size}", march(day), items, postal_code)
+  reply = post_order("{@sales.size}", march(day), items, postal_code)
   expect district_amounts(reply) == collected
   for charged in json.parse(reply.body).at("districts").items() {
     charge = sale.charges[charged.at("district").text()]
@@ -283,7 +283,7 @@ fn Model.return_pieces(edit self, edit rng: random.Rng, at: Int) {
   is_too_many = pieces.any(((item, _)) => back[item] > sale.items[item].quantity)
 
   (reference, day) = ("R{sale.return_replies.size}", sale.day + rng.below(3))
-  reply = give_back("{at}", reference, march(day), pieces)
+  reply = post_return("{at}", reference, march(day), pieces)
   expect reply.status() == if is_too_many { 409 } else { 201 }
   if is_too_many { return }
 
@@ -298,7 +298,7 @@ fn Model.return_pieces(edit self, edit rng: random.Rng, at: Int) {
 
   expect district_amounts(reply) == refunded
   if rng.below(4) == 0 {
-    expect give_back("{at}", reference, march(day), pieces).body == reply.body
+    expect post_return("{at}", reference, march(day), pieces).body == reply.body
   }
 
   units = List.filled_by(back.size, item => back[item] - sale.back[item])
@@ -424,33 +424,21 @@ fn Model.difference(self, at: Int, charged: Charge, due: Charge) -> Text? {
 }
 
 fn Model.check_affected(self, rate: Entry) {
-  var listed = List<Text>(), after = ""
-  loop {
-    page = json.parse(admin().get("/rates/{rate.id}/affected-sales?limit=2&after={after}").body)
-    for sale in page.at("items").items() { listed.push(sale.json()) }
-    after = page.at("next").opt_text() else break
-  }
-
+  listed = items_of("/rates/{rate.id}/affected-sales", limit: 2)
   by_date = List.filled_by(@sales.size, at => Int(at)).sorted_by(at => @sales[at].day)
   expect listed == by_date.filter_map(at => @affected(rate, at))
 }
 
 // No sale that's left off the list costs a page, so every page but the last is full.
 fn Model.check_district(self, district: Str, first: Int, last: Int) {
-  path = "/districts/{district}/affected-sales?from={march(first)}&through={march(last)}&limit=2"
-  var listed = List<Text>(), after = "", pages = 0
-  loop {
-    page = json.parse(admin().get("{path}&after={after}").body)
-    pages += 1
-    for sale in page.at("items").items() { listed.push(sale.json()) }
-    after = page.at("next").opt_text() else break
-  }
-
+  path = "/districts/{district}/affected-sales?from={march(first)}&through={march(last)}"
+  pages = pages_of(path, limit: 2)
+  listed = pages.flat_map(page => page)
   by_date = List.filled_by(@sales.size, at => Int(at)).sorted_by(at => @sales[at].day)
   expect listed == by_date
     .filter(at => first <= @sales[at].day <= last)
     .filter_map(at => @affected_in(district, at))
-  expect pages == max(1, listed.size.ceil_div(2))
+  expect pages.size == max(1, listed.size.ceil_div(2))
 }
 
 // The shortfall after the returns that are dated up to `last`.

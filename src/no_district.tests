@@ -1,7 +1,7 @@
 import keys
 import server/scenarios
 import ./samples { march, since, toys }
-import ./scene { add_account, add_flat_district, admin, enter, give_back, sell, with_server }
+import ./scene { add_account, add_flat_district, admin, enter, post_return, sell, with_server }
 import ./tax_table { Membership }
 
 with scenarios
@@ -19,19 +19,19 @@ fn rows_of(path: Str) -> List<Text> {
 test "each sale with no district counts once, on its own day, whatever happens later" {
   with_server(() => {
     _ = add_flat_district("FR", 0)
-    _ = sell("zero-rated", "03-10", [toys(700)])
+    sell("zero-rated", "03-10", [toys(700)])
     for day in [9, 10, 20, 21] {
-      _ = sell("A-{day}", march(day), [toys(100, 3), toys(100, 3)], "7870")
+      sell("A-{day}", march(day), [toys(100, 3), toys(100, 3)], "7870")
     }
 
-    _ = sell("A-10", "03-10", [toys(100, 3), toys(100, 3)], "7870")  // a retry
-    _ = sell("free", "03-15", [toys(0)], "100011234")
+    sell("A-10", "03-10", [toys(100, 3), toys(100, 3)], "7870")  // a retry
+    sell("free", "03-15", [toys(0)], "100011234")
     expect rows_of(report(10, 20)) == ["100011234 1 0", "7870 2 1200"]
     expect rows_of(report(9, 9)) == ["7870 1 600"] and rows_of(report(1, 8)).is_empty()
 
-    _ = give_back("A-10", "R", "03-10", [(0, 3), (1, 3)])
+    _ = post_return("A-10", "R", "03-10", [(0, 3), (1, 3)])
     _ = enter("FR", "memberships", Membership { postal_code: "7870", period: since("03-01") })
-    _ = sell("afterward", "03-15", [toys(100)], "7870")
+    sell("afterward", "03-15", [toys(100)], "7870")
     expect rows_of(report(10, 20)) == ["100011234 1 0", "7870 2 1200"]
   })
 }
@@ -39,7 +39,7 @@ test "each sale with no district counts once, on its own day, whatever happens l
 test "postal codes are paged in order as text, each with all of its sales" {
   with_server(() => {
     for at, code in ["A1", "9", "10", "9", "09", "10", "A1"] {
-      _ = sell("{at}", march(10 + at), [toys(100)], code)
+      sell("{at}", march(10 + at), [toys(100)], code)
     }
 
     expect rows_of("{report(1, 31)}&limit=2") == ["09 1 100", "10 2 200"]

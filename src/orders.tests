@@ -6,8 +6,8 @@ import server/test_db
 import ./assessment { Item }
 import ./samples { during, march, since, toys }
 import ./scene {
-  add_district, add_flat_district, admin, enter, order_body, refusal_of, sell, stall, while_stalled,
-  with_server,
+  add_district, add_flat_district, admin, enter, order_body, post_order, refusal_of, sell, stall,
+  while_stalled, with_server,
 }
 import ./tax_table { Exemption, Holiday, Membership, Rate }
 
@@ -33,7 +33,7 @@ test "an order is taxed by the boundaries, rates, exemptions and holidays of its
 
     items = [toys(10_000), Item { category: "food", price_cents: 1000, quantity: 2 }]
     for (day, tax) in [(9, 600), (10, 840), (15, 740), (20, 840), (22, 800), (24, 840), (25, 600)] {
-      expect sell("A-{day}", march(day), items).int_at("tax_cents") == tax
+      expect post_order("A-{day}", march(day), items).int_at("tax_cents") == tax
     }
 
     shown = admin().get("/orders/A-22")
@@ -42,7 +42,7 @@ test "an order is taxed by the boundaries, rates, exemptions and holidays of its
         + `"taxable_cents":10000,"tax_cents":200,"items":[{"treatment":"taxed","tax_cents":200},`
         + `{"treatment":"holiday","tax_cents":0}]}`
     expect shown.text_at("districts.1.items.1.treatment") == "exempt"
-    expect sell("B", "03-10", items, "99999").json_at("districts") == "[]"
+    expect post_order("B", "03-10", items, "99999").json_at("districts") == "[]"
     expect admin().get("/orders/C").status() == 404
   })
 }
@@ -50,11 +50,11 @@ test "an order is taxed by the boundaries, rates, exemptions and holidays of its
 test "a sale and its retries keep their first terms, and its reference isn't reused" {
   with_server(() => {
     rate = add_flat_district("FR", 5)
-    first = sell("A", "03-10", [toys(1000)])
+    first = post_order("A", "03-10", [toys(1000)])
     expect first.int_at("tax_cents") == 50 and admin().delete(rate).status() == 204
-    expect sell("A", "03-10", [toys(1000)]).body == first.body
-    expect sell("A", "03-10", [toys(1001)]).text_at("code") == "reference_taken"
-    expect sell("A", "03-11", [toys(1000)]).text_at("code") == "reference_taken"
+    expect post_order("A", "03-10", [toys(1000)]).body == first.body
+    expect post_order("A", "03-10", [toys(1001)]).text_at("code") == "reference_taken"
+    expect post_order("A", "03-11", [toys(1000)]).text_at("code") == "reference_taken"
     expect admin().get("/orders/A").body == first.body
   })
 }
@@ -62,7 +62,8 @@ test "a sale and its retries keep their first terms, and its reference isn't reu
 test "an order that's sent several times at once is recorded once" {
   with_server(() => {
     _ = add_flat_district("FR", 5)
-    expect tasks.map_index(3, _ => sell("A", "03-10", [toys(1000)]).status()) == [201, 201, 201]
+    expect tasks.map_index(3, _ => post_order("A", "03-10", [toys(1000)]).status())
+      == [201, 201, 201]
     expect test_db.rows("select 1 from sale_district").size == 1
   })
 }
@@ -84,8 +85,8 @@ test "a misspelled code or an impossible amount is refused" {
       expect admin().post("/orders", good.replace(part, bad)).status() == 400
     }
 
-    expect sell("A", "03-10", []).status() == 400
-    expect sell("A", "03-10", List.filled(501, toys(1))).status() == 400
+    expect post_order("A", "03-10", []).status() == 400
+    expect post_order("A", "03-10", List.filled(501, toys(1))).status() == 400
     expect admin().post("/orders", good).status() == 201
   })
 }
@@ -112,7 +113,9 @@ test "an order that arrives as the tables change is taxed under those of one mom
       () => {},
       _ => {
         (before, after) = (75, 70 + 15)
-        expect [before, after].has(sell("A", "03-10", [toys(1000), toys(500)]).int_at("tax_cents"))
+        expect [before, after].has(
+          post_order("A", "03-10", [toys(1000), toys(500)]).int_at("tax_cents")
+        )
       },
     )
   })
@@ -121,7 +124,7 @@ test "an order that arrives as the tables change is taxed under those of one mom
 test "the database refuses to change a sale, or to keep one that doesn't add up" {
   with_server(() => {
     _ = add_flat_district("FR", 5)
-    _ = sell("A", "03-10", [toys(1000)])
+    sell("A", "03-10", [toys(1000)])
     expect refusal_of("update sale_district set percent = 6").contains("sale_district_is_final")
     expect refusal_of("delete from sale_item").contains("sale_item_is_kept")
     expect refusal_of("insert into sale values (9, 'B', '10001', '2026-03-10', 1)")

@@ -1,7 +1,7 @@
 import keys
 import server/scenarios
 import ./samples { march, toys }
-import ./scene { add_account, add_flat_district, admin, give_back, sell, with_server }
+import ./scene { add_account, add_flat_district, admin, post_return, return_one, sell, with_server }
 
 with scenarios
 with Keys, keys.KeyChecks = scene.secrets()
@@ -14,9 +14,9 @@ test "a district is owed the period's tax, less the period's refunds" {
   with_server(() => {
     _ = add_flat_district("FR", 5)
     _ = add_flat_district("CITY", 2)
-    for day in [9, 10, 20, 21] { _ = sell("A-{day}", march(day), [toys(1000, 2)]) }
-    _ = give_back("A-9", "R", "03-10", [(0, 1)])
-    _ = give_back("A-10", "R", "03-25", [(0, 2)])
+    for day in [9, 10, 20, 21] { sell("A-{day}", march(day), [toys(1000, 2)]) }
+    return_one("A-9", "R", "03-10")
+    _ = post_return("A-10", "R", "03-25", [(0, 2)])
 
     first = admin().get("{report(10, 20)}&limit=1")
     expect json.decode<List<Owed>>(first.json_at("items")) == [
@@ -46,7 +46,7 @@ test "a sale with a mistyped date is corrected by returning it on that date, and
     expect admin().post("/orders", order.replace("2026", "2207")).status() == 201
     all_back = `{"reference":"R","returned_on":"2207-03-10","items":[{"item":0,"quantity":3}]}`
     expect admin().post("/orders/A/returns", all_back).status() == 201
-    _ = sell("A-again", "03-10", [toys(333, 3)])
+    sell("A-again", "03-10", [toys(333, 3)])
 
     expect admin().get(report(10, 10)).int_at("items.0.owed_cents") == 50
     expect admin().get(report(10, 10).replace("2026", "2207")).int_at("items.0.owed_cents") == 0

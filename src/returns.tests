@@ -2,7 +2,9 @@ import keys
 import tasks
 import server/scenarios
 import ./samples { since, toys }
-import ./scene { add_flat_district, admin, enter, give_back, refusal_of, sell, with_server }
+import ./scene {
+  add_flat_district, admin, enter, post_order, post_return, refusal_of, sell, with_server,
+}
 import ./tax_table { Exemption, Rate }
 
 with scenarios
@@ -11,23 +13,23 @@ with Keys, keys.KeyChecks = scene.secrets()
 // Order A has three units, and 100 cents of tax.
 fn sell_three() {
   _ = add_flat_district("FR", 10)
-  expect sell("A", "03-10", [toys(333, 3)]).int_at("tax_cents") == 100
+  expect post_order("A", "03-10", [toys(333, 3)]).int_at("tax_cents") == 100
 }
 
 test "pieces refund the tax collected, however the tables have changed since" {
   with_server(() => {
     sell_three()
-    expect give_back("A", "R1", "03-10", [(0, 1)]).int_at("tax_cents") == 33
+    expect post_return("A", "R1", "03-10", [(0, 1)]).int_at("tax_cents") == 33
 
     _ = enter("FR", "rates", Rate { percent: 50, period: since("03-02") })
     _ = add_flat_district("CITY", 3)
-    expect give_back("A", "R2", "03-12", [(0, 1)]).json_at("districts")
+    expect post_return("A", "R2", "03-12", [(0, 1)]).json_at("districts")
       == `[{"district":"FR","taxable_cents":333,"tax_cents":34}]`
 
     _ = enter("FR", "exemptions", Exemption { category: "toys", period: since("03-01") })
     expect admin().delete("/memberships/1").status() == 204
-    expect give_back("A", "R3", "03-13", [(0, 1)]).int_at("tax_cents") == 33
-    expect give_back("A", "R4", "03-14", [(0, 1)]).text_at("code") == "more_than_bought"
+    expect post_return("A", "R3", "03-13", [(0, 1)]).int_at("tax_cents") == 33
+    expect post_return("A", "R4", "03-14", [(0, 1)]).text_at("code") == "more_than_bought"
     expect admin().get("/orders/A/returns").int_at("items.size") == 3
   })
 }
@@ -35,12 +37,12 @@ test "pieces refund the tax collected, however the tables have changed since" {
 test "a return that doesn't fit its order is refused whole" {
   with_server(() => {
     sell_three()
-    expect give_back("B", "R", "03-11", [(0, 1)]).status() == 404
-    expect give_back("A", "R", "03-09", [(0, 1)]).text_at("code") == "before_sale"
-    expect give_back("A", "R", "03-11", [(0, 1), (1, 1)]).text_at("code") == "no_such_item"
-    expect give_back("A", "R", "03-11", [(0, 4)]).text_at("code") == "more_than_bought"
-    expect give_back("A", "R", "03-11", [(0, 1), (0, 1)]).status() == 400
-    expect give_back("A", "R", "03-11", []).status() == 400
+    expect post_return("B", "R", "03-11", [(0, 1)]).status() == 404
+    expect post_return("A", "R", "03-09", [(0, 1)]).text_at("code") == "before_sale"
+    expect post_return("A", "R", "03-11", [(0, 1), (1, 1)]).text_at("code") == "no_such_item"
+    expect post_return("A", "R", "03-11", [(0, 4)]).text_at("code") == "more_than_bought"
+    expect post_return("A", "R", "03-11", [(0, 1), (0, 1)]).status() == 400
+    expect post_return("A", "R", "03-11", []).status() == 400
     expect admin().get("/orders/A/returns").int_at("items.size") == 0
   })
 }
@@ -48,11 +50,11 @@ test "a return that doesn't fit its order is refused whole" {
 test "a retry gets the first reply, even when nothing is left to return" {
   with_server(() => {
     _ = add_flat_district("FR", 10)
-    _ = sell("A", "03-10", [toys(100), toys(200)])
-    first = give_back("A", "R", "03-11", [(1, 1), (0, 1)])
-    expect give_back("A", "R", "03-11", [(1, 1), (0, 1)]).body == first.body
-    expect give_back("A", "R", "03-11", [(0, 1)]).text_at("code") == "reference_taken"
-    expect give_back("A", "R", "03-12", [(1, 1), (0, 1)]).text_at("code") == "reference_taken"
+    sell("A", "03-10", [toys(100), toys(200)])
+    first = post_return("A", "R", "03-11", [(1, 1), (0, 1)])
+    expect post_return("A", "R", "03-11", [(1, 1), (0, 1)]).body == first.body
+    expect post_return("A", "R", "03-11", [(0, 1)]).text_at("code") == "reference_taken"
+    expect post_return("A", "R", "03-12", [(1, 1), (0, 1)]).text_at("code") == "reference_taken"
     expect admin().get("/orders/A/returns").json_at("items") == "[{first.body}]"
   })
 }
@@ -60,7 +62,7 @@ test "a retry gets the first reply, even when nothing is left to return" {
 test "four returns of three units at once refund the tax exactly, and one is refused" {
   with_server(() => {
     sell_three()
-    replies = tasks.map_index(4, i => give_back("A", "R{i}", "03-11", [(0, 1)]))
+    replies = tasks.map_index(4, i => post_return("A", "R{i}", "03-11", [(0, 1)]))
     expect replies.map(reply => reply.status()).sorted() == [201, 201, 201, 409]
     expect replies.filter(reply => reply.status() == 201).sum(reply => reply.int_at("tax_cents"))
       == 100
@@ -70,7 +72,7 @@ test "four returns of three units at once refund the tax exactly, and one is ref
 test "a return that's sent several times at once is refunded once" {
   with_server(() => {
     sell_three()
-    expect tasks.map_index(3, _ => give_back("A", "R", "03-11", [(0, 1)]).status())
+    expect tasks.map_index(3, _ => post_return("A", "R", "03-11", [(0, 1)]).status())
       == [201, 201, 201]
     expect admin().get("/orders/A/returns").int_at("items.size") == 1
   })
@@ -81,20 +83,20 @@ test "an order and its return are each recorded once, whatever fails" {
   with_server(() => {
     _ = add_flat_district("FR", 10)
     simulate(() => {
-      _ = sell("A", "03-10", [toys(333, 3)])
-      _ = give_back("A", "R1", "03-11", [(0, 1)])
+      _ = post_order("A", "03-10", [toys(333, 3)])
+      _ = post_return("A", "R1", "03-11", [(0, 1)])
     })
 
-    expect sell("A", "03-10", [toys(333, 3)]).int_at("districts.0.tax_cents") == 100
-    expect give_back("A", "R1", "03-11", [(0, 1)]).int_at("districts.0.tax_cents") == 33
-    expect give_back("A", "R2", "03-11", [(0, 2)]).int_at("districts.0.tax_cents") == 67
+    expect post_order("A", "03-10", [toys(333, 3)]).int_at("districts.0.tax_cents") == 100
+    expect post_return("A", "R1", "03-11", [(0, 1)]).int_at("districts.0.tax_cents") == 33
+    expect post_return("A", "R2", "03-11", [(0, 2)]).int_at("districts.0.tax_cents") == 67
   })
 }
 
 test "the database refuses to change a refund, or to give back more than the sale had" {
   with_server(() => {
     sell_three()
-    _ = give_back("A", "R", "03-11", [(0, 3)])
+    _ = post_return("A", "R", "03-11", [(0, 3)])
     expect refusal_of("update refund_item set quantity = 1").contains("refund_item_is_final")
     expect refusal_of("delete from refund_item").contains("refund_item_is_kept")
     expect refusal_of("insert into refund values (9, 1, 'X', '2026-03-12', 1)")
@@ -116,7 +118,7 @@ test "the database refuses to change a refund, or to give back more than the sal
 test "the database refuses the last of an order's returns unless all of its tax is refunded" {
   with_server(() => {
     sell_three()
-    expect give_back("A", "R", "03-11", [(0, 1)]).int_at("tax_cents") == 33
+    expect post_return("A", "R", "03-11", [(0, 1)]).int_at("tax_cents") == 33
     expect refusal_of("""
       with added as (insert into refund values (9, 1, 'X', '2026-03-12', 66)),
         items as (insert into refund_item values (9, 1, 0, 2))

@@ -65,8 +65,42 @@ pub fn order_body(reference: Str, day: Str, items: [Item], postal_code: Str = "1
     .finish()
 }
 
-pub fn sell(reference: Str, day: Str, items: [Item], postal_code: Str = "10001") -> Reply {
+pub fn post_order(reference: Str, day: Str, items: [Item], postal_code: Str = "10001") -> Reply {
   admin().post("/orders", order_body(reference, day, items, postal_code))
+}
+
+pub fn sell(reference: Str, day: Str, items: [Item], postal_code: Str = "10001") {
+  expect post_order(reference, day, items, postal_code).status() == 201
+}
+
+// Each piece is an item's position and a quantity.
+pub fn post_return(order: Str, reference: Str, day: Str, pieces: [(Int, Int)]) -> Reply {
+  body = json.object()
+    .put("reference", reference)
+    .put("returned_on", day_of(day))
+    .put("items", pieces.map(((item, quantity)) => Piece { item, quantity }))
+    .finish()
+
+  admin().post("/orders/{order}/returns", body)
+}
+
+pub fn return_one(order: Str, reference: Str, day: Str, item: Int = 0) {
+  expect post_return(order, reference, day, [(item, 1)]).status() == 201
+}
+
+// Follows a list to its end, and returns the JSON of each page's items.
+pub fn pages_of(path: Str, limit: Int) -> List<List<Text>> {
+  first_page = "{path}{if path.has('?') { "&" } else { "?" }}limit={limit}"
+  var pages = List<List<Text>>(), after = ""
+  loop {
+    page = json.parse(admin().get("{first_page}&after={after}").body)
+    pages.push(page.at("items").items().map(item => item.json()))
+    after = page.at("next").opt_text() else return pages
+  }
+}
+
+pub fn items_of(path: Str, limit: Int) -> List<Text> {
+  pages_of(path, limit).flat_map(page => page)
 }
 
 // Sends a write straight to the database, and returns why it was refused.
@@ -108,17 +142,6 @@ pub fn expect_prompt(work: fn()) {
   began = Clock.monotonic()
   work()
   expect Clock.monotonic() - began < 500ms
-}
-
-// Each piece is an item's position and a quantity.
-pub fn give_back(order: Str, reference: Str, day: Str, pieces: [(Int, Int)]) -> Reply {
-  body = json.object()
-    .put("reference", reference)
-    .put("returned_on", day_of(day))
-    .put("items", pieces.map(((item, quantity)) => Piece { item, quantity }))
-    .finish()
-
-  admin().post("/orders/{order}/returns", body)
 }
 
 // The list at this path refuses missing, bad and backward dates, just as the totals owed do.
