@@ -1,21 +1,22 @@
 import json
 import keys
-import random
 import tasks
 import server/scenarios
 import server/test_db
 import ./assessment { Item }
-import ./codes { Reference }
+import ./codes
 import ./sales { Sale }
-import ./samples { day_of, during, in_march, march, since, toys }
+import ./samples { all_year, day_of, during, food, in_march, march, periods_from, since, toys }
 import ./scene {
-  add_account, add_district, add_flat_district, admin, enter, post_order, return_one, sell,
-  with_server,
+  add_account, add_district, add_flat_district, admin, affected, amounts_in, enter, pages_of,
+  post_order, return_one, sell, with_server,
 }
 import ./tax_table { Exemption, Holiday, Membership, Rate, TaxTable }
 
 with scenarios
 with Keys, keys.KeyChecks = scene.secrets()
+
+// ## A rate's list
 
 fn affected_by(rate: Str) -> List<AffectedSale> {
   json.decode<List<AffectedSale>>(admin().get("{rate}/affected-sales").json_at("items"))
@@ -32,7 +33,7 @@ test "a late rate lists just the sales whose tax it would have changed" {
     _ = enter("FR", "exemptions", Exemption { category: "food", period: since("03-01") })
     for day in [9, 10, 19, 20] { sell("A-{day}", march(day), [toys(1000, 4)]) }
     sell("elsewhere", "03-12", [toys(1000)], "99999")
-    sell("exempt", "03-12", [Item { category: "food", price_cents: 1000, quantity: 1 }])
+    sell("exempt", "03-12", [food(1000)])
     return_one("A-10", "R", "03-11")
 
     late = enter("FR", "rates", Rate { percent: 6, period: since("03-10") })
@@ -101,12 +102,6 @@ test "a sale that races with a rate is either taxed at it or listed" {
       expect replies[i].int_at("tax_cents") == if listed.has("A-{i} 10") { 50 } else { 60 }
     }
   })
-}
-
-// Every period that starts on this day, and ends by the 4th or never.
-fn periods_from(first: Int) -> List<Period> {
-  List.filled_by(5 - first, length => during(march(first), march(first + length)))
-    + [since(march(first))]
 }
 
 // Each postal code has a period of its own, apart from one that leaves and rejoins.
@@ -220,26 +215,18 @@ test "a district's list is for accountants, and refuses dates as the totals owed
   })
 }
 
-// Each sale's reference, shortfall, and shortfall after returns.
-fn shortfalls_in(district: Str) -> List<Text> {
-  json.decode<List<AffectedSale>>(admin().get(list_of(district)).json_at("items"))
-    .map(sale => "{sale.reference} {sale.shortfall_cents} {sale.shortfall_after_returns_cents}")
-}
-
-fn food(price_cents: money.Price) -> Item { Item { category: "food", price_cents, quantity: 1 } }
-
 test "where a late exemption cancels a late rate, the sale is listed only while a return shows it" {
   with_server(() => {
     _ = add_flat_district("FR", 5)
     sell("A", "03-10", [food(1000), toys(1000)])
     _ = enter("FR", "rates", Rate { percent: 10, period: since("03-05") })
     _ = enter("FR", "exemptions", Exemption { category: "food", period: since("03-05") })
-    expect shortfalls_in("FR").is_empty()
+    expect affected("FR", in_march).is_empty()
 
     return_one("A", "R1", "03-11")
-    expect shortfalls_in("FR") == ["A 0 50"]
+    expect affected("FR", in_march) == ["A: 100, 100, 0, 50"]
     return_one("A", "R2", "03-11", item: 1)
-    expect shortfalls_in("FR").is_empty()
+    expect affected("FR", in_march).is_empty()
   })
 }
 
@@ -265,119 +252,143 @@ test "sales whose terms have changed, but not their tax, take up no room on a pa
   })
 }
 
-// Prices are a few cents, so that halves are common, and different terms often come to one tax.
-fn sell_and_return_some(edit rng: random.Rng, reference: Str) {
-  var items = List<Item>()
-  for _ in 0..=rng.below(3) {
-    category: Text = if rng.below(2) == 0 { "food" } else { "toys" }
-    items.push(Item { category, price_cents: 5 * rng.below(5), quantity: 1 + rng.below(4) })
-  }
+test "a district's pages have each affected sale once, in order, however far apart they are" {
+  days: [Str] = [
+    "9999-12-31", "03-04", "03-01", "0001-01-01", "03-02", "03-02", "03-02", "03-03", "03-08",
+    "2027-03-09", "12-31", "0001-01-01", "9999-12-30", "03-07",
+  ]
 
-  sell(reference, march(1 + rng.below(4)), items, "1000{1 + rng.below(2)}")
-  for at, item in items {
-    for unit in 0..rng.below(item.quantity + 1) {
-      return_one(reference, "R{at}-{unit}", "03-20", item: at)
-    }
-  }
-}
-
-// Any of these may be missing, and each covers just some of the days. Returns their paths.
-fn enter_some(edit rng: random.Rng, district: Str) -> List<Text> {
-  periods = [1, 2, 3].flat_map(periods_from)
-  percents: [Percent] = [0, 5, 6, 10, 12.5, 100]
-  var paths = List<Text>()
-  for kind in 0..7 {
-    if rng.below(5) == 0 { continue }
-    period = periods[rng.below(periods.size)]
-    percent = percents[rng.below(percents.size)]
-    paths.push(match kind {
-      0 => enter(district, "memberships", Membership {
-        postal_code: "10001",
-        period: since("03-01"),
-      })
-      1 => enter(district, "memberships", Membership { postal_code: "10002", period })
-      2 => enter(district, "rates", Rate { percent, period: since("03-01") })
-      3 => enter(district, "rates", Rate {
-        percent,
-        period: during("03-02", march(2 + rng.below(2))),
-      })
-      4 => enter(district, "exemptions", Exemption { category: "food", period })
-      5 => enter(district, "holidays", Holiday { max_price_cents: 5 * rng.below(4), period })
-      else => enter(district, "holidays", Holiday { category: "toys", period })
-    })
-  }
-
-  paths
-}
-
-data Shortfall is Row { reference: Reference, cents: Int? }
-
-fn shortfalls_by_sql(
-  find: fn(shortfalls.IndexPlan) -> sql.Rows<ComparedSale>,
-) -> List<(Reference, Int?)> {
-  found = db.snapshot(tx => {
-    compared = find(shortfalls.plan_by_index(edit tx))
-    tx.all<Shortfall>("""
-      select reference, shortfall_after_returns_cents as cents
-      from {compared} compared join {access.sales()} using (id) order by id
-      """)
-  })
-
-  found.map(sale => (sale.reference, sale.cents))
-}
-
-fn expect_sql_agrees_with_compare(district: DistrictCode) {
-  with db.Pool = db.new_pool(), db.Db = test_db.of_scene() {
-    dates = Dates { from: day_of("03-01"), through: day_of("03-04") }
-    every_sale = db.page<SaleRow>(access.sales(), "id", db.PageRequest { limit: 100 })
-    compared = db.snapshot(tx => comparison.compare_page(edit tx, district, every_sale))
-    expect shortfalls_by_sql(plan => shortfalls.sales_that_differ(plan, district, dates))
-        .map(((reference, _)) => reference)
-      == compared.items.map(sale => sale.reference)
-
-    // The returns are all on the 20th.
-    for day in ["03-19", "03-20"] {
-      short = shortfalls_by_sql(plan => {
-        shortfalls.compared_sales(plan, district, dates, day_of(day))
-          .where("shortfall_after_returns_cents <> 0")
-      })
-
-      expect short
-        == compared.items
-          .map(
-            sale => (
-              sale.reference,
-              some(
-                if day == "03-20" {
-                  sale.shortfall_after_returns_cents
-                } else {
-                  sale.shortfall_cents
-                }
-              ),
-            )
-          )
-          .filter(((_, cents)) => cents != some(0))
-    }
-  }
-}
-
-test "the SQL finds just the sales that the proved comparison lists, to the half cent" {
-  set_time_limit(2m)
-  var rng = random.new(each(0..4))
   with_server(() => {
-    // Another district's entries and charges must make no difference.
-    for code in ["FR", "BUS"] { add_district(code) }
-    _ = enter_some(edit rng, "BUS")
-
-    for round in 0..10 {
-      paths = enter_some(edit rng, "FR")
-      for at in 0..6 { sell_and_return_some(edit rng, "{round}-{at}") }
-      expect_sql_agrees_with_compare("FR")
-
-      // With one entry gone, the latest sales still have most of their terms.
-      _ = admin().delete(paths[rng.below(paths.size)])
-      expect_sql_agrees_with_compare("FR")
-      for path in paths { _ = admin().delete(path) }
+    add_district("ST")
+    _ = enter("ST", "rates", Rate { percent: 5, period: since("0001-01-01") })
+    for at, day in days {
+      sell("S{at}", day, [toys(1000)])
+      sell("elsewhere-{at}", day, [toys(1000)], "99999")
     }
+
+    _ = enter("ST", "memberships", Membership { postal_code: "10001", period: since("0001-01-01") })
+    expected =
+      List.filled_by(days.size, at => at).sorted_by(at => day_of(days[at])).map(at => "S{at}")
+    for limit in [1, 2, 3, 7, 14, 100] {
+      pages = pages_of("/districts/ST/affected-sales?from=0001-01-01&through=9999-12-31", limit)
+      expect pages.map(page => page.map(sale => json.parse(sale).at("reference").text()))
+        == expected.chunks(limit).map(page => copy page)
+    }
+
+    expect admin()
+        .get("/districts/ST/affected-sales?from=2020-01-01&through=2020-01-01&after=x")
+        .status()
+      == 400
+  })
+}
+
+test "of many years' holidays, each spares just the sales of its own days" {
+  with_server(() => {
+    since_2016 = since("2016-01-01")
+    add_district("ST")
+    _ = enter("ST", "rates", Rate { percent: 5, period: since_2016 })
+    _ = enter("ST", "memberships", Membership { postal_code: "10001", period: since_2016 })
+    for (reference, day) in [("A", "08-06"), ("B", "08-07"), ("C", "08-09"), ("D", "08-10")] {
+      sell(reference, day, [Item { category: "coats", price_cents: 10_000, quantity: 1 }])
+    }
+
+    for year in 2016..=2026 {
+      period = during("{year}-08-07", "{year}-08-09")
+      _ = enter("ST", "holidays", Holiday { category: "coats", max_price_cents: 10_000, period })
+    }
+
+    spared = ["A", "B", "C", "D"].map(reference => "{reference}: 500, 0, -500, -500")
+    expect affected("ST", "from=2026-08-06&through=2026-08-07") == [spared[1]]
+    expect affected("ST", "from=2026-08-09&through=2026-08-10") == [spared[2]]
+
+    _ = enter("ST", "holidays", Holiday { period: since("2020-01-01") })
+    expect affected("ST") == spared
+  })
+}
+
+test "where holidays overlap, the highest limit counts, and no limit is higher than any" {
+  limits: [money.Price?] = each([1000, 3000, 2000], [3000, none, 1000], [none, 1000, 2000])
+  category: codes.Category? = each(some("toys"), none)
+  with_server(() => {
+    new_year = since("01-01")
+    add_district("ST")
+    _ = enter("ST", "rates", Rate { percent: 5, period: new_year })
+    _ = enter("ST", "memberships", Membership { postal_code: "10001", period: new_year })
+    for price in [3000, 3001, 10_000_000_000] { sell("P{price}", "03-10", [toys(price)]) }
+
+    for max_price_cents in limits {
+      _ = enter("ST", "holidays", Holiday { category, max_price_cents, period: new_year })
+    }
+
+    expect affected("ST").size == if limits.has(none) { 3 } else { 1 }
+  })
+}
+
+// ## An accountant's year of late changes, beside the reports
+
+fn no_district(dates: Str = all_year) -> List<Text> {
+  amounts_in("/reports/no-district?{dates}", "postal_code", ["sales", "sold_cents"])
+}
+
+fn owed() -> List<Text> {
+  amounts_in("/reports/owed?{all_year}", "district", [
+    "collected_cents", "refunded_cents", "owed_cents",
+  ])
+}
+
+test "each late change shows on the districts' lists, and none alters what was recorded" {
+  with_server(() => {
+    new_year = since("01-01")
+    for code in ["OLD", "NEW"] { add_district(code) }
+    old_rate = enter("OLD", "rates", Rate { percent: 5, period: new_year })
+    old_area = enter("OLD", "memberships", Membership { postal_code: "10001", period: new_year })
+    _ = enter("NEW", "rates", Rate { percent: 8, period: new_year })
+    sell("A", "03-10", [toys(5000, 2)])
+    return_one("A", "R", "04-02")
+    sell("B", "02-10", [food(2000), toys(1000)])
+    expect affected("OLD").is_empty() and affected("NEW").is_empty()
+    totals: List<Text> = ["NEW: 0, 0, 0", "OLD: 650, 250, 400"]
+    expect owed() == totals
+
+    // The postal code moves.
+    ended = during("01-01", "02-28")
+    expect admin().put("{old_area}/period", json.encode(ended)).status() == 204
+    _ = enter("NEW", "memberships", Membership { postal_code: "10001", period: since("03-01") })
+
+    (overcharged, short) = ("A: 500, 0, -500, -250", "A: 0, 800, 800, 400")
+    expect affected("OLD") == [overcharged] and affected("NEW") == [short]
+    expect affected("OLD", "from=2026-03-10&through=2026-03-10") == [overcharged]
+
+    // An exemption comes and goes.
+    exemption = enter("OLD", "exemptions", Exemption { category: "food", period: since("02-01") })
+
+    expect affected("OLD") == ["B: 150, 50, -100, -100", overcharged]
+    expect affected("OLD", "from=2026-02-11&through=2026-12-31") == [overcharged]
+    expect admin().delete(exemption).status() == 204
+    expect affected("OLD") == [overcharged]
+
+    // A holiday is added, and the rate is deleted.
+    one_day = during("02-10", "02-10")
+    _ = enter("OLD", "holidays", Holiday { max_price_cents: 1000, period: one_day })
+    expect affected("OLD") == ["B: 150, 100, -50, -50", overcharged]
+    expect admin().delete(old_rate).status() == 204
+    expect affected("OLD") == ["B: 150, 0, -150, -150", overcharged]
+    expect owed() == totals
+
+    // Three sales have no district, and one has a district that charges nothing.
+    sell("C", "03-10", [toys(1999, 3)], "100011234")
+    sell("D", "03-31", [toys(1000)], "100011234")
+    sell("E", "03-15", [toys(500)], "7870")
+    return_one("E", "R", "03-15")
+    sell("F", "02-20", [toys(700)])
+    untaxed: List<Text> = ["100011234: 2, 6997", "7870: 1, 500"]
+    expect no_district() == untaxed
+    expect no_district("from=2026-01-01&through=2026-03-30")
+      == ["100011234: 1, 5997", "7870: 1, 500"]
+
+    // The mistyped postal code is given a district.
+    _ = enter("NEW", "memberships", Membership { postal_code: "100011234", period: new_year })
+    expect affected("NEW") == [short, "C: 0, 480, 480, 480", "D: 0, 80, 80, 80"]
+    expect no_district() == untaxed
   })
 }

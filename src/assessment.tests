@@ -1,4 +1,4 @@
-import ./samples { during, flat_table, order_of, since, toys }
+import ./samples { during, flat_table, food, order_of, since, toys }
 import ./tax_table { Exemption }
 
 test "overlapping districts each apply their own rate and exemptions" {
@@ -26,7 +26,7 @@ test "many small items don't each round their tax away" {
 test "an exempt item bears none of the cents that rounding moves between items" {
   var state = flat_table("FR", 5)
   state.exemptions.push(Exemption { category: "food", period: since("03-01") })
-  order = order_of([toys(8), Item { category: "food", price_cents: 8, quantity: 1 }, toys(8)])
+  order = order_of([toys(8), food(8), toys(8)])
   expect district_tax(order, state).items.map(item => (item.treatment, item.tax_cents))
     == [(:taxed, 0), (:exempt, 0), (:taxed, 1)]
 }

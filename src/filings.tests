@@ -3,9 +3,9 @@ import tasks
 import server/scenarios { Reply, anonymous }
 import server/test_db
 import ./assessment { Item }
-import ./samples { all_of_march, day_of, during, in_march, period_body, period_query, since, toys }
+import ./samples { all_of_march, during, food, in_march, period_body, period_query, since, toys }
 import ./scene {
-  add_account, add_district, admin, enter, expect_prompt, items_of, pages_of, refusal_of,
+  add_account, add_district, admin, affected, enter, expect_prompt, items_of, refusal_of,
   return_one, sell, stall, while_stalled, with_server,
 }
 import ./tax_table { Exemption, Holiday, Membership, Period, Rate }
@@ -180,7 +180,7 @@ fn add_state_and_city() {
 
 const toys_food_and_coat: List<Item> = [
   toys(5000, 2),
-  Item { category: "food", price_cents: 2000, quantity: 1 },
+  food(2000),
   Item { category: "coats", price_cents: 8000, quantity: 1 },
 ]
 
@@ -291,13 +291,6 @@ test "a shortfall is paid once, only within reach, and is taken back if its entr
   })
 }
 
-fn affected_in_march(district: Str) -> List<Text> {
-  page = admin().get("/districts/{district}/affected-sales?{in_march}")
-  json.parse(page.body).at("items").items().map(sale => {
-    "{sale.at("reference").text()} {sale.at("charged_cents").int()} {sale.at("due_cents").int()}"
-  })
-}
-
 test "a town lists and adjusts the sales of postal codes that it has lost, gained, or had for a time" {
   with_server(() => {
     add_district("TOWN")
@@ -311,12 +304,12 @@ test "a town lists and adjusts the sales of postal codes that it has lost, gaine
     expect admin().delete(first).status() == 204
     second =
       enter("TOWN", "memberships", Membership { postal_code: "20002", period: since("01-01") })
-    expect affected_in_march("TOWN") == ["E 100 0", "F 0 200"]
+    expect affected("TOWN", in_march) == ["E: 100, 0, -100, -100", "F: 0, 200, 200, 200"]
     expect figures_of(post("04-01", "04-30", "TOWN")) == ["adjustment 200", "payable 200"]
 
     // Now nothing but its adjustment ties F to the town.
     expect admin().delete(second).status() == 204
-    expect affected_in_march("TOWN") == ["E 100 0"]
+    expect affected("TOWN", in_march) == ["E: 100, 0, -100, -100"]
     may = post("05-01", "05-31", "TOWN")
     expect figures_of(may) == ["adjustment -200", "payable -200"]
     expect lines_of(may) == ["adjustment F F 03-11 -200"]
@@ -340,36 +333,6 @@ test "an adjustment that's taken back keeps its place among the others, by its s
       "adjustment S03-02 S03-02 03-02 -50",
       "adjustment S03-03 S03-03 03-03 50",
     ]
-  })
-}
-
-test "a district's pages have each affected sale once, in order, however far apart they are" {
-  days: [Str] = [
-    "9999-12-31", "03-04", "03-01", "0001-01-01", "03-02", "03-02", "03-02", "03-03", "03-08",
-    "2027-03-09", "12-31", "0001-01-01", "9999-12-30", "03-07",
-  ]
-
-  with_server(() => {
-    add_district("ST")
-    _ = enter("ST", "rates", Rate { percent: 5, period: since("0001-01-01") })
-    for at, day in days {
-      sell("S{at}", day, [toys(1000)])
-      sell("elsewhere-{at}", day, [toys(1000)], "99999")
-    }
-
-    _ = enter("ST", "memberships", Membership { postal_code: "10001", period: since("0001-01-01") })
-    expected =
-      List.filled_by(days.size, at => at).sorted_by(at => day_of(days[at])).map(at => "S{at}")
-    for limit in [1, 2, 3, 7, 14, 100] {
-      pages = pages_of("/districts/ST/affected-sales?from=0001-01-01&through=9999-12-31", limit)
-      expect pages.map(page => page.map(sale => json.parse(sale).at("reference").text()))
-        == expected.chunks(limit).map(page => copy page)
-    }
-
-    expect admin()
-        .get("/districts/ST/affected-sales?from=2020-01-01&through=2020-01-01&after=x")
-        .status()
-      == 400
   })
 }
 

@@ -8,7 +8,9 @@ import server/scenarios
 import ./assessment { Item }
 import ./money { FourPlaces }
 import ./samples { during, march, since }
-import ./scene { add_district, admin, items_of, pages_of, post_order, post_return, with_server }
+import ./scene {
+  add_district, admin, affected, items_of, pages_of, post_order, post_return, with_server,
+}
 import ./tax_table { Period }
 
 with scenarios

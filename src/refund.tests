@@ -1,5 +1,5 @@
 import random
-import ./samples { flat_table, order_of, since, toys }
+import ./samples { flat_table, food, order_of, since, toys }
 import ./tax_table { Exemption, Holiday }
 
 // Returns each piece in turn, and lists the tax that each one refunds.
@@ -20,8 +20,7 @@ test "only the items that a district taxed count as taxable when they come back"
   var state = flat_table("FR", 10)
   state.exemptions.push(Exemption { category: "food", period: since("03-01") })
   state.holidays.push(Holiday { max_price_cents: 100, period: since("03-01") })
-  order =
-    order_of([toys(500, 4), toys(100), Item { category: "food", price_cents: 700, quantity: 1 }])
+  order = order_of([toys(500, 4), toys(100), food(700)])
   expect district_refund(order.items, assessment.district_tax(order, state), [1, 0, 0], [3, 1, 1])
     == DistrictRefund { district: "FR", taxable_cents: 1000, tax_cents: 100 }
 }

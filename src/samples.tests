@@ -19,6 +19,12 @@ pub fn since(first: Str) -> Period { Period { starts_on: day_of(first) } }
 
 pub fn during(first: Str, last: Str) -> Period { Period { ..since(first), ends_on: day_of(last) } }
 
+// Every period that starts on this day of March, and ends by the 4th or never.
+pub fn periods_from(first: Int) -> List<Period> {
+  List.filled_by(5 - first, length => during(march(first), march(first + length)))
+    + [since(march(first))]
+}
+
 // These two pass on a bad date too.
 pub fn period_query(from: Str, through: Str) -> Text {
   "from={with_year(from)}&through={with_year(through)}"
@@ -28,6 +34,7 @@ pub fn period_body(from: Str, through: Str) -> Text {
   json.object().put("from", with_year(from)).put("through", with_year(through)).finish()
 }
 
+pub const all_year = period_query("01-01", "12-31")
 pub const in_march = period_query("03-01", "03-31")
 pub const all_of_march = period_body("03-01", "03-31")
 
@@ -42,6 +49,10 @@ pub fn flat_table(district: Str, percent: Percent) -> TaxTable {
 
 pub fn toys(price_cents: Price, quantity: Quantity = 1) -> Item {
   Item { category: "toys", price_cents, quantity }
+}
+
+pub fn food(price_cents: money.Price) -> Item {
+  Item { category: "food", price_cents, quantity: 1 }
 }
 
 // An order for 10001 on March 10.

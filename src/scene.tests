@@ -13,7 +13,7 @@ import ./database
 import ./main
 import ./money { Percent }
 import ./refund { Piece }
-import ./samples { day_of, since }
+import ./samples { all_year, day_of, since }
 import ./tax_table { Membership, Rate }
 
 const admin_token: Str = "the admin's token for tests"
@@ -158,4 +158,19 @@ pub fn expect_bad_dates_refused(path: Str) {
     reply = admin().get("{path}?{query}")
     expect reply.status() == 400 and reply.body == admin().get("/reports/owed?{query}").body
   }
+}
+
+// Each row of a list that has one page is its name, and then these amounts.
+pub fn amounts_in(path: Str, name: Str, amounts: [Str]) -> List<Text> {
+  page = json.parse(admin().get(path).body)
+  expect page.at("next").opt_text() is none
+  page.at("items").items().map(row => {
+    "{row.at(name).text()}: {amounts.map(amount => "{row.at(amount).int()}").join(", ")}"
+  })
+}
+
+pub fn affected(district: Str, dates: Str = all_year) -> List<Text> {
+  amounts_in("/districts/{district}/affected-sales?{dates}", "reference", [
+    "charged_cents", "due_cents", "shortfall_cents", "shortfall_after_returns_cents",
+  ])
 }
