@@ -2,8 +2,9 @@ import keys
 import sql
 import server/scenarios
 import server/test_db
+import ./filing_scene { add_state_and_city, post_filing }
 import ./main
-import ./samples { all_of_march, toys }
+import ./samples { toys }
 import ./scene {
   add_district, add_flat_district, admin, post_return, refusal_of, return_one, sell, with_server,
 }
@@ -57,7 +58,7 @@ test "an older release's sale is closed too, and can still be returned and filed
 
     expect post_return("A", "R2", "03-12", [(1, 1)]).int_at("tax_cents") == 20
 
-    filing = admin().post("/districts/FR/filings", `{"from":"2026-03-01","through":"2026-03-11"}`)
+    filing = post_filing("03-01", "03-11", "FR")
     expect ["sales.gross_cents", "returns.gross_cents", "payable_cents"].map(
       name => filing.int_at(name)
     ) == [300, 100, 20]
@@ -99,6 +100,90 @@ test "no stored token signs in to the account of ADMIN_TOKEN, even one from an o
   })
 }
 
+// ## Filings
+
+test "the database refuses to change a filing, or to keep one that's out of turn" {
+  with_server(() => {
+    add_district("ST")
+    _ = post_filing("03-01", "03-31")
+    expect refusal_of("update filing set ends_on = ends_on + 1").contains("filing_is_final")
+    expect refusal_of("delete from filing").contains("filing_is_kept")
+    for day in ["2026-02-28", "2026-03-31", "2026-04-02"] {
+      expect refusal_of("insert into filing values (9, 'ST', {day}::text::date, {day}::text::date)")
+        .contains("filing_follows_last")
+    }
+  })
+}
+
+test "the database lets the newest filing that stands be withdrawn, for good and with no other change" {
+  with_server(() => {
+    add_district("ST")
+    _ = (post_filing("03-01", "03-31"), post_filing("04-01", "04-30"))
+    expect refusal_of("update filing set withdrawn = true where id = 1")
+      .contains("newest_is_withdrawn_first")
+    expect refusal_of("update filing set withdrawn = true, ends_on = ends_on + 1 where id = 2")
+      .contains("filing_is_final")
+    expect refusal_of("update filing set withdrawn = true, recorded_in = '1' where id = 2")
+      .contains("filing_is_final")
+    expect refusal_of("insert into filing values (9, 'ST', '2026-04-01', '2026-04-15')")
+      .contains("filing_start_is_taken_once")
+
+    expect refusal_of("update filing set withdrawn = true where id = 2") == "it wasn't refused"
+    expect refusal_of("update filing set withdrawn = false where id = 2")
+      .contains("filing_is_final")
+    expect refusal_of("delete from filing where id = 2").contains("filing_is_kept")
+    expect refusal_of("insert into filing values (9, 'ST', '2026-05-01', '2026-05-31')")
+      .contains("filing_follows_last")
+    expect refusal_of("insert into filing values (9, 'ST', '2026-04-01', '2026-04-15')")
+      == "it wasn't refused"
+  })
+}
+
+// Saves an April of one batch, whose lines have no tax.
+fn refusal_of_batch(kind: Str, ids: [Int], gross_cents: Int = 0, tax_cents: Int = 0) -> Text {
+  refusal_of("""
+    with april as (insert into filing values (9, 'ST', '2026-04-01', '2026-04-30'))
+    insert into filing_batch values (9, 'ST', 1, {kind}, true, {ids.size}, {gross_cents}, 0, 0, 0,
+      {tax_cents}, {ids}::bigint[], {ids.map(_ => 0)}::bigint[])
+    """)
+}
+
+test "the database refuses to change a filing's lines or totals, or to file anything twice" {
+  with_server(() => {
+    add_state_and_city()
+    sell("A", "03-10", [toys(100)])
+    return_one("A", "R", "03-10")
+    _ = post_filing("03-01", "03-31")
+    expect refusal_of("update filing_batch set count = count").contains("filing_batch_is_final")
+    expect refusal_of("delete from filing_batch").contains("filing_batch_is_kept")
+    expect refusal_of("""
+      insert into filing_batch
+      values (1, 'ST', 3, 'adjustment', false, 1, 0, 0, 0, 0, 0, array[1], array[0])
+      """)
+      .contains("filing_is_closed")
+
+    expect refusal_of_batch("sale", [2, 1]).contains("filed_once")
+    expect refusal_of_batch("sale", [2, 2]).contains("filed_once")
+    expect refusal_of_batch("refund", [1]).contains("filed_once")
+    expect refusal_of_batch("adjustment", [1, 1]).contains("filed_once")
+    expect refusal_of_batch("adjustment", [1], gross_cents: 1).contains("gross_adds_up")
+    expect refusal_of_batch("adjustment", [1], tax_cents: 1).contains("filing_adds_up")
+  })
+}
+
+test "the database lets a sale be filed again only if the filing that took it is withdrawn" {
+  with_server(() => {
+    add_state_and_city()
+    sell("A", "03-10", [toys(100)])
+    sell("B", "04-10", [toys(100)])
+    _ = (post_filing("03-01", "03-31"), post_filing("04-01", "04-30"))
+    _ = refusal_of("update filing set withdrawn = true where id = 2")
+    expect refusal_of_batch("sale", [1]).contains("filed_once")
+    expect refusal_of_batch("sale", [2, 2]).contains("filed_once")
+    expect refusal_of_batch("sale", [2]) == "it wasn't refused"
+  })
+}
+
 // These are the steps of the last release that had no withdrawals.
 const steps_before_withdrawals = 44
 
@@ -115,9 +200,9 @@ test "an older release's filing stands, and can be withdrawn and filed again" {
 
   test_db.run(main.main, Migrations.steps[..steps_before_withdrawals], inserts: [rows], () => {
     replies = [
-      admin().post("/districts/FR/filings", all_of_march),
+      post_filing("03-01", "03-31", "FR"),
       admin().post("/filings/1/withdrawal", ""),
-      admin().post("/districts/FR/filings", all_of_march),
+      post_filing("03-01", "03-31", "FR"),
     ]
 
     expect replies.map(reply => (reply.int_at("id"), reply.json_at("withdrawn")))

@@ -3,38 +3,26 @@ import tasks
 import server/scenarios { Reply, anonymous }
 import server/test_db
 import ./assessment { Item }
-import ./samples { all_of_march, during, food, in_march, period_body, period_query, since, toys }
+import ./filing_scene {
+  add_state_and_city, as_withdrawn, expect_filed, expect_paid_in_march_alone, expect_refused,
+  expect_withdrawn, figures_of, filings_of, lines_of, owed_to_state, post_filing, post_withdrawal,
+  preview, sell_before_a_late_rate, withdrawal_path,
+}
+import ./samples { all_of_march, during, food, in_march, since, toys }
 import ./scene {
-  add_account, add_district, admin, affected, enter, expect_prompt, items_of, refusal_of,
-  return_one, sell, stall, while_stalled, with_server,
+  add_account, add_district, admin, affected, enter, expect_prompt, return_one, sell, stall,
+  while_stalled, with_server,
 }
 import ./tax_table { Exemption, Holiday, Membership, Period, Rate }
 
 with scenarios
 with Keys, keys.KeyChecks = scene.secrets()
 
-fn post(from: Str, through: Str, district: Str = "ST") -> Reply {
-  admin().post("/districts/{district}/filings", period_body(from, through))
-}
-
-fn preview(from: Str, through: Str, district: Str = "ST") -> Reply {
-  admin().get("/districts/{district}/filing-preview?{period_query(from, through)}")
-}
-
-fn filings_of(district: Str) -> Text {
-  admin().get("/districts/{district}/filings").json_at("items")
-}
-
-fn expect_refused(status: Int, from: Str, through: Str, district: Str = "ST") {
-  expect preview(from, through, district).status() == status
-  expect post(from, through, district).status() == status
-}
-
 test "each period starts the day after the district's last, and a repeat gets its first reply" {
   with_server(() => {
     for code in ["ST", "CITY"] { add_district(code) }
-    (march, summer) = (post("03-01", "03-31"), post("04-01", "08-31"))
-    again = post("03-01", "03-31")
+    (march, summer) = (post_filing("03-01", "03-31"), post_filing("04-01", "08-31"))
+    again = post_filing("03-01", "03-31")
     expect march.status() == 201 and again.status() == 201 and again.body == march.body
 
     expect_refused(409, "09-02", "09-30")
@@ -43,7 +31,7 @@ test "each period starts the day after the district's last, and a repeat gets it
     expect_refused(409, "03-01", "08-31")
     expect_refused(409, "02-01", "02-28")
 
-    expect post("03-15", "03-15", "CITY").status() == 201
+    expect post_filing("03-15", "03-15", "CITY").status() == 201
     expect filings_of("ST") == "[{march.body},{summer.body}]"
     after = admin().get("/districts/ST/filings?limit=1").text_at("next")
     expect admin().get("/districts/ST/filings?after={after}").json_at("items") == "[{summer.body}]"
@@ -60,7 +48,7 @@ test "a period has two good dates in order, and up to 366 days" {
     expect_refused(400, "0000-12-31", "0001-01-01")
     expect_refused(400, "09-01", "2027-09-02")
     expect preview("09-01", "2027-09-01").status() == 200
-    expect post("09-01", "2027-09-01").status() == 201
+    expect post_filing("09-01", "2027-09-01").status() == 201
   })
 }
 
@@ -68,7 +56,7 @@ test "the first and the last days of the calendar can be filed" {
   day = each("0001-01-01", "9999-12-31")
   with_server(() => {
     add_district("ST")
-    for _ in 0..2 { expect post(day, day).text_at("through") == day }
+    for _ in 0..2 { expect post_filing(day, day).text_at("through") == day }
     expect_refused(409, "03-01", "03-31")
   })
 }
@@ -96,87 +84,7 @@ test "filings are for accountants, and for districts that exist" {
   })
 }
 
-test "the database refuses to change a filing, or to keep one that's out of turn" {
-  with_server(() => {
-    add_district("ST")
-    _ = post("03-01", "03-31")
-    expect refusal_of("update filing set ends_on = ends_on + 1").contains("filing_is_final")
-    expect refusal_of("delete from filing").contains("filing_is_kept")
-    for day in ["2026-02-28", "2026-03-31", "2026-04-02"] {
-      expect refusal_of("insert into filing values (9, 'ST', {day}::text::date, {day}::text::date)")
-        .contains("filing_follows_last")
-    }
-  })
-}
-
-test "the database lets the newest filing that stands be withdrawn, for good and with no other change" {
-  with_server(() => {
-    add_district("ST")
-    _ = (post("03-01", "03-31"), post("04-01", "04-30"))
-    expect refusal_of("update filing set withdrawn = true where id = 1")
-      .contains("newest_is_withdrawn_first")
-    expect refusal_of("update filing set withdrawn = true, ends_on = ends_on + 1 where id = 2")
-      .contains("filing_is_final")
-    expect refusal_of("update filing set withdrawn = true, recorded_in = '1' where id = 2")
-      .contains("filing_is_final")
-    expect refusal_of("insert into filing values (9, 'ST', '2026-04-01', '2026-04-15')")
-      .contains("filing_start_is_taken_once")
-
-    expect refusal_of("update filing set withdrawn = true where id = 2") == "it wasn't refused"
-    expect refusal_of("update filing set withdrawn = false where id = 2")
-      .contains("filing_is_final")
-    expect refusal_of("delete from filing where id = 2").contains("filing_is_kept")
-    expect refusal_of("insert into filing values (9, 'ST', '2026-05-01', '2026-05-31')")
-      .contains("filing_follows_last")
-    expect refusal_of("insert into filing values (9, 'ST', '2026-04-01', '2026-04-15')")
-      == "it wasn't refused"
-  })
-}
-
 // ## What a filing takes
-
-fn lines_of(filing: Reply, limit: Int = 3) -> List<Text> {
-  items_of("/filings/{filing.int_at("id")}/lines", limit).map(item => {
-    line = json.parse(item)
-    words = ["kind", "order", "reference", "date"].map(name => line.at(name).text())
-    "{words.join(" ").replace("2026-", "")} {line.at("tax_cents").int()}"
-  })
-}
-
-// It leaves out a group or an adjustment that's all 0.
-fn figures_of(filing: Reply) -> List<Text> {
-  var parts = List<Text>()
-  for group in ["sales", "returns", "late_sales", "late_returns"] {
-    amounts = [
-      "count", "gross_cents", "exempt_cents", "holiday_cents", "taxable_cents", "tax_cents",
-    ].map(name => "{filing.int_at("{group}.{name}")}")
-    if amounts.any(amount => amount != "0") { parts.push("{group} {amounts.join(", ")}") }
-  }
-
-  adjustment = filing.int_at("adjustment_cents")
-  if adjustment != 0 { parts.push("adjustment {adjustment}") }
-  parts + ["payable {filing.int_at("payable_cents")}"]
-}
-
-fn owed_to_state(from: Str, through: Str) -> Int {
-  admin().get("/reports/owed?{period_query(from, through)}").int_at("items.1.owed_cents")
-}
-
-fn add_state_and_city() {
-  for code in ["ST", "CITY"] {
-    add_district(code)
-    _ = enter(code, "memberships", Membership { postal_code: "10001", period: since("01-01") })
-  }
-
-  _ = enter("ST", "rates", Rate { percent: 5, period: since("01-01") })
-  _ = enter("CITY", "rates", Rate { percent: 1, period: since("01-01") })
-  _ = enter("ST", "exemptions", Exemption { category: "food", period: since("01-01") })
-  _ = enter("ST", "holidays", Holiday {
-    category: "coats",
-    max_price_cents: 10_000,
-    period: during("03-10", "03-10"),
-  })
-}
 
 const toys_food_and_coat: List<Item> = [
   toys(5000, 2),
@@ -203,7 +111,7 @@ test "half a year is filed, and what comes late is carried into the next month" 
     expect figures_of(previewed) == march_figures and filings_of("ST") == "[]"
     expect previewed.body.starts_with(`{"district":"ST","from":"2026-03-01","through":"2026-03-31"`)
 
-    march = post("03-01", "03-31")
+    march = post_filing("03-01", "03-31")
     expect march.body == `{"id":1,"withdrawn":false,` + previewed.body[1..]
     march_lines: List<Text> = [
       "sale A A 03-10 500",
@@ -218,10 +126,10 @@ test "half a year is filed, and what comes late is carried into the next month" 
     return_one("B", "B1", "03-31")
     sell("D", "04-10", [toys(3000)])
     expect owed_to_state("03-01", "03-31") == 550
-    expect post("03-01", "03-31").body == march.body
+    expect post_filing("03-01", "03-31").body == march.body
     expect preview("03-01", "03-31").body == previewed.body
 
-    april = post("04-01", "04-30")
+    april = post_filing("04-01", "04-30")
     april_lines: List<Text> = [
       "sale C C 03-15 50",
       "sale D D 04-10 150",
@@ -240,7 +148,7 @@ test "half a year is filed, and what comes late is carried into the next month" 
     // A rate comes late. May doesn't count a return that's dated in June.
     _ = enter("ST", "rates", Rate { percent: 7, period: since("03-01") })
     return_one("B", "B2", "06-03")
-    may = post("05-01", "05-31")
+    may = post_filing("05-01", "05-31")
     may_lines: List<Text> = [
       "adjustment A A 03-10 100",
       "adjustment C C 03-15 20",
@@ -249,7 +157,7 @@ test "half a year is filed, and what comes late is carried into the next month" 
     ]
     expect figures_of(may) == ["adjustment 260", "payable 260"] and lines_of(may) == may_lines
 
-    june = post("06-01", "06-30")
+    june = post_filing("06-01", "06-30")
     june_lines: List<Text> = ["return B B2 06-03 -100", "adjustment B B 03-31 -40"]
     expect figures_of(june)
       == ["returns 1, 1999, 0, 0, 1999, 100", "adjustment -40", "payable -140"]
@@ -259,11 +167,11 @@ test "half a year is filed, and what comes late is carried into the next month" 
     _ = enter("ST", "rates", Rate { percent: 4, period: during("04-01", "04-30") })
     sell("E", "07-04", [toys(2000)], "10002")
     _ = enter("ST", "memberships", Membership { postal_code: "10002", period: since("07-01") })
-    july = post("07-01", "07-31")
+    july = post_filing("07-01", "07-31")
     july_lines: List<Text> = ["adjustment D D 04-10 -60", "adjustment E E 07-04 140"]
     expect figures_of(july) == ["adjustment 80", "payable 80"] and lines_of(july) == july_lines
 
-    august = post("08-01", "08-31")
+    august = post_filing("08-01", "08-31")
     expect figures_of(august) == ["payable 0"] and lines_of(august).is_empty()
 
     filed = [march, april, may, june, july, august]
@@ -271,7 +179,7 @@ test "half a year is filed, and what comes late is carried into the next month" 
     expect filed.map(lines_of) == [march_lines, april_lines, may_lines, june_lines, july_lines, []]
     expect owed_to_state("03-01", "08-31") == 350
 
-    expect figures_of(post("01-01", "03-31", "CITY"))
+    expect figures_of(post_filing("01-01", "03-31", "CITY"))
       == ["sales 4, 30997, 0, 0, 30997, 310", "returns 3, 7999, 0, 0, 7999, 80", "payable 230"]
   })
 }
@@ -281,13 +189,13 @@ test "a shortfall is paid once, only within reach, and is taken back if its entr
     add_state_and_city()
     for day in ["02-28", "03-01", "03-31", "04-01"] { sell("S{day}", day, [toys(1000)], "10002") }
     area = enter("ST", "memberships", Membership { postal_code: "10002", period: since("01-01") })
-    expect figures_of(post("03-01", "03-31")) == ["adjustment 100", "payable 100"]
-    expect lines_of(post("04-01", "04-01")) == ["adjustment S04-01 S04-01 04-01 50"]
-    expect lines_of(post("04-02", "04-02")).is_empty()
+    expect figures_of(post_filing("03-01", "03-31")) == ["adjustment 100", "payable 100"]
+    expect lines_of(post_filing("04-01", "04-01")) == ["adjustment S04-01 S04-01 04-01 50"]
+    expect lines_of(post_filing("04-02", "04-02")).is_empty()
 
     expect admin().delete(area).status() == 204
-    expect figures_of(post("04-03", "04-03")) == ["adjustment -150", "payable -150"]
-    expect lines_of(post("04-04", "04-04")).is_empty()
+    expect figures_of(post_filing("04-03", "04-03")) == ["adjustment -150", "payable -150"]
+    expect lines_of(post_filing("04-04", "04-04")).is_empty()
   })
 }
 
@@ -299,18 +207,18 @@ test "a town lists and adjusts the sales of postal codes that it has lost, gaine
       enter("TOWN", "memberships", Membership { postal_code: "20001", period: since("01-01") })
     sell("E", "03-10", [toys(10_000)], "20001")
     sell("F", "03-11", [toys(20_000)], "20002")
-    expect post("03-01", "03-31", "TOWN").int_at("payable_cents") == 100
+    expect post_filing("03-01", "03-31", "TOWN").int_at("payable_cents") == 100
 
     expect admin().delete(first).status() == 204
     second =
       enter("TOWN", "memberships", Membership { postal_code: "20002", period: since("01-01") })
     expect affected("TOWN", in_march) == ["E: 100, 0, -100, -100", "F: 0, 200, 200, 200"]
-    expect figures_of(post("04-01", "04-30", "TOWN")) == ["adjustment 200", "payable 200"]
+    expect figures_of(post_filing("04-01", "04-30", "TOWN")) == ["adjustment 200", "payable 200"]
 
     // Now nothing but its adjustment ties F to the town.
     expect admin().delete(second).status() == 204
     expect affected("TOWN", in_march) == ["E: 100, 0, -100, -100"]
-    may = post("05-01", "05-31", "TOWN")
+    may = post_filing("05-01", "05-31", "TOWN")
     expect figures_of(may) == ["adjustment -200", "payable -200"]
     expect lines_of(may) == ["adjustment F F 03-11 -200"]
   })
@@ -325,10 +233,10 @@ test "an adjustment that's taken back keeps its place among the others, by its s
 
     mistake =
       enter("ST", "memberships", Membership { postal_code: "10002", period: since("01-01") })
-    _ = post("03-01", "03-31")
+    _ = post_filing("03-01", "03-31")
     expect admin().delete(mistake).status() == 204
     _ = enter("ST", "memberships", Membership { postal_code: "10003", period: since("01-01") })
-    expect lines_of(post("04-01", "04-30")) == [
+    expect lines_of(post_filing("04-01", "04-30")) == [
       "adjustment S03-01 S03-01 03-01 50",
       "adjustment S03-02 S03-02 03-02 -50",
       "adjustment S03-03 S03-03 03-03 50",
@@ -347,7 +255,7 @@ test "lines of one kind go by date, and then in the order that they were recorde
       return_one(order, "R", day)
     }
 
-    expect lines_of(post("03-01", "03-04")) == [
+    expect lines_of(post_filing("03-01", "03-04")) == [
       "sale Z Z 03-01 5",
       "sale Y Y 03-02 5",
       "sale X X 03-02 5",
@@ -373,13 +281,13 @@ test "a long filing's pages have each line once, in order" {
     }
 
     _ = enter("ST", "rates", Rate { percent: 7, period: since("03-01") })
-    march = post("03-01", "03-31")
+    march = post_filing("03-01", "03-31")
     numbers = List.filled_by(1050, at => at + 1)
     expected = numbers.map(n => "sale S{n} S{n} 03-10 {5 * n}")
       + numbers.map(n => "adjustment S{n} S{n} 03-10 {2 * n}")
     for limit in [100, 91, 37] { expect lines_of(march, limit) == expected }
     expect march.int_at("payable_cents") == numbers.sum(n => 7 * n)
-    expect figures_of(post("04-01", "04-30")) == ["payable 0"]
+    expect figures_of(post_filing("04-01", "04-30")) == ["payable 0"]
 
     for after in ["x", "-1", "9223372036854775808"] {
       expect admin().get("/filings/1/lines?after={after}").status() == 400
@@ -387,72 +295,7 @@ test "a long filing's pages have each line once, in order" {
   })
 }
 
-// Saves an April of one batch, whose lines have no tax.
-fn refusal_of_batch(kind: Str, ids: [Int], gross_cents: Int = 0, tax_cents: Int = 0) -> Text {
-  refusal_of("""
-    with april as (insert into filing values (9, 'ST', '2026-04-01', '2026-04-30'))
-    insert into filing_batch values (9, 'ST', 1, {kind}, true, {ids.size}, {gross_cents}, 0, 0, 0,
-      {tax_cents}, {ids}::bigint[], {ids.map(_ => 0)}::bigint[])
-    """)
-}
-
-test "the database refuses to change a filing's lines or totals, or to file anything twice" {
-  with_server(() => {
-    add_state_and_city()
-    sell("A", "03-10", [toys(100)])
-    return_one("A", "R", "03-10")
-    _ = post("03-01", "03-31")
-    expect refusal_of("update filing_batch set count = count").contains("filing_batch_is_final")
-    expect refusal_of("delete from filing_batch").contains("filing_batch_is_kept")
-    expect refusal_of("""
-      insert into filing_batch
-      values (1, 'ST', 3, 'adjustment', false, 1, 0, 0, 0, 0, 0, array[1], array[0])
-      """)
-      .contains("filing_is_closed")
-
-    expect refusal_of_batch("sale", [2, 1]).contains("filed_once")
-    expect refusal_of_batch("sale", [2, 2]).contains("filed_once")
-    expect refusal_of_batch("refund", [1]).contains("filed_once")
-    expect refusal_of_batch("adjustment", [1, 1]).contains("filed_once")
-    expect refusal_of_batch("adjustment", [1], gross_cents: 1).contains("gross_adds_up")
-    expect refusal_of_batch("adjustment", [1], tax_cents: 1).contains("filing_adds_up")
-  })
-}
-
-test "the database lets a sale be filed again only if the filing that took it is withdrawn" {
-  with_server(() => {
-    add_state_and_city()
-    sell("A", "03-10", [toys(100)])
-    sell("B", "04-10", [toys(100)])
-    _ = (post("03-01", "03-31"), post("04-01", "04-30"))
-    _ = refusal_of("update filing set withdrawn = true where id = 2")
-    expect refusal_of_batch("sale", [1]).contains("filed_once")
-    expect refusal_of_batch("sale", [2, 2]).contains("filed_once")
-    expect refusal_of_batch("sale", [2]) == "it wasn't refused"
-  })
-}
-
 // ## Withdrawals
-
-fn withdrawal_path(filing: Reply) -> Text { "/filings/{filing.int_at("id")}/withdrawal" }
-
-fn post_withdrawal(filing: Reply) -> Reply { admin().post(withdrawal_path(filing), "") }
-
-fn as_withdrawn(filing: Reply) -> Text {
-  filing.body.replace(`"withdrawn":false`, `"withdrawn":true`)
-}
-
-fn expect_withdrawn(filing: Reply) {
-  reply = post_withdrawal(filing)
-  expect reply.status() == 200 and reply.json_at("withdrawn") == "true"
-  expect reply.body == as_withdrawn(filing)
-}
-
-fn expect_filed(from: Str, through: Str, district: Str = "ST") -> Reply {
-  reply = post(from, through, district)
-  expect reply.status() == 201 and reply.json_at("withdrawn") == "false"
-  reply
-}
 
 test "a wrong year, a wrong rate and a wrong period are each withdrawn, and filed again" {
   with_server(() => {
@@ -489,7 +332,7 @@ test "a wrong year, a wrong rate and a wrong period are each withdrawn, and file
     expect april.body == `{"id":4,"withdrawn":false,` + previewed.body[1..]
     expect lines_of(april)
       == sales + ["adjustment A A 03-10 100", "adjustment C C 03-15 20", "adjustment B B 04-10 60"]
-    expect post("04-01", "04-30").body == april.body
+    expect post_filing("04-01", "04-30").body == april.body
 
     // A retry doesn't withdraw the filing that took its place.
     expect_withdrawn(wrong_rate)
@@ -537,7 +380,7 @@ test "a filing isn't withdrawn while a later one stands, so an old mistake is un
   with_server(() => {
     sell_before_a_late_rate()
     (february, march, april) =
-      (post("02-01", "02-28"), post("03-01", "03-31"), post("04-01", "04-30"))
+      (post_filing("02-01", "02-28"), post_filing("03-01", "03-31"), post_filing("04-01", "04-30"))
     for filing in [february, march] {
       refusal = post_withdrawal(filing)
       expect refusal.status() == 409 and refusal.contains("later_filing_stands")
@@ -558,7 +401,7 @@ test "a filing isn't withdrawn while a later one stands, so an old mistake is un
 test "a district whose filings are all withdrawn reaches back only to its new first day" {
   with_server(() => {
     sell_before_a_late_rate()
-    expect_withdrawn(post("03-01", "03-31"))
+    expect_withdrawn(post_filing("03-01", "03-31"))
     expect figures_of(expect_filed("03-11", "03-31")) == ["payable 0"]
     expect figures_of(expect_filed("04-01", "04-30")) == ["payable 0"]
   })
@@ -567,9 +410,9 @@ test "a district whose filings are all withdrawn reaches back only to its new fi
 test "an adjustment that a withdrawn filing took back counts as paid again" {
   with_server(() => {
     sell_before_a_late_rate()
-    _ = post("03-01", "03-31")
+    _ = post_filing("03-01", "03-31")
     lower = enter("ST", "rates", Rate { percent: 6, period: since("03-02") })
-    april = post("04-01", "04-30")
+    april = post_filing("04-01", "04-30")
     expect lines_of(april) == ["adjustment A A 03-10 -10"]
     expect_withdrawn(april)
     expect admin().delete(lower).status() == 204
@@ -583,17 +426,17 @@ test "ten clients file a month at once while 50 sales are recorded, and each sal
   with_server(() => {
     add_state_and_city()
     _ = enter("ST", "rates", Rate { percent: 7, period: since("03-01") })
-    if each(true, false) { _ = post("08-01", "08-31") }
+    if each(true, false) { _ = post_filing("08-01", "08-31") }
 
     replies = tasks
       .map_index(60, i => {
-        if i % 6 == 5 { return some(post("09-01", "09-30")) }
+        if i % 6 == 5 { return some(post_filing("09-01", "09-30")) }
         sell("S{i}", "09-15", [toys(1000)])
         none
       })
       .filter_map(reply => reply)
 
-    (september, october) = (replies[0], post("10-01", "10-31"))
+    (september, october) = (replies[0], post_filing("10-01", "10-31"))
     expect replies.count(reply => reply.status() == 201 and reply.body == september.body) == 10
     expect september.int_at("sales.count") + october.int_at("late_sales.count") == 50
     lines = lines_of(september) + lines_of(october)
@@ -605,32 +448,19 @@ test "ten clients file a month at once while 50 sales are recorded, and each sal
 test "of overlapping periods that are sent at once, one is filed" {
   with_server(() => {
     add_district("ST")
-    statuses = tasks.map_index(3, i => post("03-1{i}", "03-31").status())
+    statuses = tasks.map_index(3, i => post_filing("03-1{i}", "03-31").status())
     expect statuses.sorted() == [201, 409, 409]
   })
-}
-
-// Its tax is 50, and its shortfall is 20.
-fn sell_before_a_late_rate() {
-  add_state_and_city()
-  sell("A", "03-10", [toys(1000)])
-  _ = enter("ST", "rates", Rate { percent: 7, period: since("03-01") })
-}
-
-fn expect_paid_in_march_alone() {
-  expect lines_of(post("03-01", "03-31")) == ["sale A A 03-10 50", "adjustment A A 03-10 20"]
-  expect post("03-01", "03-31").int_at("payable_cents") == 70
-  expect figures_of(post("04-01", "04-30")) == ["payable 0"]
 }
 
 test "two months that are sent at once don't both pay a shortfall" {
   with_server(() => {
     sell_before_a_late_rate()
-    _ = post("02-01", "02-28")
+    _ = post_filing("02-01", "02-28")
     _ = tasks.map_index(4, i => if i % 2 == 0 {
-      post("03-01", "03-31")
+      post_filing("03-01", "03-31")
     } else {
-      post("04-01", "04-30")
+      post_filing("04-01", "04-30")
     })
 
     expect_paid_in_march_alone()
@@ -641,7 +471,7 @@ test "a filing is recorded whole and once, whatever fails" {
   set_time_limit(5m)
   with_server(() => {
     sell_before_a_late_rate()
-    simulate(() => { _ = post("03-01", "03-31") })
+    simulate(() => { _ = post_filing("03-01", "03-31") })
     expect_paid_in_march_alone()
   })
 }
@@ -675,10 +505,10 @@ test "a withdrawal and the next month's filing that are sent at once leave no ga
   turn = each(0, 1)
   with_server(() => {
     sell_before_a_late_rate()
-    _ = post("02-01", "02-28")
-    march = post("03-01", "03-31")
+    _ = post_filing("02-01", "02-28")
+    march = post_filing("03-01", "03-31")
     replies = tasks.map_index(2, i => {
-      if i == turn { post_withdrawal(march) } else { post("04-01", "04-30") }
+      if i == turn { post_withdrawal(march) } else { post_filing("04-01", "04-30") }
     })
 
     is_withdrawn = admin().get("/districts/ST/filings").json_at("items.1.withdrawn") == "true"
@@ -691,10 +521,10 @@ test "a withdrawal and the next month's filing that are sent at once leave no ga
 test "clients withdraw a month and file it again at once, and it's paid once" {
   with_server(() => {
     sell_before_a_late_rate()
-    march = post("03-01", "03-31")
+    march = post_filing("03-01", "03-31")
     _ = tasks.map_index(10, _ => {
       expect_withdrawn(march)
-      expect post("03-01", "03-31").int_at("id") == 2
+      expect post_filing("03-01", "03-31").int_at("id") == 2
     })
 
     expect_paid_in_march_alone()
@@ -705,7 +535,7 @@ test "a withdrawal can be sent again, whatever fails" {
   set_time_limit(5m)
   with_server(() => {
     sell_before_a_late_rate()
-    march = post("03-01", "03-31")
+    march = post_filing("03-01", "03-31")
     reply = simulate(() => post_withdrawal(march))
     if reply.end is :status(200) { expect filings_of("ST") == "[{as_withdrawn(march)}]" }
     expect_withdrawn(march)
@@ -716,7 +546,7 @@ test "a withdrawal can be sent again, whatever fails" {
 test "withdrawals wait their turn, don't hold up a sale, and don't outlast their token" {
   with_server(() => {
     add_state_and_city()
-    march = post("03-01", "03-31")
+    march = post_filing("03-01", "03-31")
     eve = add_account("eve", "accountant")
     _ = tasks.map_index(23, i => match i {
       0 => hold(["ST"])
@@ -752,12 +582,12 @@ fn hold(districts: [DistrictCode]) {
 test "four requests to file the state don't delay a city's withdrawal" {
   with_server(() => {
     add_state_and_city()
-    city = post("03-01", "03-31", "CITY")
+    city = post_filing("03-01", "03-31", "CITY")
     while_stalled(
       () => hold(["ST"]),
       4,
       () => expect_prompt(() => expect_withdrawn(city)),
-      _ => { expect post("03-01", "03-31").int_at("id") == 2 },
+      _ => { expect post_filing("03-01", "03-31").int_at("id") == 2 },
     )
   })
 }
@@ -775,7 +605,7 @@ test "no requests that are waiting for their own districts delay another distric
   with_server(() => {
     busy = List.filled_by(count, at => DistrictCode("D{at}"))
     for code in busy + ["CITY"] { add_district(code) }
-    filed = busy.map(code => post("03-01", "03-31", code))
+    filed = busy.map(code => post_filing("03-01", "03-31", code))
     while_stalled(() => hold(busy), 24, expect_city_is_free, i => {
       if is_withdrawal {
         expect_withdrawn(filed[i % count])
@@ -789,7 +619,7 @@ test "no requests that are waiting for their own districts delay another distric
 test "one district's slow filings, previews and lists don't take every turn" {
   with_server(() => {
     add_state_and_city()
-    city = post("03-01", "03-31", "CITY")
+    city = post_filing("03-01", "03-31", "CITY")
 
     // Unlike the state's requests, these don't look at any sale's items.
     while_stalled(
@@ -797,7 +627,7 @@ test "one district's slow filings, previews and lists don't take every turn" {
       15,
       () => expect_prompt(() => {
         expect preview("03-01", "03-31", "CITY").status() == 200
-        expect post("03-01", "03-31", "CITY").body == city.body
+        expect post_filing("03-01", "03-31", "CITY").body == city.body
         expect admin().get("/reports/owed?{in_march}").status() == 200
         expect_withdrawn(city)
       }),
