@@ -3,10 +3,8 @@ import error
 import format { Flat }
 import json { Json }
 import sql { Row }
-import tasks
 import server/db { Page, Tx }
 import server/http { Created }
-import server/marks
 import server/owned
 import server/verbs { Verbs }
 import ./access { Accountant }
@@ -49,7 +47,7 @@ data Filing is Json {
 fn submit_filing(by: Accountant, district: DistrictCode, new: NewFiling) -> Created<Filing> {
   period = Dates { from: new.from, through: new.through }
   check_dates(period)
-  Created(in_turn(by, :filings, district, tx => file(by, edit tx, district, period)))
+  Created(Queue.filings.change_for(district, by, tx => file(by, edit tx, district, period)))
 }
 
 fn file(by: Accountant, edit tx: Tx, district: DistrictCode, period: Dates) -> Filing {
@@ -62,10 +60,10 @@ fn file(by: Accountant, edit tx: Tx, district: DistrictCode, period: Dates) -> F
   load(by, edit tx, filed)
 }
 
-// It's as quick as a page once its district's turn comes, so it doesn't wait for others' filings.
+// It's as quick as a page once it has its district's lock, so it doesn't wait for others' filings.
 fn submit_withdrawal(by: Accountant, id: Int) -> Filing {
   district = Queue.pages.read(by, tx => find(by, edit tx, id)).district
-  in_turn(by, :pages, district, tx => withdraw(by, edit tx, id))
+  Queue.pages.change_for(district, by, tx => withdraw(by, edit tx, id))
 }
 
 fn withdraw(by: Accountant, edit tx: Tx, id: Int) -> Filing {
@@ -85,37 +83,6 @@ fn withdraw(by: Accountant, edit tx: Tx, id: Int) -> Filing {
   }
 
   load(by, edit tx, FilingRow { ..filed, withdrawn: true })
-}
-
-// Runs `work` once the district's other filings and withdrawals have ended, on every copy of the
-// server. Until then it has no place in the queue, and no connection.
-fn in_turn(
-  by: Accountant,
-  queue: Queue,
-  district: DistrictCode,
-  work: marks.Change<Tx, Filing>,
-) -> Filing {
-  queues.when_free("turn of {district}", 1, () => {
-    loop {
-      done = queue.run(() => db.transaction(tx => {
-        by.check_again(edit tx)
-        if take_turn(edit tx, district) { some(work(edit tx)) } else { none }
-      }))
-
-      if done is some(filing) { return filing }
-      if tasks.sleep(100ms) is not :woke { fail queues.out_of_time() }
-    }
-  })
-}
-
-// Returns false if another copy has the turn. A row's lock would count as a write, which `save`
-// puts off.
-fn take_turn(edit tx: Tx, district: DistrictCode) -> Bool {
-  tx.execute_one<Bool>("""
-    select pg_try_advisory_xact_lock(
-      hashtextextended(current_schema() || ' filing ' || {district}, 0))
-    """)
-    == some(true)
 }
 
 fn show_preview(by: Accountant, district: DistrictCode, period: Dates) -> Filing {

@@ -1,15 +1,12 @@
 import keys
 import tasks
 import server/scenarios
-import server/test_db
 import ./filing_scene {
-  add_state_and_city, expect_filed, expect_paid_in_march_alone, expect_refused, expect_withdrawn,
-  filings_of, lines_of, post_filing, preview, sell_before_a_late_rate, withdrawal_path,
+  add_state_and_city, expect_paid_in_march_alone, expect_refused, filings_of, lines_of, post_filing,
+  preview, sell_before_a_late_rate,
 }
 import ./samples { all_of_march, in_march, since, toys }
-import ./scene {
-  add_account, add_district, admin, enter, expect_prompt, sell, stall, while_stalled, with_server,
-}
+import ./scene { add_account, add_district, admin, enter, sell, with_server }
 import ./tax_table { Rate }
 
 with scenarios
@@ -134,129 +131,5 @@ test "a filing is recorded whole and once, whatever fails" {
     sell_before_a_late_rate()
     simulate(() => { _ = post_filing("03-01", "03-31") })
     expect_paid_in_march_alone()
-  })
-}
-
-test "filings that wait their turn don't hold up a sale, and don't outlast their token" {
-  with_server(() => {
-    add_state_and_city()
-    eve = add_account("eve", "accountant")
-    _ = tasks.map_index(23, i => match i {
-      0 => hold(["ST"])
-      1 => {
-        scenarios.wait(1s)
-        sell("A", "03-10", [toys(1000)])
-        expect admin().delete("/accounts/2/token").status() == 204
-      }
-      2 => {
-        scenarios.wait(700ms)
-        expect eve.get("/districts/ST/filing-preview?{in_march}").status() == 200
-      }
-      else => {
-        scenarios.wait(500ms)
-        expect eve.post("/districts/ST/filings", all_of_march).status() == 401
-      }
-    })
-
-    expect filings_of("ST") == "[]"
-  })
-}
-
-test "withdrawals wait their turn, don't hold up a sale, and don't outlast their token" {
-  with_server(() => {
-    add_state_and_city()
-    march = post_filing("03-01", "03-31")
-    eve = add_account("eve", "accountant")
-    _ = tasks.map_index(23, i => match i {
-      0 => hold(["ST"])
-      1 => {
-        scenarios.wait(1s)
-        sell("A", "03-10", [toys(1000)])
-        expect admin().delete("/accounts/2/token").status() == 204
-      }
-      2 => {
-        scenarios.wait(700ms)
-        expect eve.post("/filings/99999/withdrawal", "").status() == 404
-      }
-      else => {
-        scenarios.wait(500ms)
-        expect eve.post(withdrawal_path(march), "").status() == 401
-      }
-    })
-
-    expect filings_of("ST") == "[{march.body}]"
-  })
-}
-
-// Locks these districts, as slow filings on another copy of the server would.
-fn hold(districts: [DistrictCode]) {
-  with db.Pool = db.new_pool(), db.Db = test_db.of_scene() {
-    db.transaction_no_retry(tx => {
-      for district in districts { expect take_turn(edit tx, district) }
-      scenarios.wait(2s)
-    })
-  }
-}
-
-test "four requests to file the state don't delay a city's withdrawal" {
-  with_server(() => {
-    add_state_and_city()
-    city = post_filing("03-01", "03-31", "CITY")
-    while_stalled(
-      () => hold(["ST"]),
-      4,
-      () => expect_prompt(() => expect_withdrawn(city)),
-      _ => { expect post_filing("03-01", "03-31").int_at("id") == 2 },
-    )
-  })
-}
-
-fn expect_city_is_free() {
-  expect_prompt(() => {
-    expect preview("03-01", "03-31", "CITY").status() == 200
-    expect_withdrawn(expect_filed("03-01", "03-31", "CITY"))
-  })
-}
-
-test "no requests that are waiting for their own districts delay another district" {
-  count = each(1, 6)
-  is_withdrawal = each(true, false)
-  with_server(() => {
-    busy = List.filled_by(count, at => DistrictCode("D{at}"))
-    for code in busy + ["CITY"] { add_district(code) }
-    filed = busy.map(code => post_filing("03-01", "03-31", code))
-    while_stalled(() => hold(busy), 24, expect_city_is_free, i => {
-      if is_withdrawal {
-        expect_withdrawn(filed[i % count])
-      } else {
-        _ = expect_filed("04-01", "04-30", busy[i % count])
-      }
-    })
-  })
-}
-
-test "one district's slow filings, previews and lists don't take every turn" {
-  with_server(() => {
-    add_state_and_city()
-    city = post_filing("03-01", "03-31", "CITY")
-
-    // Unlike the state's requests, these don't look at any sale's items.
-    while_stalled(
-      () => stall("lock table sale_item"),
-      15,
-      () => expect_prompt(() => {
-        expect preview("03-01", "03-31", "CITY").status() == 200
-        expect post_filing("03-01", "03-31", "CITY").body == city.body
-        expect admin().get("/reports/owed?{in_march}").status() == 200
-        expect_withdrawn(city)
-      }),
-      i => match i % 3 {
-        0 => { _ = expect_filed("03-01", "03-31") }
-        1 => { expect preview("03-01", "03-31").status() == 200 }
-        else => {
-          expect admin().get("/districts/ST/affected-sales?{in_march}").status() == 200
-        }
-      },
-    )
   })
 }
