@@ -1,6 +1,5 @@
 // Many of the accountants' requests at once, beside checkout and beside each other.
 import keys
-import tasks
 import server/scenarios
 import server/test_db
 import ./codes { DistrictCode }
@@ -111,26 +110,27 @@ fn hold(districts: [DistrictCode]) {
   }
 }
 
+fn sell_and_end_token() {
+  sell("A", "03-10", [toys(1000)])
+  expect admin().delete("/accounts/2/token").status() == 204
+}
+
 test "filings that wait their turn don't hold up a sale, and don't outlast their token" {
   with_server(() => {
     add_state_and_city()
     eve = add_account("eve", "accountant")
-    _ = tasks.map_index(23, i => match i {
-      0 => hold(["ST"])
-      1 => {
-        scenarios.wait(1s)
-        sell("A", "03-10", [toys(1000)])
-        expect admin().delete("/accounts/2/token").status() == 204
-      }
-      2 => {
-        scenarios.wait(700ms)
+    while_stalled(
+      () => hold(["ST"]),
+      20,
+      () => expect_prompt(() => {
+        // A preview doesn't need the district's lock, so it passes the filings that wait for it.
         expect eve.get("/districts/ST/filing-preview?{in_march}").status() == 200
-      }
-      else => {
-        scenarios.wait(500ms)
+        sell_and_end_token()
+      }),
+      _ => {
         expect eve.post("/districts/ST/filings", all_of_march).status() == 401
-      }
-    })
+      },
+    )
 
     expect filings_of("ST") == "[]"
   })
@@ -139,26 +139,20 @@ test "filings that wait their turn don't hold up a sale, and don't outlast their
 test "withdrawals wait their turn, don't hold up a sale, and don't outlast their token" {
   with_server(() => {
     add_state_and_city()
-    march = post_filing("03-01", "03-31")
+    filed = post_filing("03-01", "03-31")
     eve = add_account("eve", "accountant")
-    _ = tasks.map_index(23, i => match i {
-      0 => hold(["ST"])
-      1 => {
-        scenarios.wait(1s)
-        sell("A", "03-10", [toys(1000)])
-        expect admin().delete("/accounts/2/token").status() == 204
-      }
-      2 => {
-        scenarios.wait(700ms)
+    while_stalled(
+      () => hold(["ST"]),
+      20,
+      () => expect_prompt(() => {
+        // This has no district to wait for, and the others have left room for it in the queue.
         expect eve.post("/filings/99999/withdrawal", "").status() == 404
-      }
-      else => {
-        scenarios.wait(500ms)
-        expect eve.post(withdrawal_path(march), "").status() == 401
-      }
-    })
+        sell_and_end_token()
+      }),
+      _ => { expect eve.post(withdrawal_path(filed), "").status() == 401 },
+    )
 
-    expect filings_of("ST") == "[{march.body}]"
+    expect filings_of("ST") == "[{filed.body}]"
   })
 }
 
