@@ -46,7 +46,7 @@ fn list_accounts(admin: Admin, paging: owned.Wanted<100>) -> Page<Account> {
 // The account's last token stops working. `must_change` fails with 404 if no row matches.
 fn replace_token(admin: Admin, edit tx: Tx, id: Int) -> http.Response {
   check_token_can_end(id)
-  take_turn(admin, edit tx)
+  wait_for_token_lock(admin, edit tx)
   token = auth.new_token()
   tx.must_change("update {access.accounts(admin)} set token_hash = {token.hash} where id = {id}")
   http.json_with_token(201, "token", token)
@@ -54,12 +54,12 @@ fn replace_token(admin: Admin, edit tx: Tx, id: Int) -> http.Response {
 
 fn end_token(admin: Admin, edit tx: Tx, id: Int) {
   check_token_can_end(id)
-  take_turn(admin, edit tx)
+  wait_for_token_lock(admin, edit tx)
   tx.must_change("update {access.accounts(admin)} set token_hash = null where id = {id}")
 }
 
 // Tokens change one at a time, so that an admin can't renew or end one just as their own is ended.
-fn take_turn(admin: Admin, edit tx: Tx) {
+fn wait_for_token_lock(admin: Admin, edit tx: Tx) {
   tx.execute("select pg_advisory_xact_lock(hashtextextended(current_schema() || ' tokens', 0))")
   admin.check_again(edit tx)
 }

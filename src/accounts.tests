@@ -68,18 +68,18 @@ test "an ended token stops working, and its account can be given another" {
 }
 
 test "an admin who renews their token just as it's taken away is left with none" {
-  turn = each(0..4)
+  ender = each(0..4)
   with_server(() => {
     eve = scene.add_account("eve", "admin")
     replies = tasks.map_index(4, i => {
-      if i == turn {
+      if i == ender {
         admin().delete("/accounts/2/token")
       } else {
         eve.post("/accounts/2/token", "")
       }
     })
 
-    expect replies[turn].status() == 204 and not listed()[1].has_token
+    expect replies[ender].status() == 204 and not listed()[1].has_token
   })
 }
 

@@ -7,8 +7,8 @@ pub fn is_short_enough(period: Dates) -> Bool {
   period.through.day_number() - period.from.day_number() + 1 <= 366
 }
 
-// `filed` has a position among the periods that have been filed.
-pub type Turn = filed(at: Int) | next(reach: Dates) | out_of_turn
+// How a period fits with those that have been filed. `at` is a position among them.
+pub type Fit = filed(at: Int) | next(reach: Dates) | not_next
 
 spec fn covers(period: Dates, day: Day) -> Bool {
   period.from.day_number() <= day.day_number() <= period.through.day_number()
@@ -28,7 +28,7 @@ spec fn ends_with_latest(periods: [Dates]) -> Bool {
 }
 
 // `filed` has the district's periods, oldest first.
-pub fn turn_of(period: Dates, filed: List<Dates>) -> Turn {
+pub fn fit_of(period: Dates, filed: List<Dates>) -> Fit {
   claim (result is :filed(_)) == filed.has(period)
   claim if result is :filed(at) { 0 <= at < filed.size and filed[at] == period }
   claim if is_unbroken(filed) and not filed.has(period) {
@@ -48,7 +48,7 @@ pub fn turn_of(period: Dates, filed: List<Dates>) -> Turn {
 
   if filed.find(period) is some(at) { return :filed(at) }
   last = filed.last() else return :next(period)
-  if period.from.day_number() != last.through.day_number() + 1 { return :out_of_turn }
+  if period.from.day_number() != last.through.day_number() + 1 { return :not_next }
   :next(Dates { from: filed[0].from, through: period.through })
 }
 

@@ -52,9 +52,11 @@ fn submit_filing(by: Accountant, district: DistrictCode, new: NewFiling) -> Crea
 
 fn file(by: Accountant, edit tx: Tx, district: DistrictCode, period: Dates) -> Filing {
   districts.check_exists(by, edit tx, district)
-  filed = match standing_of(by, edit tx, district, period) {
-    :filed(first) => first  // A retry gets the first reply.
+  standing = filings_that_stand(by, edit tx, district)
+  filed = match filing_periods.fit_of(period, periods_of(standing)) {
+    :filed(at) => standing[at]  // A retry gets the first reply.
     :next(reach) => save(by, edit tx, district, period, reach)
+    :not_next => fail not_next()
   }
 
   load(by, edit tx, filed)
@@ -72,7 +74,7 @@ fn withdraw(by: Accountant, edit tx: Tx, id: Int) -> Filing {
   // A retry doesn't find it among these, and so changes nothing.
   standing = filings_that_stand(by, edit tx, filed.district)
   if standing.find(filed) is some(at) {
-    if not filing_periods.may_withdraw(at, standing.map(one => one.period())) {
+    if not filing_periods.may_withdraw(at, periods_of(standing)) {
       fail error.conflict(
         "The district's later filings have to be withdrawn first.",
         code: "later_filing_stands",
@@ -92,9 +94,11 @@ fn show_preview(by: Accountant, district: DistrictCode, period: Dates) -> Filing
 
 fn preview_of(by: Accountant, edit tx: Tx, district: DistrictCode, period: Dates) -> Filing {
   districts.check_exists(by, edit tx, district)
-  totals = match standing_of(by, edit tx, district, period) {
-    :filed(first) => filing_lines.saved_totals(by, edit tx, first.id)
+  standing = filings_that_stand(by, edit tx, district)
+  totals = match filing_periods.fit_of(period, periods_of(standing)) {
+    :filed(at) => filing_lines.saved_totals(by, edit tx, standing[at].id)
     :next(reach) => filing_lines.unfiled_totals(by, edit tx, district, period, reach)
+    :not_next => fail not_next()
   }
 
   Filing {
@@ -128,19 +132,11 @@ fn check_dates(period: Dates) {
   error.check(filing_periods.is_short_enough(period), "The period can't be over 366 days.")
 }
 
-type Standing = filed(FilingRow) | next(reach: Dates)
-
-// Fails with 409 unless the period has been filed, or is the district's next.
-fn standing_of(by: Accountant, edit tx: Tx, district: DistrictCode, period: Dates) -> Standing {
-  earlier = filings_that_stand(by, edit tx, district)
-  match filing_periods.turn_of(period, earlier.map(filed => filed.period())) {
-    :filed(at) => :filed(earlier[at])
-    :next(reach) => :next(reach)
-    :out_of_turn => fail error.conflict(
-      "A filing has to start the day after the district's last one ended.",
-      code: "out_of_turn",
-    )
-  }
+fn not_next() -> error.Error {
+  error.conflict(
+    "A filing has to start the day after the district's last one ended.",
+    code: "out_of_turn",
+  )
 }
 
 // ## Storage
@@ -153,7 +149,9 @@ data FilingRow is Row {
   withdrawn: Bool,
 }
 
-fn FilingRow.period(self) -> Dates { Dates { from: @starts_on, through: @ends_on } }
+fn periods_of(filings: [FilingRow]) -> List<Dates> {
+  filings.map(filed => Dates { from: filed.starts_on, through: filed.ends_on })
+}
 
 fn find(by: Accountant, edit tx: Tx, id: Int) -> FilingRow {
   error.found(tx.find<FilingRow>(access.filings(by), id))

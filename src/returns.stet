@@ -52,7 +52,7 @@ fn submit_return(_: Checkout, edit tx: Tx, order: Reference, new: NewReturn) -> 
 
   claim save.calls.size <= 1
 
-  // An order's returns take turns, so each is calculated from all of the ones before it.
+  // An order's returns go one at a time, so each is calculated from all of the ones before it.
   claim before returned_so_far(_, id) { sales.lock(_, id) called }
   claim before find(_, id, _) { sales.lock(_, id) called }
 
