@@ -4,7 +4,6 @@ import error
 import json { Json }
 import sql { Row }
 import server/db { Page, PageRequest, Tx }
-import server/row
 import ./access { Accountant }
 import ./codes { DistrictCode, Reference }
 import ./dates { Dates }
@@ -140,32 +139,24 @@ pub fn saved_totals(by: Accountant, edit tx: Tx, filing_id: Int) -> List<Total> 
   tx.all<Total>("select * from {access.filing_batches(by)} where filing_id = {filing_id}")
 }
 
-// Saves the next filing's lines, and returns the id for that filing. One statement finds them all,
-// so they're of one moment even at read committed. The sort has it find the last batch before it
-// writes the first. Drawing an id counts as a write, so that's left until a batch needs it.
+// Saves the next filing's lines. One statement finds them all, so they're of one moment even at
+// read committed.
 pub fn save(
   by: Accountant,
   edit tx: Tx,
+  filing_id: Int,
   district: DistrictCode,
   period: Dates,
   reach: Dates,
-) -> Int {
+) {
   plan = shortfalls.plan_by_index(edit tx)
-  count = tx.execute_and_count("""
+  _ = tx.execute_and_count("""
     insert into {access.filing_batches(by)} (filing_id, district, first_line, kind, is_late, count,
       gross_cents, exempt_cents, holiday_cents, taxable_cents, tax_cents, ids, line_tax_cents)
-    select (select nextval('filing_id_seq')), {district}, first_line, kind, is_late, count,
+    select {filing_id}, {district}, first_line, kind, is_late, count,
       gross_cents, exempt_cents, holiday_cents, taxable_cents, tax_cents, ids, line_tax_cents
-    from (
-      select * from {batches_of(unfiled(by, plan, district, reach), period)} batches
-      order by first_line) sorted
+    from {batches_of(unfiled(by, plan, district, reach), period)} batches
     """)
-
-  row.required(
-    tx.execute_one<Int>(
-      "select case when {count} > 0 then currval('filing_id_seq') else nextval('filing_id_seq') end"
-    )
-  )
 }
 
 pub data Line is Json {

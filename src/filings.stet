@@ -6,6 +6,7 @@ import sql { Row }
 import server/db { Page, Tx }
 import server/http { Created }
 import server/owned
+import server/row
 import server/verbs { Verbs }
 import ./access { Accountant }
 import ./codes { DistrictCode }
@@ -164,8 +165,6 @@ fn filings_that_stand(by: Accountant, edit tx: Tx, district: DistrictCode) -> Li
     """)
 }
 
-// A long write can get other programs' serializable transactions refused, as package.stet says. So
-// nothing is written until the lines have been found, which is the slow part.
 fn save(
   by: Accountant,
   edit tx: Tx,
@@ -173,7 +172,8 @@ fn save(
   period: Dates,
   reach: Dates,
 ) -> FilingRow {
-  id = filing_lines.save(by, edit tx, district, period, reach)
+  id = row.required(tx.execute_one<Int>("select nextval('filing_id_seq')"))
+  filing_lines.save(by, edit tx, id, district, period, reach)
   filed = FilingRow {
     id,
     district,
