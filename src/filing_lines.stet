@@ -11,9 +11,8 @@ import ./figures { Kind, Total }
 import ./shortfalls { IndexPlan }
 import ./tax_table { Day }
 
-// `line` is its position in the filing, from 1. `id` is a refund's own, and else the sale's.
-data LineRow is Row {
-  line: Int,
+// `id` is a refund's own, and else the sale's.
+data FoundLine is Row {
   kind: Kind,
   id: Int,
   dated_on: Day,
@@ -24,14 +23,14 @@ data LineRow is Row {
   tax_cents: Int,
 }
 
-// The lines of the district's next filing. A sale or a return is taken because it has no line yet,
-// and never by its id or its time, so one that commits during a filing is left for the next.
-//
-// An adjustment brings what's been paid of a sale's shortfall to what that now is, even if the sale
-// no longer concerns the district.
-//
-// `except` is never planned as a nested loop, as `not exists` can be when Postgres's statistics are
-// out of date. Each `offset 0` is there for a like reason, and has a row looked up by its id.
+const found_columns: Sql =
+  "kind, id, dated_on, gross_cents, exempt_cents, holiday_cents, taxable_cents, tax_cents"
+
+// `line` is its position in the filing, from 1.
+data LineRow is Row { line: Int, found: FoundLine }
+
+// The lines of the district's next filing. They're one statement, so that they're of one moment
+// even at read committed.
 fn unfiled(
   by: Accountant,
   plan: IndexPlan,
@@ -39,53 +38,86 @@ fn unfiled(
   reach: Dates,
 ) -> sql.Rows<LineRow> {
   """
-    select row_number() over (order by part, dated_on, id) as line, kind, id, dated_on,
-      gross_cents, exempt_cents, holiday_cents, taxable_cents, tax_cents
+    select row_number() over (order by part, dated_on, id) as line, {found_columns}
     from (
-      select 1 as part, 'sale' as kind, taken.id, charged.sold_on as dated_on,
-        price.gross_cents, price.exempt_cents, price.holiday_cents,
-        charged.taxable_cents, charged.tax_cents
-      from (
-        select sale_id as id from {access.sale_districts()}
-        where sale_district.district = {district} and sold_on between {reach.from} and {reach.through}
-        except select id from {filed(by, district, :sale)} filed) taken
-      join lateral (
-        select * from {access.sale_districts()} where sale_district.sale_id = taken.id offset 0
-      ) charged on charged.district = {district}
-      cross join lateral (
-        select {price_by_treatment} from (
-          select item, price_cents * quantity as cents from {access.sale_items()}
-          where sale_item.sale_id = charged.sale_id) goods) price
+      select 1 as part, {found_columns} from {unfiled_sales(by, district, reach)} sales
       union all
-      select 2, 'refund', taken.id, refunded.returned_on,
-        price.gross_cents, price.exempt_cents, price.holiday_cents,
-        refunded.taxable_cents, -refunded.tax_cents
-      from (
-        select refund_id as id from {access.refund_districts()}
-        where refund_district.district = {district} and returned_on between {reach.from} and {reach.through}
-        except select id from {filed(by, district, :refund)} filed) taken
-      join lateral (
-        select * from {access.refund_districts()} where refund_district.refund_id = taken.id offset 0
-      ) refunded on refunded.district = {district}
-      join lateral (
-        select * from {access.sale_districts()} where sale_district.sale_id = refunded.sale_id offset 0
-      ) charged on charged.district = {district}
-      cross join lateral (
-        select {price_by_treatment} from (
-          select item, price_cents * refund_item.quantity as cents
-          from {access.refund_items()} join {access.sale_items()} using (sale_id, item)
-          where refund_item.refund_id = refunded.refund_id) goods) price
+      select 2 as part, {found_columns} from {unfiled_refunds(by, district, reach)} refunds
       union all
-      select 3, 'adjustment', id,
-        coalesce(max(sold_on), (select sold_on from {access.sales()} where sale.id = unpaid.id)),
-        0, 0, 0, 0, sum(cents)::bigint
-      from (
-        select id, sold_on, greatest(shortfall_after_returns_cents, 0) as cents
-        from {shortfalls.compared_sales(plan, district, reach, returns_through: reach.through)} compared
-        union all
-        select id, null, -tax_cents from {filed(by, district, :adjustment)} filed) unpaid
-      group by id having sum(cents) <> 0
+      select 3 as part, {found_columns} from {adjustments(by, plan, district, reach)} adjustments
     ) found
+    """
+}
+
+// A sale is taken because it has no line yet, and never by its id or its time, so one that commits
+// during a filing is left for the next.
+//
+// `except` is never planned as a nested loop, as `not exists` can be when Postgres's statistics are
+// out of date. `offset 0` is there for a like reason, and has a row looked up by its id.
+fn unfiled_sales(by: Accountant, district: DistrictCode, reach: Dates) -> sql.Rows<FoundLine> {
+  """
+    select 'sale' as kind, taken.id, charged.sold_on as dated_on,
+      price.gross_cents, price.exempt_cents, price.holiday_cents,
+      charged.taxable_cents, charged.tax_cents
+    from (
+      select sale_id as id from {access.sale_districts()}
+      where sale_district.district = {district} and sold_on between {reach.from} and {reach.through}
+      except select id from {filed(by, district, :sale)} filed) taken
+    join lateral (
+      select * from {access.sale_districts()} where sale_district.sale_id = taken.id offset 0
+    ) charged on charged.district = {district}
+    cross join lateral (
+      select {price_by_treatment} from (
+        select item, price_cents * quantity as cents from {access.sale_items()}
+        where sale_item.sale_id = charged.sale_id) goods) price
+    """
+}
+
+// These are taken just as the sales are. Their goods count as they were treated in their sale.
+fn unfiled_refunds(by: Accountant, district: DistrictCode, reach: Dates) -> sql.Rows<FoundLine> {
+  """
+    select 'refund' as kind, taken.id, refunded.returned_on as dated_on,
+      price.gross_cents, price.exempt_cents, price.holiday_cents,
+      refunded.taxable_cents, -refunded.tax_cents as tax_cents
+    from (
+      select refund_id as id from {access.refund_districts()}
+      where refund_district.district = {district} and returned_on between {reach.from} and {reach.through}
+      except select id from {filed(by, district, :refund)} filed) taken
+    join lateral (
+      select * from {access.refund_districts()} where refund_district.refund_id = taken.id offset 0
+    ) refunded on refunded.district = {district}
+    join lateral (
+      select * from {access.sale_districts()} where sale_district.sale_id = refunded.sale_id offset 0
+    ) charged on charged.district = {district}
+    cross join lateral (
+      select {price_by_treatment} from (
+        select item, price_cents * refund_item.quantity as cents
+        from {access.refund_items()} join {access.sale_items()} using (sale_id, item)
+        where refund_item.refund_id = refunded.refund_id) goods) price
+    """
+}
+
+// An adjustment brings what's been paid of a sale's shortfall to what that now is, even if the sale
+// no longer concerns the district. Only such a sale's date has to be looked up.
+fn adjustments(
+  by: Accountant,
+  plan: IndexPlan,
+  district: DistrictCode,
+  reach: Dates,
+) -> sql.Rows<FoundLine> {
+  compared = shortfalls.compared_sales(plan, district, reach, returns_through: reach.through)
+
+  """
+    select 'adjustment' as kind, id,
+      coalesce(max(sold_on), (select sold_on from {access.sales()} where sale.id = unpaid.id)) as dated_on,
+      0 as gross_cents, 0 as exempt_cents, 0 as holiday_cents, 0 as taxable_cents,
+      sum(cents)::bigint as tax_cents
+    from (
+      select id, sold_on, greatest(shortfall_after_returns_cents, 0) as cents from {compared} compared
+      union all
+      select id, null as sold_on, -tax_cents as cents from {filed(by, district, :adjustment)} filed
+    ) unpaid
+    group by id having sum(cents) <> 0
     """
 }
 
@@ -139,8 +171,7 @@ pub fn saved_totals(by: Accountant, edit tx: Tx, filing_id: Int) -> List<Total> 
   tx.all<Total>("select * from {access.filing_batches(by)} where filing_id = {filing_id}")
 }
 
-// Saves the next filing's lines. One statement finds them all, so they're of one moment even at
-// read committed.
+// Saves the lines of the district's next filing.
 pub fn save(
   by: Accountant,
   edit tx: Tx,
