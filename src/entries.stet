@@ -47,6 +47,18 @@ Entry<T: Row> is Row
 
 type Paging = owned.Wanted<100>
 
+fn list_entries<Terms: Row + Owned, T: sql.Named>(
+  by: Accountant,
+  entries: sql.Rows<T>,
+  district: DistrictCode,
+  paging: Paging,
+) -> Page<Entry<Terms>> {
+  Queue.pages.read(by, tx => {
+    districts.check_exists(by, edit tx, district)
+    tx.page<Entry<Terms>>(entries.where("district = {district}"), "id", paging.page())
+  })
+}
+
 fn set_period<T: sql.Named>(edit tx: Tx, entries: Writable<T>, id: Int, period: Period) {
   tx.must_change("""
     update {entries} set starts_on = {period.starts_on}, ends_on = {period.ends_on} where id = {id}
@@ -72,10 +84,7 @@ fn add_rate(
 }
 
 fn list_rates(by: Accountant, district: DistrictCode, paging: Paging) -> Page<Entry<Rate>> {
-  Queue.pages.read(by, tx => {
-    districts.check_exists(by, edit tx, district)
-    tx.page<Entry<Rate>>(access.rates().where("district = {district}"), "id", paging.page())
-  })
+  list_entries(by, access.rates(), district, paging)
 }
 
 fn move_rate(by: Accountant, edit tx: Tx, id: Int, period: Period) {
@@ -109,14 +118,7 @@ fn list_memberships(
   district: DistrictCode,
   paging: Paging,
 ) -> Page<Entry<Membership>> {
-  Queue.pages.read(by, tx => {
-    districts.check_exists(by, edit tx, district)
-    tx.page<Entry<Membership>>(
-      access.memberships().where("district = {district}"),
-      "id",
-      paging.page(),
-    )
-  })
+  list_entries(by, access.memberships(), district, paging)
 }
 
 fn move_membership(by: Accountant, edit tx: Tx, id: Int, period: Period) {
@@ -150,14 +152,7 @@ fn list_exemptions(
   district: DistrictCode,
   paging: Paging,
 ) -> Page<Entry<Exemption>> {
-  Queue.pages.read(by, tx => {
-    districts.check_exists(by, edit tx, district)
-    tx.page<Entry<Exemption>>(
-      access.exemptions().where("district = {district}"),
-      "id",
-      paging.page(),
-    )
-  })
+  list_entries(by, access.exemptions(), district, paging)
 }
 
 fn move_exemption(by: Accountant, edit tx: Tx, id: Int, period: Period) {
@@ -189,10 +184,7 @@ fn add_holiday(
 }
 
 fn list_holidays(by: Accountant, district: DistrictCode, paging: Paging) -> Page<Entry<Holiday>> {
-  Queue.pages.read(by, tx => {
-    districts.check_exists(by, edit tx, district)
-    tx.page<Entry<Holiday>>(access.holidays().where("district = {district}"), "id", paging.page())
-  })
+  list_entries(by, access.holidays(), district, paging)
 }
 
 fn move_holiday(by: Accountant, edit tx: Tx, id: Int, period: Period) {
