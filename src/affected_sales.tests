@@ -8,8 +8,8 @@ import ./codes
 import ./sales { Sale }
 import ./samples { all_year, day_of, during, food, in_march, march, periods_from, since, toys }
 import ./scene {
-  add_account, add_district, add_flat_district, admin, affected, amounts_in, enter, pages_of,
-  post_order, return_one, sell, with_server,
+  add_account, add_district, add_flat_district, admin, affected, amounts_in, enter, items_of,
+  pages_of, post_order, return_one, sell, with_server,
 }
 import ./tax_table { Exemption, Holiday, Membership, Rate, TaxTable }
 
@@ -249,6 +249,21 @@ test "sales whose terms have changed, but not their tax, take up no room on a pa
 
     page = admin().get("{list_of("FR")}&limit=1")
     expect page.text_at("items.0.reference") == "A" and not page.contains(`"next"`)
+  })
+}
+
+test "an exempt sale leaves a rate's page empty, but not the district's" {
+  with_server(() => {
+    _ = add_flat_district("ST", 5, "01-01")
+    _ = enter("ST", "exemptions", Exemption { category: "food", period: since("01-01") })
+    sell("D", "03-01", [food(1000)])
+    sell("E", "03-02", [toys(1000)])
+    late = enter("ST", "rates", Rate { percent: 6, period: since("03-01") })
+
+    expect affected("ST", in_march) == ["E: 50, 60, 10, 10"]
+    listed = items_of(list_of("ST"), limit: 100)
+    expect pages_of("{late}/affected-sales", limit: 1) == [[], listed]
+    expect pages_of(list_of("ST"), limit: 1) == [listed]
   })
 }
 

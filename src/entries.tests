@@ -2,7 +2,7 @@ import keys
 import tasks
 import server/scenarios
 import ./samples { during, march, since }
-import ./scene { add_account, add_district, admin, enter, with_server }
+import ./scene { add_account, add_district, add_flat_district, admin, enter, pages_of, with_server }
 
 with scenarios
 with Keys, keys.KeyChecks = scene.secrets()
@@ -36,6 +36,19 @@ test "each kind of entry is added, listed, given new dates and deleted, by accou
     expect ann.delete("/{kind}/1").status() == 204
     expect ann.delete("/{kind}/1").status() == 404
     expect ann.put("/{kind}/1/period", ended).status() == 404
+  })
+}
+
+test "entries are paged in the order that they were added" {
+  with_server(() => {
+    _ = add_flat_district("ST", 5, "01-01")
+    for postal_code in ["10004", "10002", "10003"] {
+      _ = enter("ST", "memberships", Membership { postal_code, period: since("01-01") })
+    }
+
+    pages = pages_of("/districts/ST/memberships", limit: 3)
+    expect pages.map(page => page.map(area => json.parse(area).at("postal_code").text()).join(" "))
+      == ["10001 10004 10002", "10003"]
   })
 }
 

@@ -4,11 +4,15 @@ import server/scenarios
 import server/test_db
 import ./assessment { Item }
 import ./filing_scene {
-  add_state_and_city, figures_of, filings_of, lines_of, owed_to_state, post_filing, preview,
+  add_state_and_city, expect_filed, expect_refused, figures_of, filings_of, lines_of, owed_to_state,
+  post_filing, preview,
 }
-import ./samples { during, food, in_march, since, toys }
-import ./scene { add_district, admin, affected, enter, return_one, sell, with_server }
-import ./tax_table { Membership, Rate }
+import ./samples { during, food, in_march, period_query, since, toys }
+import ./scene {
+  add_district, add_flat_district, admin, affected, enter, post_order, return_one, sell,
+  with_server,
+}
+import ./tax_table { Exemption, Holiday, Membership, Rate }
 
 with scenarios
 with Keys, keys.KeyChecks = scene.secrets()
@@ -168,6 +172,68 @@ test "an adjustment that's taken back keeps its place among the others, by its s
       "adjustment S03-02 S03-02 03-02 -50",
       "adjustment S03-03 S03-03 03-03 50",
     ]
+  })
+}
+
+test "a rate for a leap day alone is listed and filed, in a period of 366 days" {
+  with_server(() => {
+    _ = add_flat_district("ST", 5, "01-01")
+    for (reference, day) in [("A", "2028-02-28"), ("B", "2028-02-29"), ("C", "2028-03-01")] {
+      sell(reference, day, [toys(10_000)])
+    }
+
+    late = enter("ST", "rates", Rate { percent: 8, period: during("2028-02-29", "2028-02-29") })
+    year = period_query("2028-01-01", "2028-12-31")
+    expect affected("ST", year) == ["B: 500, 800, 300, 300"]
+    expect admin().get("{late}/affected-sales").body
+      == admin().get("/districts/ST/affected-sales?{year}").body
+
+    expect_refused(400, "2028-01-01", "2029-01-01")
+    expect figures_of(expect_filed("2028-01-01", "2028-12-31"))
+      == ["sales 3, 30000, 0, 0, 30000, 1500", "adjustment 300", "payable 1800"]
+  })
+}
+
+test "a category that's exempt twice is overcharged in both periods, and neither is adjusted" {
+  with_server(() => {
+    _ = add_flat_district("ST", 5, "01-01")
+    for (reference, day) in [("F", "03-10"), ("G", "04-10"), ("H", "05-10")] {
+      sell(reference, day, [food(2000)])
+    }
+
+    for period in [during("03-01", "03-31"), since("05-01")] {
+      _ = enter("ST", "exemptions", Exemption { category: "food", period })
+    }
+
+    expect affected("ST") == ["F: 100, 0, -100, -100", "H: 100, 0, -100, -100"]
+    expect figures_of(preview("01-01", "12-31"))
+      == ["sales 3, 6000, 0, 0, 6000, 300", "payable 300"]
+  })
+}
+
+test "a holiday that loses a day of the old year is made up for in the new year's filing" {
+  with_server(() => {
+    _ = add_flat_district("ST", 5, "01-01")
+    holiday = enter("ST", "holidays", Holiday {
+      category: "coats",
+      max_price_cents: 10_000,
+      period: during("12-31", "2027-01-01"),
+    })
+
+    for (reference, day, quantity) in [("I", "12-31", 1), ("J", "2027-01-01", 2)] {
+      coats = Item { category: "coats", price_cents: 10_000, quantity }
+      expect post_order(reference, day, [coats]).int_at("tax_cents") == 0
+    }
+
+    expect figures_of(post_filing("12-01", "12-31"))
+      == ["sales 1, 10000, 0, 10000, 0, 0", "payable 0"]
+
+    new_years_day = during("2027-01-01", "2027-01-01")
+    expect admin().put("{holiday}/period", json.encode(new_years_day)).status() == 204
+    january = post_filing("2027-01-01", "2027-01-31")
+    expect figures_of(january)
+      == ["sales 1, 20000, 0, 20000, 0, 0", "adjustment 500", "payable 500"]
+    expect lines_of(january) == ["sale J J 2027-01-01 0", "adjustment I I 12-31 500"]
   })
 }
 

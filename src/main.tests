@@ -10,6 +10,10 @@ import ./tax_table { Exemption, Holiday }
 with scenarios
 with Keys, KeyChecks = scene.secrets()
 
+test "anyone may ask whether the server is running" {
+  with_server(() => { expect anonymous().get("/healthz").status() == 200 })
+}
+
 test "only an admin hands out tokens, and a new token ends the last one" {
   with_server(() => {
     ann = add_account("ann", "accountant")

@@ -91,6 +91,14 @@ test "a misspelled code or an impossible amount is refused" {
   })
 }
 
+test "an order whose body is over 256 KiB is refused, and isn't recorded" {
+  with_server(() => {
+    padded = order_body("A", "03-10", [toys(1000)]) + " ".repeat(262_144)
+    expect admin().post("/orders", padded).status() == 413
+    expect admin().get("/orders/A").status() == 404
+  })
+}
+
 test "an order that arrives as the tables change is taxed under those of one moment" {
   with_server(() => {
     _ = add_flat_district("FR", 5)

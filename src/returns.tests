@@ -1,9 +1,11 @@
 import keys
 import tasks
 import server/scenarios
+import ./filing_scene { figures_of, preview }
 import ./samples { since, toys }
 import ./scene {
-  add_flat_district, admin, enter, post_order, post_return, refusal_of, sell, with_server,
+  add_flat_district, admin, enter, items_of, pages_of, post_order, post_return, refusal_of, sell,
+  with_server,
 }
 import ./tax_table { Exemption, Rate }
 
@@ -31,6 +33,24 @@ test "pieces refund the tax collected, however the tables have changed since" {
     expect post_return("A", "R3", "03-13", [(0, 1)]).int_at("tax_cents") == 33
     expect post_return("A", "R4", "03-14", [(0, 1)]).text_at("code") == "more_than_bought"
     expect admin().get("/orders/A/returns").int_at("items.size") == 3
+  })
+}
+
+test "returns are refunded and listed as they come, filed by date, and kept to their own order" {
+  with_server(() => {
+    _ = add_flat_district("RT", 10, "01-01")
+    for reference in ["K", "k"] {
+      expect post_order(reference, "03-10", [toys(333, 3)]).int_at("tax_cents") == 100
+    }
+
+    first = post_return("K", "R1", "03-20", [(0, 1)])
+    second = post_return("K", "R2", "03-12", [(0, 1)])
+    third = post_return("K", "R3", "03-15", [(0, 1)])
+    expect [first, second, third].map(reply => reply.int_at("tax_cents")) == [33, 34, 33]
+    expect pages_of("/orders/K/returns", limit: 2) == [[first.body, second.body], [third.body]]
+    expect items_of("/orders/k/returns", limit: 2).is_empty()
+    expect figures_of(preview("03-01", "03-15", "RT"))
+      == ["sales 2, 1998, 0, 0, 1998, 200", "returns 2, 666, 0, 0, 666, 67", "payable 133"]
   })
 }
 

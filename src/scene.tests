@@ -49,11 +49,11 @@ pub fn enter<T: Json>(district: Str, kind: Str, entry: T) -> Text {
   "/{kind}/{reply.int_at("id")}"
 }
 
-// Adds a district that has contained 10001, at one rate, since March 1. Returns the rate's path.
-pub fn add_flat_district(code: Str, percent: Percent) -> Text {
+// Adds a district that has contained 10001, at one rate, since `first`. Returns the rate's path.
+pub fn add_flat_district(code: Str, percent: Percent, first: Str = "03-01") -> Text {
   add_district(code)
-  _ = enter(code, "memberships", Membership { postal_code: "10001", period: since("03-01") })
-  enter(code, "rates", Rate { percent, period: since("03-01") })
+  _ = enter(code, "memberships", Membership { postal_code: "10001", period: since(first) })
+  enter(code, "rates", Rate { percent, period: since(first) })
 }
 
 pub fn order_body(reference: Str, day: Str, items: [Item], postal_code: Str = "10001") -> Text {
