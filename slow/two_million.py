@@ -1,26 +1,18 @@
 # The accountants' heaviest work on a store of two million sales, beside checkout, all on one server.
-import itertools
-import threading
 import time
 from concurrent.futures import ThreadPoolExecutor
 from contextlib import contextmanager
 
 import service
 import store
-from service import DATABASE_URL, call, order, piece, run_sql, send, two_copies
-from store import affected, file, preview
+from api import affected, checkout, file, preview, timed, withdraw
+from service import DATABASE_URL, call, run_sql, send, two_copies
 
 service.TIMEOUT = 30 * 60
 YEAR_2025, YEAR_2026 = ("2025-01-01", "2025-12-31"), ("2026-01-01", "2026-12-31")
 BOTH_YEARS = ("2025-01-01", "2026-12-31")
 TWO_ITEMS = [{"category": f"c{n}", "price_cents": 1000, "quantity": 1} for n in range(2)]
-ORDER_NUMBERS = itertools.count()
 CLIENTS = ThreadPoolExecutor(40)
-
-
-def timed(work, *arguments):
-    began = time.monotonic()
-    return work(*arguments), time.monotonic() - began
 
 
 def promptly(work, *arguments):
@@ -29,28 +21,12 @@ def promptly(work, *arguments):
     return result
 
 
-def withdraw(filing):
-    assert send(f"/filings/{filing['id']}/withdrawal", {})[0] == 200
-
-
-# Meanwhile, each of these clients sends an order and a return, and each has to get 201 promptly.
+# Meanwhile, each of checkout's requests has to get 201 promptly.
 @contextmanager
-def checkout(clients, pause):
-    def keep_selling():
-        waits = []
-        while not stop.wait(pause):
-            n = next(ORDER_NUMBERS)
-            waits.append(timed(call, "/orders", order(f"new-{n}", str(10000 + n % store.CITIES), TWO_ITEMS))[1])
-            waits.append(timed(call, f"/orders/new-{n}/returns", piece("R", [0], 1))[1])
-        return waits
-
-    stop = threading.Event()
-    shops = [CLIENTS.submit(keep_selling) for _ in range(clients)]
-    try:
+def prompt_checkout(clients, pause):
+    with checkout(clients, store.POSTAL_CODES, TWO_ITEMS, pause, copies=1) as sold:
         yield
-    finally:
-        stop.set()
-    waits = [wait for shop in shops for wait in shop.result()]
+    waits = [wait for sale in sold for wait in sale.waits]
     print(f"  the slowest of checkout's {len(waits)} requests took {max(waits):.2f} s")
     assert max(waits) < 2
 
@@ -74,7 +50,7 @@ def retried_filing():
 
 
 def many_lists():
-    with checkout(clients=4, pause=0.2):
+    with prompt_checkout(clients=4, pause=0.2):
         assert list(CLIENTS.map(lambda city: affected(f"C{city}", *BOTH_YEARS), range(14))) == [[]] * 14
         path = "/districts/S0/affected-sales?from=2025-01-01&through=2026-12-31"
         replies = list(CLIENTS.map(send, [path] * 20))
@@ -99,7 +75,7 @@ def old_holidays():
 def very_large_filing():
     assert file("ALL", *YEAR_2025)["payable_cents"] == 0
     call("/districts/ALL/rates", {"percent": 1, "period": {"starts_on": "2025-01-01"}})
-    with checkout(clients=8, pause=0):
+    with prompt_checkout(clients=8, pause=0):
         for _ in range(3):
             filing = file("ALL", *YEAR_2026)
             assert (filing["adjustment_cents"], filing["payable_cents"]) == (58_000_000, 58_000_000)

@@ -6,14 +6,16 @@ import statistics
 import time
 from concurrent.futures import ThreadPoolExecutor
 
-from service import DATABASE_URL, add_district, call, order, piece, run_sql, send, two_copies
+import store
+from api import add_district, order, pages_of, piece, timed
+from service import DATABASE_URL, call, run_sql, send, two_copies
 
 MARCH = "from=2027-03-01&through=2027-03-31"
 
 
 def largest_orders():
     for n in range(20):
-        add_district(f"BIG-{n}", "10001", 99.9999)
+        add_district(f"BIG-{n}", 99.9999, ["10001"])
     items = [{"category": f"{n:064}", "price_cents": 200, "quantity": 10**6} for n in range(500)]
     for n in range(100):
         sale = call("/orders", order(f"big-{n}", "10001", items))
@@ -38,8 +40,8 @@ def largest_orders():
 
 
 def racing_clients():
-    add_district("FR", "20002", 6.25)
-    add_district("BUS", "20002", 0.375)
+    add_district("FR", 6.25, ["20002"])
+    add_district("BUS", 0.375, ["20002"])
     items = [{"category": "toys", "price_cents": 1999, "quantity": 3}]
     orders = 200
 
@@ -68,25 +70,20 @@ AS_IF_LARGE = "%20".join(f"-c%20jit_{limit}_cost%3D400" for limit in ("above", "
 def long_history():
     items = [{"category": "toys", "price_cents": 1999, "quantity": 1}]
 
-    def seconds_for(path, body, copy):
-        began = time.monotonic()
-        call(path, body, copy)
-        return time.monotonic() - began
-
     def sell_and_return(reference, postal_code, copy=0):
         return (
-            seconds_for("/orders", order(reference, postal_code, items), copy),
-            seconds_for(f"/orders/{reference}/returns", piece("R", [0], 1), copy),
+            timed(call, "/orders", order(reference, postal_code, items), copy)[1],
+            timed(call, f"/orders/{reference}/returns", piece("R", [0], 1), copy)[1],
         )
 
     for n in range(50):
-        add_district(f"OLD-{n}", "30003", 1)
+        add_district(f"OLD-{n}", 1, ["30003"])
     for n in range(600):
         sell_and_return(f"old-{n}", "30003")
     run_sql("analyze")
 
     # The copies take turns, so a busy machine slows both alike.
-    add_district("NOW", "40004", 1)
+    add_district("NOW", 1, ["40004"])
     turns = [[sell_and_return(f"now-{n}-{copy}", "40004", copy) for copy in range(2)] for n in range(21)]
     for at, step in enumerate(("a sale", "a return")):
         usual, large = (statistics.median(turn[copy][at] for turn in turns) for copy in range(2))
@@ -94,18 +91,7 @@ def long_history():
 
 
 def busy_month():
-    add_district("BUSY", "50005", 5)
-
-    # These are the rows of 20,000 orders for a $10 toy, which would take too long to send.
-    run_sql("""
-        with sold as (
-            insert into sale (reference, postal_code, sold_on, tax_cents)
-            select 'busy-' || n, '50005', date '2027-04-01' + n % 30, 50 from generate_series(1, 20000) n
-            returning id, sold_on),
-          items as (insert into sale_item select id, 0, 'toys', 1000, 1 from sold)
-        insert into sale_district select id, sold_on, 'BUSY', 5, 1000, 50, '{taxed}', '{50}' from sold
-        """)
-
+    store.add_busy_district("50005", 20_000, "2027-04-01", days=30)
     path = "/districts/BUSY/affected-sales?from=2027-04-01&through=2027-04-30"
     assert call(path) == {"items": []}
 
@@ -115,11 +101,9 @@ def busy_month():
 
     # The last day's 666 fill their pages, though all the others come before them.
     call("/districts/BUSY/exemptions", {"category": "toys", "period": {"starts_on": "2027-04-30"}})
-    pages = [call(path)]
-    while "next" in pages[-1]:
-        pages.append(call(f"{path}&after={pages[-1]['next']}"))
-    assert [len(page["items"]) for page in pages] == [100] * 6 + [66]
-    listed = [sale["reference"] for page in pages for sale in page["items"]]
+    pages = pages_of(path)
+    assert [len(page) for page in pages] == [100] * 6 + [66]
+    listed = [sale["reference"] for page in pages for sale in page]
     assert listed == [f"busy-{n}" for n in range(29, 20001, 30)]
 
 

@@ -4,8 +4,8 @@
 import time
 
 import store
+from api import add_district, affected, file, preview
 from service import DATABASE_URL, call, run_sql, two_copies
-from store import affected, file, preview
 
 SALES = 20_000
 BOTH_YEARS = ("2025-01-01", "2026-12-31")
@@ -38,7 +38,7 @@ def add_towns(name, first_postal_code):
     store.add_town(f"{name}-CHARGED", charged)
 
     store.sell_in_town(gained)
-    store.add_district(f"{name}-GAINED", 1, [gained, *(f"{gained}X{n}" for n in range(20))])
+    add_district(f"{name}-GAINED", 1, [gained, *(f"{gained}X{n}" for n in range(20))])
 
     store.add_town(f"{name}-LOST", lost)
     [area] = call(f"/districts/{name}-LOST/memberships")["items"]

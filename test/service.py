@@ -1,4 +1,4 @@
-# Helpers for the scripts, which run two copies of the built server on one database.
+# Runs two copies of the built server on one database, for the scripts, and reaches all three.
 import json
 import os
 import subprocess
@@ -54,22 +54,6 @@ def wait_until_up(copy):
         except OSError:
             time.sleep(0.1)
     raise AssertionError("the server didn't start")
-
-
-def add_district(code, postal_code, percent):
-    period = {"starts_on": "2027-01-01"}
-    call("/districts", {"code": code, "name": code, "kind": "special"})
-    call(f"/districts/{code}/memberships", {"postal_code": postal_code, "period": period})
-    call(f"/districts/{code}/rates", {"percent": percent, "period": period})
-
-
-def order(reference, postal_code, items):
-    return {"reference": reference, "postal_code": postal_code, "sold_on": "2027-03-10", "items": items}
-
-
-def piece(reference, items, quantity):
-    pieces = [{"item": item, "quantity": quantity} for item in items]
-    return {"reference": reference, "returned_on": "2027-03-11", "items": pieces}
 
 
 @contextmanager

@@ -1,27 +1,19 @@
-# A store of many sales, which would take too long to send.
+# Stores of many sales. Most would take too long to send, so their rows are loaded by SQL.
+from api import add_district, order
 from service import call, run_sql
 
 CITIES = 40
-SINCE_2016 = {"starts_on": "2016-01-01"}
+POSTAL_CODES = range(10000, 10000 + CITIES)
 TABLES = ("sale", "sale_item", "sale_district", "refund", "refund_item", "refund_district")
-
-
-def add_district(code, percent, postal_codes):
-    call("/districts", {"code": code, "name": code, "kind": "special"})
-    rate = call(f"/districts/{code}/rates", {"percent": percent, "period": SINCE_2016})
-    for postal_code in postal_codes:
-        call(f"/districts/{code}/memberships", {"postal_code": str(postal_code), "period": SINCE_2016})
-    return rate
 
 
 # The sales are spread evenly over 2025 and 2026. Each has three items at 1000, from 100 categories,
 # and is in S0 at 5%, in ALL at 0%, and in one of the cities at 1%. One in ten has an item returned.
 def load(sales):
-    postal_codes = range(10000, 10000 + CITIES)
-    add_district("S0", 5, postal_codes)
-    add_district("ALL", 0, postal_codes)
+    add_district("S0", 5, POSTAL_CODES)
+    add_district("ALL", 0, POSTAL_CODES)
     for city in range(CITIES):
-        add_district(f"C{city}", 1, [postal_codes[city]])
+        add_district(f"C{city}", 1, [POSTAL_CODES[city]])
 
     triggers = lambda verb: "".join(f"alter table {table} {verb} trigger user;" for table in TABLES)
     run_sql(f"""
@@ -50,29 +42,29 @@ def load(sales):
         """)
 
 
+# Adds the district BUSY, at 5%. Its sales are busy-1 and on, each of a $10 toy, and go round these days.
+def add_busy_district(postal_code, sales, first_day, days):
+    add_district("BUSY", 5, [postal_code])
+    run_sql(f"""
+        set enable_seqscan = off;
+        with sold as (
+            insert into sale (reference, postal_code, sold_on, tax_cents)
+            select 'busy-' || n, '{postal_code}', date '{first_day}' + n % {days}, 50 from generate_series(1, {sales}) n
+            returning id, sold_on),
+          items as (insert into sale_item select id, 0, 'toys', 1000, 1 from sold)
+        insert into sale_district select id, sold_on, 'BUSY', 5, 1000, 50, array['taxed'], array[50] from sold
+        """)
+
+
 def add_town(code, postal_code):
-    rate = add_district(code, 1, [postal_code])
+    add_district(code, 1, [postal_code])
     sell_in_town(postal_code)
-    return rate
 
 
 def sell_in_town(postal_code):
     toy = [{"category": "toys", "price_cents": 1000, "quantity": 1}]
     for n in range(40):
-        order = {"reference": f"{postal_code}-{n}", "postal_code": postal_code, "sold_on": "2026-12-10", "items": toy}
-        call("/orders", order)
-
-
-def file(district, first, last):
-    return call(f"/districts/{district}/filings", {"from": first, "through": last})
-
-
-def preview(district, first, last):
-    return call(f"/districts/{district}/filing-preview?from={first}&through={last}")
-
-
-def affected(district, first, last):
-    return call(f"/districts/{district}/affected-sales?from={first}&through={last}")["items"]
+        call("/orders", order(f"{postal_code}-{n}", postal_code, toy, sold_on="2026-12-10"))
 
 
 # August 7 to 9 of each year from 2016 to 2025, for each of 60 categories.
