@@ -6,7 +6,7 @@ from contextlib import contextmanager
 import service
 import store
 from api import affected, checkout, file, preview, timed, withdraw
-from service import DATABASE_URL, call, run_sql, send, two_copies
+from service import call, run_sql, send, two_copies
 
 service.TIMEOUT = 30 * 60
 YEAR_2025, YEAR_2026 = ("2025-01-01", "2025-12-31"), ("2026-01-01", "2026-12-31")
@@ -82,7 +82,7 @@ def very_large_filing():
             withdraw(filing)
 
 
-with two_copies(DATABASE_URL):
+with two_copies():
     store.load(2_000_000)
     run_sql("analyze")
     for part in (small_town, retried_filing, many_lists, old_holidays, very_large_filing):

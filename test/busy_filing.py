@@ -8,7 +8,7 @@ from concurrent.futures import ThreadPoolExecutor
 
 import store
 from api import add_district, checkout, file, order, pages_of, piece, preview, withdraw
-from service import DATABASE_URL, call, run_sql, table_locked, two_copies
+from service import call, run_sql, table_locked, two_copies
 
 SALES = int(sys.argv[1]) if len(sys.argv) > 1 else 20_000
 SHOPS = 8
@@ -92,7 +92,7 @@ def largest_orders():
     assert len(lines_of(filing)) == 100 + 3 + 99
 
 
-with two_copies(DATABASE_URL), ThreadPoolExecutor(ACCOUNTANTS) as threads:
+with two_copies(), ThreadPoolExecutor(ACCOUNTANTS) as threads:
     busy_month(threads)
     slow_write(threads)
     largest_orders()

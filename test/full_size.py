@@ -3,7 +3,6 @@
 # route, has many clients sell and return at once, times them after a long history, and lists a
 # busy month.
 import statistics
-import time
 from concurrent.futures import ThreadPoolExecutor
 
 import store
@@ -13,6 +12,7 @@ from service import DATABASE_URL, call, run_sql, send, two_copies
 MARCH = "from=2027-03-01&through=2027-03-31"
 
 
+@two_copies()
 def largest_orders():
     for n in range(20):
         add_district(f"BIG-{n}", 99.9999, ["10001"])
@@ -39,6 +39,7 @@ def largest_orders():
     assert untaxed == [{"postal_code": "9" * 64, "sales": 3, "sold_cents": 3 * 10**11}]
 
 
+@two_copies()
 def racing_clients():
     add_district("FR", 6.25, ["20002"])
     add_district("BUS", 0.375, ["20002"])
@@ -67,6 +68,7 @@ def racing_clients():
 AS_IF_LARGE = "%20".join(f"-c%20jit_{limit}_cost%3D400" for limit in ("above", "inline_above", "optimize_above"))
 
 
+@two_copies(second_url=f"{DATABASE_URL}{'&' if '?' in DATABASE_URL else '?'}options={AS_IF_LARGE}")
 def long_history():
     items = [{"category": "toys", "price_cents": 1999, "quantity": 1}]
 
@@ -90,6 +92,7 @@ def long_history():
         assert large < 4 * usual, f"{step} takes {large:.3f} s after a long history, up from {usual:.3f} s"
 
 
+@two_copies()
 def busy_month():
     store.add_busy_district("50005", 20_000, "2027-04-01", days=30)
     path = "/districts/BUSY/affected-sales?from=2027-04-01&through=2027-04-30"
@@ -107,13 +110,5 @@ def busy_month():
     assert listed == [f"busy-{n}" for n in range(29, 20001, 30)]
 
 
-for part, second_url in (
-    (largest_orders, DATABASE_URL),
-    (racing_clients, DATABASE_URL),
-    (long_history, f"{DATABASE_URL}{'&' if '?' in DATABASE_URL else '?'}options={AS_IF_LARGE}"),
-    (busy_month, DATABASE_URL),
-):
-    with two_copies(second_url):
-        began = time.monotonic()
-        part()
-        print(f"{part.__name__}: {time.monotonic() - began:.1f} s")
+for part in (largest_orders, racing_clients, long_history, busy_month):
+    print(f"{part.__name__}: {timed(part)[1]:.1f} s")

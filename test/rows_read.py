@@ -5,7 +5,7 @@ import time
 
 import store
 from api import add_district, affected, file, preview
-from service import DATABASE_URL, call, run_sql, two_copies
+from service import call, run_sql, two_copies
 
 SALES = 20_000
 BOTH_YEARS = ("2025-01-01", "2026-12-31")
@@ -27,7 +27,7 @@ def rows_so_far():
 
 def rows_read_by(work):
     before = rows_so_far()
-    with two_copies(DATABASE_URL):
+    with two_copies():
         work()
     return rows_so_far() - before
 
@@ -95,14 +95,14 @@ def check_idle_entries():
             too_many.append(f"{table} ({columns}): {rows}")
     assert not too_many, "\n".join([f"with no such entries, {usual} rows are read", *too_many])
 
-    with two_copies(DATABASE_URL):
+    with two_copies():
         store.add_old_holidays("S0")
     rows = rows_read_by(list_and_preview_state)
     assert rows < 1.2 * usual, f"old holidays took the rows read from {usual} to {rows}"
 
 
 # Postgres's statistics know of some of the towns, and not of the others.
-with two_copies(DATABASE_URL):
+with two_copies():
     store.load(SALES)
     towns = add_towns("OLD", 20001)
     run_sql("analyze")

@@ -57,7 +57,7 @@ def wait_until_up(copy):
 
 
 @contextmanager
-def two_copies(second_url):
+def two_copies(second_url=DATABASE_URL):
     servers = [
         subprocess.Popen(
             [os.environ["PROGRAM"]],
