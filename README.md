@@ -129,12 +129,12 @@ Before it calculates a refund or a shortfall, the server also checks that each o
 - The totals owed (6), which are summed in SQL, against that model.
 - The SQL that finds a late rate's sales (7). It's compared with the proved calculations on the ways that three rates and a boundary can overlap in five days, and with the model.
 - The SQL that finds a district's affected sales (7) and a filing's shortfalls (13), which repeats the calculations so that it can pass over the others. It's compared with the proved ones on generated tables, sales and returns of a few cents, and with the model. A script runs it on a month of 20,000 sales.
-- What a filing takes, its figures, and that no shortfall is paid twice (11 to 13), which are all found in SQL. They're compared with the model, and tried with races and crashes. A script has 40 clients file a month of 20,000 sales on two real servers, while eight more sell and return. slow/large_filing.sh, which the gate doesn't run, does that with 200,000.
+- What a filing takes, its figures, and that no shortfall is paid twice (11 to 13), which are all found in SQL. They're compared with the model, and tried with races and crashes. A script has 40 clients file a month of 20,000 sales on two real servers, while eight more sell and return. slow/run.sh, which the gate doesn't run, does that with 200,000.
 - That a withdrawn filing's sales, returns and adjustments are free again, and that withdrawing it changes nothing else (11 to 13). That's compared with the model, and tried with races, crashes and an older release's filing. Both of those scripts withdraw their month and file it again.
 - The no-district report (9), which is counted in SQL, against the model.
 - The list of accounts, and that either route ends a token (8), even for a request that's held open.
 - That accountants don't get checkout refused (14), and that one district doesn't hold up another. Crowds of stalled requests are sent beside orders and returns, and a script keeps a filing's write open while 16 clients sell. A read of the accountants' that doesn't wait in a queue doesn't compile, and nor does a serializable transaction, which a long write could get refused.
-- That a district's filings, previews and list don't slow with other districts' sales, or with entries that bear on none of its own. A script counts the rows that Postgres reads. slow/two_million.sh, which the gate doesn't run, times these and checkout on two million sales.
+- That a district's filings, previews and list don't slow with other districts' sales, or with entries that bear on none of its own. A script counts the rows that Postgres reads. slow/two_million.py, which the gate doesn't run, times these and checkout on two million sales.
 - That an order is taxed under the tables of one moment, and that an order's returns take turns.
 - Roles, retries, races and crashes. A script races two real servers, and checks that a long history doesn't slow a sale or a return. It needs `psql`.
 
