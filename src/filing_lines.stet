@@ -11,8 +11,9 @@ import ./figures { Kind, Total }
 import ./shortfalls { IndexPlan }
 import ./tax_table { Day }
 
-// `id` is a refund's own, and else the sale's.
-data FoundLine is Row {
+// A filing's lines go in order of `part`. `id` is a refund's own, and else the sale's.
+data LineRow is Row {
+  part: Int,
   kind: Kind,
   id: Int,
   dated_on: Day,
@@ -23,29 +24,30 @@ data FoundLine is Row {
   tax_cents: Int,
 }
 
-const found_columns: Sql =
-  "kind, id, dated_on, gross_cents, exempt_cents, holiday_cents, taxable_cents, tax_cents"
+// Up to 1,000 lines share a row, since a row each is slow to write.
+data Batch is Row { first_line: Int, total: Total, ids: List<Int>, line_tax_cents: List<Int> }
 
-// `line` is its position in the filing, from 1.
-data LineRow is Row { line: Int, found: FoundLine }
-
-// The lines of the district's next filing. They're one statement, so that they're of one moment
-// even at read committed.
+// The lines of the district's next filing, numbered from 1. They're one statement, so that they're
+// of one moment even at read committed. Each part's columns come by name, in LineRow's order.
 fn unfiled(
   by: Accountant,
   plan: IndexPlan,
   district: DistrictCode,
+  period: Dates,
   reach: Dates,
-) -> sql.Rows<LineRow> {
+) -> sql.Rows<Batch> {
   """
-    select row_number() over (order by part, dated_on, id) as line, {found_columns}
+    select min(line) as first_line, kind, dated_on < {period.from} as is_late, count(*) as count,
+      sum(gross_cents) as gross_cents, sum(exempt_cents) as exempt_cents,
+      sum(holiday_cents) as holiday_cents, sum(taxable_cents) as taxable_cents,
+      sum(tax_cents) as tax_cents,
+      array_agg(id order by line) as ids, array_agg(tax_cents order by line) as line_tax_cents
     from (
-      select 1 as part, {found_columns} from {unfiled_sales(by, district, reach)} sales
-      union all
-      select 2 as part, {found_columns} from {unfiled_refunds(by, district, reach)} refunds
-      union all
-      select 3 as part, {found_columns} from {adjustments(by, plan, district, reach)} adjustments
-    ) found
+      select *, row_number() over (order by part, dated_on, id) as line from (
+        select * from {unfiled_sales(by, district, reach)} sales
+        union all select * from {unfiled_refunds(by, district, reach)} refunds
+        union all select * from {adjustments(by, plan, district, reach)} adjustments) found) lines
+    group by (line - 1) / 1000, kind, is_late
     """
 }
 
@@ -54,9 +56,9 @@ fn unfiled(
 //
 // `except` is never planned as a nested loop, as `not exists` can be when Postgres's statistics are
 // out of date. `offset 0` is there for a like reason, and has a row looked up by its id.
-fn unfiled_sales(by: Accountant, district: DistrictCode, reach: Dates) -> sql.Rows<FoundLine> {
+fn unfiled_sales(by: Accountant, district: DistrictCode, reach: Dates) -> sql.Rows<LineRow> {
   """
-    select 'sale' as kind, taken.id, charged.sold_on as dated_on,
+    select 1 as part, 'sale' as kind, taken.id, charged.sold_on as dated_on,
       price.gross_cents, price.exempt_cents, price.holiday_cents,
       charged.taxable_cents, charged.tax_cents
     from (
@@ -74,9 +76,9 @@ fn unfiled_sales(by: Accountant, district: DistrictCode, reach: Dates) -> sql.Ro
 }
 
 // These are taken just as the sales are. Their goods count as they were treated in their sale.
-fn unfiled_refunds(by: Accountant, district: DistrictCode, reach: Dates) -> sql.Rows<FoundLine> {
+fn unfiled_refunds(by: Accountant, district: DistrictCode, reach: Dates) -> sql.Rows<LineRow> {
   """
-    select 'refund' as kind, taken.id, refunded.returned_on as dated_on,
+    select 2 as part, 'refund' as kind, taken.id, refunded.returned_on as dated_on,
       price.gross_cents, price.exempt_cents, price.holiday_cents,
       refunded.taxable_cents, -refunded.tax_cents as tax_cents
     from (
@@ -104,11 +106,11 @@ fn adjustments(
   plan: IndexPlan,
   district: DistrictCode,
   reach: Dates,
-) -> sql.Rows<FoundLine> {
+) -> sql.Rows<LineRow> {
   compared = shortfalls.compared_sales(plan, district, reach, returns_through: reach.through)
 
   """
-    select 'adjustment' as kind, id,
+    select 3 as part, 'adjustment' as kind, id,
       coalesce(max(sold_on), (select sold_on from {access.sales()} where sale.id = unpaid.id)) as dated_on,
       0 as gross_cents, 0 as exempt_cents, 0 as holiday_cents, 0 as taxable_cents,
       sum(cents)::bigint as tax_cents
@@ -141,20 +143,6 @@ const price_by_treatment: Sql = """
   coalesce(sum(cents) filter (where charged.item_treatments[item + 1] = 'holiday'), 0) as holiday_cents
   """
 
-data Batch is Row { first_line: Int, total: Total, ids: List<Int>, line_tax_cents: List<Int> }
-
-// Up to 1,000 lines share a row, since a row each is slow to write.
-fn batches_of(lines: sql.Rows<LineRow>, period: Dates) -> sql.Rows<Batch> {
-  """
-    select min(line) as first_line, kind, is_late, count(*) as count, sum(gross_cents) as gross_cents,
-      sum(exempt_cents) as exempt_cents, sum(holiday_cents) as holiday_cents,
-      sum(taxable_cents) as taxable_cents, sum(tax_cents) as tax_cents,
-      array_agg(id order by line) as ids, array_agg(tax_cents order by line) as line_tax_cents
-    from (select *, dated_on < {period.from} as is_late from {lines} lines) dated
-    group by (line - 1) / 1000, kind, is_late
-    """
-}
-
 // Returns the totals that `save` would save.
 pub fn unfiled_totals(
   by: Accountant,
@@ -164,7 +152,7 @@ pub fn unfiled_totals(
   reach: Dates,
 ) -> List<Total> {
   plan = shortfalls.plan_by_index(edit tx)
-  tx.all<Total>("select * from {batches_of(unfiled(by, plan, district, reach), period)} batches")
+  tx.all<Total>("select * from {unfiled(by, plan, district, period, reach)} batches")
 }
 
 pub fn saved_totals(by: Accountant, edit tx: Tx, filing_id: Int) -> List<Total> {
@@ -186,7 +174,7 @@ pub fn save(
       gross_cents, exempt_cents, holiday_cents, taxable_cents, tax_cents, ids, line_tax_cents)
     select {filing_id}, {district}, first_line, kind, is_late, count,
       gross_cents, exempt_cents, holiday_cents, taxable_cents, tax_cents, ids, line_tax_cents
-    from {batches_of(unfiled(by, plan, district, reach), period)} batches
+    from {unfiled(by, plan, district, period, reach)} batches
     """)
 }
 
