@@ -1,4 +1,5 @@
 # The accountants' heaviest work on a store of two million sales, beside checkout, all on one server.
+import statistics
 import time
 from concurrent.futures import ThreadPoolExecutor
 from contextlib import contextmanager
@@ -59,6 +60,8 @@ def many_lists():
     assert all(reply == (200, {"items": []}) or reply[0] in (503, 504) for reply in replies)
 
 
+# Anything else on the machine can double one timing, but a cost of the holidays' would be in every
+# round. So this goes by the median of five rounds, which each time both without them and with them.
 def old_holidays():
     def seconds():
         listed, to_list = timed(affected, "S0", *YEAR_2026)
@@ -67,9 +70,15 @@ def old_holidays():
         print(f"  the list took {to_list:.1f} s, and the preview {to_preview:.1f} s")
         return to_list, to_preview
 
-    usual = seconds()
-    store.add_old_holidays("S0")
-    assert all(now < 2 * before for before, now in zip(usual, seconds()))
+    def slowdowns():
+        run_sql("delete from holiday")
+        run_sql("vacuum analyze holiday")
+        usual = seconds()
+        store.add_old_holidays("S0")
+        return [now / before for before, now in zip(usual, seconds())]
+
+    rounds = [slowdowns() for _ in range(5)]
+    assert all(statistics.median(ratios) < 2 for ratios in zip(*rounds)), rounds
 
 
 def very_large_filing():
